@@ -1,0 +1,2 @@
+# Sensor Sleep Planner
+A UDP server that tells battery sensors how long to sleep.

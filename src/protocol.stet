@@ -1,0 +1,100 @@
+// The datagrams that sensors and the server exchange. README.md describes them.
+import ./timer { Rating, TickNs, Ticks }
+
+pub const max_datagram_size = 512
+
+pub type Name = Text where is_name(it)
+pub type Percent = Int where 0 <= it <= 100
+
+// A sensor counts its boots, and its wakeups since the last boot.
+pub data RequestId { boot: u32, wakeup: u32 }
+
+pub data Request {
+  sensor: Name,
+  bench: Name,
+  id: RequestId,
+  rating: Rating,
+  battery: Percent,
+  reading: i32,
+}
+
+pub type Refusal =
+  | short_timer  // The timer can't count even the shortest sleep.
+  | full         // The server has no room for another sensor.
+  | down         // The server couldn't save the plan.
+
+pub type Answer = sleep(ticks: Ticks) | refused(Refusal)
+
+pub type ParseError = not_a_request | unknown_field | bad_field(Text)
+
+fn is_name(text: Str) -> Bool {
+  1 <= text.size <= 32 and text.bytes.all(c => c is 'a'..='z' | 'A'..='Z' | '0'..='9' | '-' | '_')
+}
+
+// ## Requests
+
+// The fields of a request that haven't been read yet.
+type Fields { values: Map<Text, Text> }
+
+fn Fields.new(text: Str) -> Fields fails ParseError {
+  var values = Map<Text, Text>()
+  for word in text.words() {
+    (key, rest) = word.cut('=')
+    value = rest else fail :unknown_field
+    if values.has(key) { fail :unknown_field }
+    values[key] = value
+  }
+
+  Fields { values }
+}
+
+// Removes a field, and returns what `convert` makes of its value.
+fn Fields.field<T: Owned>(edit self, key: Str, convert: fn(Str) -> T?) -> T fails ParseError {
+  value = @values.swap_remove(key) else fail :bad_field(key)
+  convert(value) else fail :bad_field(key)
+}
+
+fn Fields.number<T: Owned>(edit self, key: Str, narrow: fn(Int) -> T?) -> T fails ParseError {
+  @field(key, value => narrow(try value.to_int()))
+}
+
+pub fn parse(datagram: [u8]) -> Request fails ParseError {
+  body = datagram.strip_prefix("WAKE ") else fail :not_a_request
+  var fields = Fields(body.utf8_lossy())
+  request = Request {
+    sensor: fields.field("sensor", value => Name.of(value)),
+    bench: fields.field("bench", value => Name.of(value)),
+    id: RequestId {
+      boot: fields.number("boot", n => u32.of(n)),
+      wakeup: fields.number("wakeup", n => u32.of(n)),
+    },
+    rating: Rating {
+      tick_ns: fields.number("tick_ns", n => TickNs.of(n)),
+      max_ticks: fields.number("max_ticks", n => Ticks.of(n)),
+    },
+    battery: fields.number("battery", n => Percent.of(n)),
+    reading: fields.number("reading", n => i32.of(n)),
+  }
+
+  if not fields.values.is_empty() { fail :unknown_field }
+  request
+}
+
+// ## Replies
+
+pub fn reply(id: RequestId, answer: Answer) -> Text {
+  echo = "boot={id.boot} wakeup={id.wakeup}"
+  match answer {
+    :sleep(ticks) => "SLEEP {echo} ticks={ticks}\n"
+    :refused(refusal) => "REFUSED {echo} reason={refusal.name}\n"
+  }
+}
+
+// Only a request gets a reply, or two servers could answer each other forever.
+pub fn complaint(error: ParseError) -> Text? {
+  match error {
+    :not_a_request => none
+    :unknown_field => "BAD extra\n"
+    :bad_field(key) => "BAD {key}\n"
+  }
+}

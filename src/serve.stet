@@ -1,0 +1,63 @@
+// Receives datagrams, and answers each one once its plan is on disk.
+import error
+import net
+import tasks
+import server/rules
+import ./protocol { Answer, Refusal, Request }
+import ./state { database }
+
+// Past this many requests at once, the rest wait in the socket's buffer or are dropped.
+const max_open_requests = 256
+
+const interval_ms = 600_000
+
+data Datagram { sender: net.Peer, bytes: List<u8> }
+
+// Returns when it's canceled, or if the socket fails.
+pub fn run(socket: net.Socket) {
+  tasks.workers<Datagram>(
+    max_tasks: max_open_requests,
+    limits: tasks.request_limits,
+    () => receive(socket),
+    datagram => respond(socket, datagram),
+  )
+}
+
+fn receive(socket: net.Socket) -> tasks.Next<Datagram> {
+  var bytes = List<u8>()
+  match Udp.receive(socket, edit bytes, protocol.max_datagram_size) {
+    :ok(_, sender) => :ok(Datagram { sender, bytes })
+    :refused | :timed_out => :not_yet
+    :closed | :canceled | :malformed => :done
+  }
+}
+
+fn respond(socket: net.Socket, datagram: Datagram) {
+  reply = reply_to(datagram.bytes) else return
+
+  // A sender's address can be forged, so a longer reply would help to flood someone else.
+  if reply.size > datagram.bytes.size { return }
+
+  // A reply that can't be sent is like one that's lost: the sensor asks again.
+  _ = Udp.reply(socket, datagram.sender, reply)
+}
+
+fn reply_to(datagram: [u8]) -> Text? {
+  request = protocol.parse(datagram) catch e { return protocol.complaint(e) }
+  protocol.reply(request.id, answer(request))
+}
+
+fn answer(request: Request) -> Answer {
+  sensor = database.change(rules.no_caller(), (state, _) => state.wake(request)) catch e {
+    match e {
+      Refusal(refusal) => return :refused(refusal)
+      error.Error(failure) => {
+        Log.line("can't save the plan for {request.sensor}: {failure}")
+        return :refused(:down)
+      }
+    }
+  }
+
+  sleep_ms = min(interval_ms, sensor.timer.reach_ms())
+  :sleep(sensor.timer.count(sleep_ms) else return :refused(:short_timer))
+}
