@@ -1,5 +1,10 @@
 // These tests run the real main on a simulated network, disk and clock.
-import server/scenarios { checkpoint, send_sigterm, set_disk_fault, udp_connect_to, write_bytes }
+import sim
+import tasks
+import server/scenarios {
+  checkpoint, move_clock, power_loss, send_sigterm, set_disk_fault, start, udp_connect_to,
+  write_bytes,
+}
 
 with scenarios
 
@@ -19,10 +24,66 @@ fn request(sensor: Str, wakeup: Int = 0, max_ticks: Int = 4_000_000) -> Text {
     + " battery=90 reading=215"
 }
 
+fn number_in(reply: Str, key: Str) -> Int {
+  value = reply.words().filter_map(word => word.strip_prefix("{key}=")).first()
+  value?.to_int() else panic("no {key} in \"{reply}\"")
+}
+
+// Sends a request, and returns the scene's time when the sensor will wake.
+fn wake_time(client: Str, datagram: Str) -> Int {
+  ticks = number_in(send(client, datagram), "ticks")
+  checkpoint().at - 50 + ticks  // `send` returns 50 ms after the reply.
+}
+
+// These sensors' slots are 5 s and a tick long.
+fn are_apart(wake_times: [Int]) -> Bool {
+  sorted = wake_times.sorted()
+  every i in 1..sorted.size { sorted[i] - sorted[i - 1] >= 5_001 }
+}
+
+// The simulated disk takes 4 ms to save a plan.
 test "a sensor is told how many ticks to sleep, within what its timer holds" {
   with_server(() => {
-    expect send("a", request("a")) == "SLEEP boot=1 wakeup=0 ticks=600000\n"
-    expect send("b", request("b", max_ticks: 5_000)) == "SLEEP boot=1 wakeup=0 ticks=5000\n"
+    expect send("a", request("a")) == "SLEEP boot=1 wakeup=0 ticks=599996\n"
+    expect send("b", request("b", max_ticks: 5_000)) == "SLEEP boot=1 wakeup=0 ticks=4996\n"
+  })
+}
+
+test "sensors that ask at once get separate slots" {
+  with_server(() => {
+    wake_times = simulate(only: [], () => {
+      sim.set_max_delay(0ms)  // The server can't allow for a reply that's held up on its way.
+      tasks.map(["a", "b", "c", "d"], name => wake_time(name, request(name)))
+    })
+
+    expect are_apart(wake_times)
+  })
+}
+
+test "slots are kept through a power loss, and when the machine's clock is set" {
+  with_server(() => {
+    a = wake_time("a", request("a"))
+    power_loss()
+    start([])
+    b = wake_time("b", request("b"))
+    move_clock(1h)
+    expect are_apart([a, b, wake_time("c", request("c"))])
+  })
+}
+
+test "the time that saving takes comes off the count" {
+  with_server(() => {
+    set_disk_fault(:slow(1s))
+    asked_at = checkpoint().at
+    expect wake_time("a", request("a")) == asked_at + 600_000
+  })
+}
+
+test "a sensor is refused if no slot is within its timer's reach" {
+  with_server(() => {
+    expect send("a", request("a", max_ticks: 3_000)).ends_with(" reason=short_timer\n")
+    expect send("a", request("a", max_ticks: 5_000)).starts_with("SLEEP ")
+    expect send("b", request("b", max_ticks: 5_000)).ends_with(" reason=busy\n")
   })
 }
 

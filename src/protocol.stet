@@ -19,6 +19,8 @@ pub data Request {
 }
 
 pub type Refusal =
+  | busy         // No slot is free within the timer's reach.
+  | expired      // The request has a slot, but no count leads there any more.
   | short_timer  // The timer can't count even the shortest sleep.
   | full         // The server has no room for another sensor.
   | down         // The server couldn't save the plan.

@@ -3,23 +3,23 @@ import error
 import net
 import tasks
 import server/rules
+import ./clock { SteadyClock }
 import ./protocol { Answer, Refusal, Request }
 import ./state { database }
 
 // Past this many requests at once, the rest wait in the socket's buffer or are dropped.
 const max_open_requests = 256
 
-const interval_ms = 600_000
-
 data Datagram { sender: net.Peer, bytes: List<u8> }
 
 // Returns when it's canceled, or if the socket fails.
 pub fn run(socket: net.Socket) {
+  steady = SteadyClock()
   tasks.workers<Datagram>(
     max_tasks: max_open_requests,
     limits: tasks.request_limits,
     () => receive(socket),
-    datagram => respond(socket, datagram),
+    datagram => respond(socket, datagram, steady),
   )
 }
 
@@ -32,8 +32,8 @@ fn receive(socket: net.Socket) -> tasks.Next<Datagram> {
   }
 }
 
-fn respond(socket: net.Socket, datagram: Datagram) {
-  reply = reply_to(datagram.bytes) else return
+fn respond(socket: net.Socket, datagram: Datagram, steady: SteadyClock) {
+  reply = reply_to(datagram.bytes, steady) else return
 
   // A sender's address can be forged, so a longer reply would help to flood someone else.
   if reply.size > datagram.bytes.size { return }
@@ -42,13 +42,14 @@ fn respond(socket: net.Socket, datagram: Datagram) {
   _ = Udp.reply(socket, datagram.sender, reply)
 }
 
-fn reply_to(datagram: [u8]) -> Text? {
+fn reply_to(datagram: [u8], steady: SteadyClock) -> Text? {
   request = protocol.parse(datagram) catch e { return protocol.complaint(e) }
-  protocol.reply(request.id, answer(request))
+  protocol.reply(request.id, answer(request, steady))
 }
 
-fn answer(request: Request) -> Answer {
-  sensor = database.change(rules.no_caller(), (state, _) => state.wake(request)) catch e {
+fn answer(request: Request, steady: SteadyClock) -> Answer {
+  arrived = steady.now()
+  sensor = database.change(rules.no_caller(), (state, _) => state.wake(request, arrived)) catch e {
     match e {
       Refusal(refusal) => return :refused(refusal)
       error.Error(failure) => {
@@ -58,6 +59,6 @@ fn answer(request: Request) -> Answer {
     }
   }
 
-  sleep_ms = min(interval_ms, sensor.timer.reach_ms())
-  :sleep(sensor.timer.count(sleep_ms) else return :refused(:short_timer))
+  // Saving takes time, and the sensor can't start counting until it has the reply.
+  sensor.answer(steady.now())
 }

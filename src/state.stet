@@ -1,12 +1,11 @@
 // The saved table of sensors, and the one change that's made to it.
 import server/saved_state
 import server/store
+import ./clock { Reading }
+import ./planner { Sensor }
 import ./protocol { Name, Refusal, Request }
-import ./timer { Timer }
 
 const max_sensors = 1_000
-
-pub data Sensor { bench: Name, timer: Timer }
 
 pub type State { sensors: store.Table<Name, Sensor> = store.Table(max_rows: max_sensors) }
 
@@ -15,13 +14,26 @@ pub State is store.Tables
 pub const database = saved_state.Database<State>.new()
 
 pub State is saved_state.Stored {
-  fn rules(_before: State, _after: State, edit _tx: saved_state.Tx) {}
+  // This runs after every change, and nothing is saved if a rule is broken.
+  fn rules(before: State, after: State, edit tx: saved_state.Tx) {
+    slots_are_apart = after.sensors.all_changes(before.sensors, (name, _, row) => {
+      sensor = row else return true
+      after.others(name).all(other => not other.slot.overlaps(sensor.slot))
+    })
+
+    tx.guard_rule("planned radio slots never overlap", slots_are_apart)
+  }
 }
 
-// Records a sensor's request, and returns its new row.
-pub fn State.wake(edit self, request: Request) -> Sensor fails Refusal {
+// Every sensor but the named one.
+fn State.others(self, name: Name) -> List<Sensor> {
+  @sensors.all().to_list().filter(row => row.0 != name).map(row => row.1)
+}
+
+// Plans a sensor's next wakeup in place of its last one, and returns its new row.
+pub fn State.wake(edit self, request: Request, now: Reading) -> Sensor fails Refusal {
   if not @sensors.has(request.sensor) and @sensors.size() >= max_sensors { fail :full }
-  sensor = Sensor { bench: request.bench, timer: Timer(request.rating) }
+  sensor = planner.plan(request, @others(request.sensor), now)
   @sensors.put(request.sensor, sensor)
   sensor
 }

@@ -1,0 +1,24 @@
+import ./radio { Slot }
+import ./timer { Rating }
+
+fn request_from(sensor: Name) -> Request {
+  Request {
+    sensor,
+    bench: "north",
+    id: protocol.RequestId { boot: 1, wakeup: 0 },
+    rating: Rating { tick_ns: 1_000_000, max_ticks: 4_000_000 },
+    battery: 90,
+    reading: 215,
+  }
+}
+
+test "the store refuses a slot that overlaps another, whatever planned it" {
+  var before = State {}
+  first = before.wake(request_from("a"), 0)
+
+  gap = each(5_000, 5_001)
+  var after = copy before, tx = saved_state.fake_tx("", Moment.epoch())
+  after.sensors.put("b", Sensor { ..first, slot: Slot { ..first.slot, aim: first.slot.aim + gap } })
+  saved_state.run_rules(before, after, edit tx)
+  expect (tx.broken_rule is none) == (gap == 5_001)
+}
