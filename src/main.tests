@@ -2,8 +2,8 @@
 import sim
 import tasks
 import server/scenarios {
-  checkpoint, move_clock, power_loss, send_sigterm, set_disk_fault, start, udp_connect_to,
-  write_bytes,
+  checkpoint, move_clock, power_loss, send_sigterm, set_disk_fault, start, stored_rows,
+  udp_connect_to, wait, write_bytes,
 }
 
 with scenarios
@@ -32,7 +32,7 @@ fn number_in(reply: Str, key: Str) -> Int {
 // Sends a request, and returns the scene's time when the sensor will wake.
 fn wake_time(client: Str, datagram: Str) -> Int {
   ticks = number_in(send(client, datagram), "ticks")
-  checkpoint().at - 50 + ticks  // `send` returns 50 ms after the reply.
+  scenarios.now() - 3 + ticks  // `send` returns 3 ms after the reply.
 }
 
 // These sensors' slots are 5 s and a tick long.
@@ -74,7 +74,7 @@ test "slots are kept through a power loss, and when the machine's clock is set" 
 test "the time that saving takes comes off the count" {
   with_server(() => {
     set_disk_fault(:slow(1s))
-    asked_at = checkpoint().at
+    asked_at = scenarios.now()
     expect wake_time("a", request("a")) == asked_at + 600_000
   })
 }
@@ -84,6 +84,58 @@ test "a sensor is refused if no slot is within its timer's reach" {
     expect send("a", request("a", max_ticks: 3_000)).ends_with(" reason=short_timer\n")
     expect send("a", request("a", max_ticks: 5_000)).starts_with("SLEEP ")
     expect send("b", request("b", max_ticks: 5_000)).ends_with(" reason=busy\n")
+  })
+}
+
+test "a retry gets a shorter count to the same slot, even from a restarted server" {
+  with_server(() => {
+    first = wake_time("a", request("a"))
+    wait(7s)
+    expect wake_time("a", request("a")) == first
+    power_loss()
+    start([])
+    expect wake_time("another port", request("a")) == first
+  })
+}
+
+test "copies of a request that arrive together get the same slot" {
+  with_server(() => {
+    wake_times = simulate(only: [], () => {
+      sim.set_max_delay(0ms)
+      tasks.map(["x", "y", "z"], client => wake_time(client, request("a")))
+    })
+
+    expect Set.of(wake_times).size == 1
+  })
+}
+
+test "a retry isn't given a new slot once its own has passed" {
+  with_server(() => {
+    expect send("a", request("a", max_ticks: 5_000)).starts_with("SLEEP ")
+    wait(5s)
+    expect send("a", request("a", max_ticks: 5_000)) == "REFUSED boot=1 wakeup=0 reason=expired\n"
+    expect send("a", request("a", 1, max_ticks: 5_000)).starts_with("SLEEP ")
+  })
+}
+
+test "a sensor that has lost count of its boots is told how to go on" {
+  with_server(() => {
+    expect send("a", request("a", 5)).starts_with("SLEEP ")
+    expect send("a", request("a")) == "REFUSED boot=1 wakeup=0 reason=stale latest_boot=1\n"
+    expect send("a", request("a").replace("boot=1", "boot=2")).starts_with("SLEEP boot=2 ")
+  })
+}
+
+// This runs many times, with a crash, a power loss or a bad disk at each write in turn.
+test "whatever fails, a slot that a sensor was told of stays its own" {
+  with_server(() => {
+    a = wake_time("a", request("a"))
+    reply = simulate(() => send("b", request("b")))
+    c = wake_time("c", request("c"))
+    if reply.starts_with("SLEEP ") { expect stored_rows("sensors").size == 3 }
+
+    expect wake_time("a", request("a")) == a
+    expect are_apart([a, wake_time("b again", request("b")), c])
   })
 }
 

@@ -1,6 +1,6 @@
 // Decides what becomes of one sensor's request. Nothing here waits, or reads a clock.
 import ./clock { Reading }
-import ./protocol { Answer, Name, Refusal, Request }
+import ./protocol { Answer, Name, Refusal, Request, RequestId }
 import ./radio { Slot, Window }
 import ./timer { Timer }
 
@@ -9,7 +9,13 @@ const max_sleep_ms = 3_600_000
 
 const interval_ms = 600_000
 
-pub data Sensor { bench: Name, timer: Timer, slot: Slot }
+// A sensor's latest request, and the plan that was made for it.
+pub data Sensor { bench: Name, id: RequestId, timer: Timer, slot: Slot }
+
+// With a different timer it can't be the same request, and the slot may be out of that one's reach.
+pub fn Sensor.is_retried_by(self, request: Request) -> Bool {
+  request.id == @id and request.rating == @timer.rating
+}
 
 // Returns the sensor with its next wakeup planned.
 pub fn plan(request: Request, others: [Sensor], now: Reading) -> Sensor fails Refusal {
@@ -17,7 +23,7 @@ pub fn plan(request: Request, others: [Sensor], now: Reading) -> Sensor fails Re
   window = window_for(timer, now) else fail :short_timer
   taken = others.map(other => other.slot)
   slot = radio.nearest_free(taken, timer.tick_ms(), window, now + interval_ms) else fail :busy
-  Sensor { bench: request.bench, timer, slot }
+  Sensor { bench: request.bench, id: request.id, timer, slot }
 }
 
 // A new slot begins after the turn that's going on now, and is within the timer's reach.

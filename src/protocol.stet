@@ -9,6 +9,10 @@ pub type Percent = Int where 0 <= it <= 100
 // A sensor counts its boots, and its wakeups since the last boot.
 pub data RequestId { boot: u32, wakeup: u32 }
 
+pub fn RequestId.is_after(self, other: RequestId) -> Bool {
+  @boot > other.boot or (@boot == other.boot and @wakeup > other.wakeup)
+}
+
 pub data Request {
   sensor: Name,
   bench: Name,
@@ -19,11 +23,12 @@ pub data Request {
 }
 
 pub type Refusal =
-  | busy         // No slot is free within the timer's reach.
-  | expired      // The request has a slot, but no count leads there any more.
-  | short_timer  // The timer can't count even the shortest sleep.
-  | full         // The server has no room for another sensor.
-  | down         // The server couldn't save the plan.
+  | busy                     // No slot is free within the timer's reach.
+  | expired                  // The request has a slot, but no count leads there any more.
+  | stale(latest_boot: u32)  // The sensor has used this id, or a later one, for another request.
+  | short_timer              // The timer can't count even the shortest sleep.
+  | full                     // The server has no room for another sensor.
+  | down                     // The server couldn't save the plan.
 
 pub type Answer = sleep(ticks: Ticks) | refused(Refusal)
 
@@ -88,7 +93,18 @@ pub fn reply(id: RequestId, answer: Answer) -> Text {
   echo = "boot={id.boot} wakeup={id.wakeup}"
   match answer {
     :sleep(ticks) => "SLEEP {echo} ticks={ticks}\n"
-    :refused(refusal) => "REFUSED {echo} reason={refusal.name}\n"
+    :refused(refusal) => "REFUSED {echo} reason={reason(refusal)}\n"
+  }
+}
+
+fn reason(refusal: Refusal) -> Text {
+  match refusal {
+    :busy => "busy"
+    :expired => "expired"
+    :stale(latest_boot) => "stale latest_boot={latest_boot}"
+    :short_timer => "short_timer"
+    :full => "full"
+    :down => "down"
   }
 }
 

@@ -30,9 +30,17 @@ fn State.others(self, name: Name) -> List<Sensor> {
   @sensors.all().to_list().filter(row => row.0 != name).map(row => row.1)
 }
 
-// Plans a sensor's next wakeup in place of its last one, and returns its new row.
+// Plans a sensor's next wakeup in place of its last one, and returns its row.
 pub fn State.wake(edit self, request: Request, now: Reading) -> Sensor fails Refusal {
-  if not @sensors.has(request.sensor) and @sensors.size() >= max_sensors { fail :full }
+  if @sensors.get(request.sensor) is some(known) {
+    if known.is_retried_by(request) { return known }
+
+    // A late copy of an earlier request mustn't take the slot that the sensor is sleeping toward.
+    if not request.id.is_after(known.id) { fail :stale(known.id.boot) }
+  } else if @sensors.size() >= max_sensors {
+    fail :full
+  }
+
   sensor = planner.plan(request, @others(request.sensor), now)
   @sensors.put(request.sensor, sensor)
   sensor

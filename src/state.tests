@@ -22,3 +22,21 @@ test "the store refuses a slot that overlaps another, whatever planned it" {
   saved_state.run_rules(before, after, edit tx)
   expect (tx.broken_rule is none) == (gap == 5_001)
 }
+
+test "a late copy of an earlier request changes nothing" {
+  var state = State {}
+  request = Request { ..request_from("a"), id: protocol.RequestId { boot: 4, wakeup: 4 } }
+  planned = state.wake(request, 0)
+
+  (boot, wakeup) = each((u32(4), u32(3)), (u32(3), u32(9)))
+  earlier = Request { ..request, id: protocol.RequestId { boot, wakeup } }
+  expect state.wake(earlier, 1_000) fails :stale(4)
+  expect state.wake(request, 2_000) == planned
+}
+
+test "the same id with a smaller timer isn't a retry" {
+  var state = State {}
+  _ = state.wake(request_from("a"), 0)
+  rating = Rating { tick_ns: 1_000_000, max_ticks: 4_000 }
+  expect state.wake(Request { ..request_from("a"), rating }, 0) fails :stale(1)
+}
