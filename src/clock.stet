@@ -4,14 +4,18 @@
 pub type Reading = Int where -(1 << 50) <= it <= 1 << 50
 pub type Millis = Int where -(1 << 51) <= it <= 1 << 51
 
-// Reads the date once, and goes on by the monotonic clock. If the machine's clock is set while the
+// Reads the date once, and goes on by the monotonic clock. If the machine's date is set while the
 // server runs, the slots that sensors are already sleeping toward stay where they are.
 pub type SteadyClock { started: Moment, started_monotonic: MonotonicTime }
 
-pub fn SteadyClock.new() -> SteadyClock {
-  SteadyClock { started: Clock.now(), started_monotonic: Clock.monotonic() }
+// Carries on from an earlier clock, whose `offset` is given.
+pub fn SteadyClock.new(offset: Duration) -> SteadyClock {
+  SteadyClock { started: Clock.now() + offset, started_monotonic: Clock.monotonic() }
 }
 
-pub fn SteadyClock.now(self) -> Reading {
-  (@started + (Clock.monotonic() - @started_monotonic)).ms()
-}
+fn SteadyClock.moment(self) -> Moment { @started + (Clock.monotonic() - @started_monotonic) }
+
+pub fn SteadyClock.now(self) -> Reading { @moment().ms() }
+
+// How far this clock is ahead of the machine's date.
+pub fn SteadyClock.offset(self) -> Duration { @moment() - Clock.now() }

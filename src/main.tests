@@ -71,6 +71,17 @@ test "slots are kept through a power loss, and when the machine's clock is set" 
   })
 }
 
+test "setting the machine's clock doesn't move the slots at the next restart" {
+  with_server(() => {
+    expect send("b", request("b")).starts_with("SLEEP ")
+    move_clock(each(-1h, 24h))
+    first = wake_time("a", request("a"))
+    send_sigterm()
+    start([])
+    expect wake_time("a", request("a")) == first
+  })
+}
+
 test "the time that saving takes comes off the count" {
   with_server(() => {
     set_disk_fault(:slow(1s))

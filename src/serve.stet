@@ -14,7 +14,7 @@ data Datagram { sender: net.Peer, bytes: List<u8> }
 
 // Returns when it's canceled, or if the socket fails.
 pub fn run(socket: net.Socket) {
-  steady = SteadyClock()
+  steady = SteadyClock(database.state().clock_offset)
   tasks.workers<Datagram>(
     max_tasks: max_open_requests,
     limits: tasks.request_limits,
@@ -49,7 +49,11 @@ fn reply_to(datagram: [u8], steady: SteadyClock) -> Text? {
 
 fn answer(request: Request, steady: SteadyClock) -> Answer {
   arrived = steady.now()
-  sensor = database.change(rules.no_caller(), (state, _) => state.wake(request, arrived)) catch e {
+  offset = steady.offset()
+  sensor = database.change(rules.no_caller(), (state, _) => {
+    state.note_clock_offset(offset)
+    state.wake(request, arrived)
+  }) catch e {
     match e {
       Refusal(refusal) => return :refused(refusal)
       error.Error(failure) => {

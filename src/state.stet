@@ -1,4 +1,4 @@
-// The saved table of sensors, and the one change that's made to it.
+// The saved table of sensors, and the changes that are made to it.
 import server/saved_state
 import server/store
 import ./clock { Reading }
@@ -7,7 +7,10 @@ import ./protocol { Name, Refusal, Request }
 
 const max_sensors = 1_000
 
-pub type State { sensors: store.Table<Name, Sensor> = store.Table(max_rows: max_sensors) }
+pub type State {
+  sensors: store.Table<Name, Sensor> = store.Table(max_rows: max_sensors),
+  pub readonly clock_offset: Duration = 0s,  // The slots' times are this far ahead of the date.
+}
 
 pub State is store.Tables
 
@@ -23,6 +26,11 @@ pub State is saved_state.Stored {
 
     tx.guard_rule("planned radio slots never overlap", slots_are_apart)
   }
+}
+
+// Two readings of the offset always differ a little, which isn't worth a write.
+pub fn State.note_clock_offset(edit self, offset: Duration) {
+  if (offset - @clock_offset).abs() > 100ms { @clock_offset = offset }
 }
 
 // Every sensor but the named one.
