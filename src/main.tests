@@ -44,8 +44,9 @@ fn are_apart(wake_times: [Int]) -> Bool {
 // The simulated disk takes 4 ms to save a plan.
 test "a sensor is told how many ticks to sleep, within what its timer holds" {
   with_server(() => {
-    expect send("a", request("a")) == "SLEEP boot=1 wakeup=0 ticks=599996\n"
-    expect send("b", request("b", max_ticks: 5_000)) == "SLEEP boot=1 wakeup=0 ticks=4996\n"
+    expect send("a", request("a")) == "SLEEP boot=1 wakeup=0 ticks=599996 lag_ms=4\n"
+    expect send("b", request("b", max_ticks: 5_000))
+      == "SLEEP boot=1 wakeup=0 ticks=4996 lag_ms=4\n"
   })
 }
 
@@ -147,6 +148,24 @@ test "whatever fails, a slot that a sensor was told of stays its own" {
 
     expect wake_time("a", request("a")) == a
     expect are_apart([a, wake_time("b again", request("b")), c])
+  })
+}
+
+test "a slow timer is given fewer ticks, once two sleeps have shown it" {
+  with_server(() => {
+    var reply = send("a", request("a", max_ticks: 8_000))
+    for wakeup in 1..=2 {
+      (ticks, lag_ms) = (number_in(reply, "ticks"), number_in(reply, "lag_ms"))
+      wait(Duration.from_ms(ticks * 5 / 4))
+      report = "slept={ticks} lag_ms={lag_ms} awake_ms=3"
+      reply = send("a", "{request("a", wakeup, max_ticks: 8_000)} {report}")
+    }
+
+    // A retry's count falls by four ticks for every five milliseconds.
+    wait(1s)
+    again = send("a", request("a", 2, max_ticks: 8_000))
+    waited_ms = number_in(again, "lag_ms") - number_in(reply, "lag_ms")
+    expect (number_in(reply, "ticks") - number_in(again, "ticks") - waited_ms * 4 / 5).abs() <= 1
   })
 }
 

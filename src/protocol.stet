@@ -13,6 +13,14 @@ pub fn RequestId.is_after(self, other: RequestId) -> Bool {
   @boot > other.boot or (@boot == other.boot and @wakeup > other.wakeup)
 }
 
+// Whether the sensor has slept just once since the other request, with no reboot.
+pub fn RequestId.is_next_after(self, other: RequestId) -> Bool {
+  @boot == other.boot and Int(@wakeup) == Int(other.wakeup) + 1
+}
+
+// The SLEEP reply that a sensor obeyed, and how long ago that sleep ended.
+pub data Slept { ticks: Ticks, lag_ms: u32, awake_ms: u32 }
+
 pub data Request {
   sensor: Name,
   bench: Name,
@@ -20,6 +28,7 @@ pub data Request {
   rating: Rating,
   battery: Percent,
   reading: i32,
+  slept: Slept? = none,
 }
 
 pub type Refusal =
@@ -30,7 +39,9 @@ pub type Refusal =
   | full                     // The server has no room for another sensor.
   | down                     // The server couldn't save the plan.
 
-pub type Answer = sleep(ticks: Ticks) | refused(Refusal)
+// `lag_ms` is the time since the request was first heard. The sensor sends it back, which tells the
+// server when the sleep began, whichever reply to a retried request got through.
+pub type Answer = sleep(ticks: Ticks, lag_ms: Int) | refused(Refusal)
 
 pub type ParseError = not_a_request | unknown_field | bad_field(Text)
 
@@ -65,6 +76,16 @@ fn Fields.number<T: Owned>(edit self, key: Str, narrow: fn(Int) -> T?) -> T fail
   @field(key, value => narrow(try value.to_int()))
 }
 
+// These three fields come together or not at all.
+fn Fields.slept(edit self) -> Slept? fails ParseError {
+  if not @values.has("slept") { return none }
+  Slept {
+    ticks: @number("slept", n => Ticks.of(n)),
+    lag_ms: @number("lag_ms", n => u32.of(n)),
+    awake_ms: @number("awake_ms", n => u32.of(n)),
+  }
+}
+
 pub fn parse(datagram: [u8]) -> Request fails ParseError {
   body = datagram.strip_prefix("WAKE ") else fail :not_a_request
   var fields = Fields(body.utf8_lossy())
@@ -81,6 +102,7 @@ pub fn parse(datagram: [u8]) -> Request fails ParseError {
     },
     battery: fields.number("battery", n => Percent.of(n)),
     reading: fields.number("reading", n => i32.of(n)),
+    slept: fields.slept(),
   }
 
   if not fields.values.is_empty() { fail :unknown_field }
@@ -92,7 +114,7 @@ pub fn parse(datagram: [u8]) -> Request fails ParseError {
 pub fn reply(id: RequestId, answer: Answer) -> Text {
   echo = "boot={id.boot} wakeup={id.wakeup}"
   match answer {
-    :sleep(ticks) => "SLEEP {echo} ticks={ticks}\n"
+    :sleep(ticks, lag_ms) => "SLEEP {echo} ticks={ticks} lag_ms={lag_ms}\n"
     :refused(refusal) => "REFUSED {echo} reason={reason(refusal)}\n"
   }
 }

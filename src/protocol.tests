@@ -39,6 +39,13 @@ test "a field that's missing or out of range is named" {
   }
 }
 
+test "a report of the last sleep has to be whole" {
+  expect parse("{sample} slept=900 lag_ms=4 awake_ms=250").slept
+    == Slept { ticks: 900, lag_ms: 4, awake_ms: 250 }
+  expect complaint_about("{sample} slept=900 lag_ms=4") == "BAD awake_ms\n"
+  expect complaint_about("{sample} lag_ms=4 awake_ms=250") == "BAD extra\n"
+}
+
 test "an unknown or repeated field is refused" {
   expect parse("{sample} {each("color=red", "boot=3", "boot")}") fails :unknown_field
 }

@@ -1,7 +1,7 @@
 // The saved table of sensors, and the changes that are made to it.
 import server/saved_state
 import server/store
-import ./clock { Reading }
+import ./clock { Instant }
 import ./planner { Sensor }
 import ./protocol { Name, Refusal, Request }
 
@@ -39,8 +39,9 @@ fn State.others(self, name: Name) -> List<Sensor> {
 }
 
 // Plans a sensor's next wakeup in place of its last one, and returns its row.
-pub fn State.wake(edit self, request: Request, now: Reading) -> Sensor fails Refusal {
-  if @sensors.get(request.sensor) is some(known) {
+pub fn State.wake(edit self, request: Request, now: Instant) -> Sensor fails Refusal {
+  row = @sensors.get(request.sensor)
+  if row is some(known) {
     if known.is_retried_by(request) { return known }
 
     // A late copy of an earlier request mustn't take the slot that the sensor is sleeping toward.
@@ -49,7 +50,7 @@ pub fn State.wake(edit self, request: Request, now: Reading) -> Sensor fails Ref
     fail :full
   }
 
-  sensor = planner.plan(request, @others(request.sensor), now)
+  sensor = planner.plan(request, row, @others(request.sensor), now)
   @sensors.put(request.sensor, sensor)
   sensor
 }

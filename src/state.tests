@@ -1,20 +1,10 @@
+import ./helpers { at, request_from }
 import ./radio { Slot }
 import ./timer { Rating }
 
-fn request_from(sensor: Name) -> Request {
-  Request {
-    sensor,
-    bench: "north",
-    id: protocol.RequestId { boot: 1, wakeup: 0 },
-    rating: Rating { tick_ns: 1_000_000, max_ticks: 4_000_000 },
-    battery: 90,
-    reading: 215,
-  }
-}
-
 test "the store refuses a slot that overlaps another, whatever planned it" {
   var before = State {}
-  first = before.wake(request_from("a"), 0)
+  first = before.wake(request_from("a"), at(0))
 
   gap = each(5_000, 5_001)
   var after = copy before, tx = saved_state.fake_tx("", Moment.epoch())
@@ -26,17 +16,17 @@ test "the store refuses a slot that overlaps another, whatever planned it" {
 test "a late copy of an earlier request changes nothing" {
   var state = State {}
   request = Request { ..request_from("a"), id: protocol.RequestId { boot: 4, wakeup: 4 } }
-  planned = state.wake(request, 0)
+  planned = state.wake(request, at(0))
 
   (boot, wakeup) = each((u32(4), u32(3)), (u32(3), u32(9)))
   earlier = Request { ..request, id: protocol.RequestId { boot, wakeup } }
-  expect state.wake(earlier, 1_000) fails :stale(4)
-  expect state.wake(request, 2_000) == planned
+  expect state.wake(earlier, at(1_000)) fails :stale(4)
+  expect state.wake(request, at(2_000)) == planned
 }
 
 test "the same id with a smaller timer isn't a retry" {
   var state = State {}
-  _ = state.wake(request_from("a"), 0)
+  _ = state.wake(request_from("a"), at(0))
   rating = Rating { tick_ns: 1_000_000, max_ticks: 4_000 }
-  expect state.wake(Request { ..request_from("a"), rating }, 0) fails :stale(1)
+  expect state.wake(Request { ..request_from("a"), rating }, at(0)) fails :stale(1)
 }

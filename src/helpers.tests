@@ -1,0 +1,17 @@
+import ./clock { Instant }
+import ./protocol { Name, Request, RequestId }
+import ./timer { Rating }
+
+pub fn at(ms: Int) -> Instant { Instant { run: 1, ms } }
+
+// A request from a sensor whose timer is meant to count milliseconds.
+pub fn request_from(sensor: Name, wakeup: u32 = 0) -> Request {
+  Request {
+    sensor,
+    bench: "north",
+    id: RequestId { boot: 1, wakeup },
+    rating: Rating { tick_ns: 1_000_000, max_ticks: 4_000_000 },
+    battery: 90,
+    reading: 215,
+  }
+}
