@@ -13,5 +13,6 @@ pub fn request_from(sensor: Name, wakeup: u32 = 0) -> Request {
     rating: Rating { tick_ns: 1_000_000, max_ticks: 4_000_000 },
     battery: 90,
     reading: 215,
+    step: 5,
   }
 }

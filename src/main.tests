@@ -21,7 +21,7 @@ fn send(client: Str, datagram: Str) -> Text {
 // A request from a sensor whose timer counts milliseconds.
 fn request(sensor: Str, wakeup: Int = 0, max_ticks: Int = 4_000_000) -> Text {
   "WAKE sensor={sensor} bench=north boot=1 wakeup={wakeup} tick_ns=1000000 max_ticks={max_ticks}"
-    + " battery=90 reading=215"
+    + " battery=90 reading=215 step=5"
 }
 
 fn number_in(reply: Str, key: Str) -> Int {
@@ -35,6 +35,13 @@ fn wake_time(client: Str, datagram: Str) -> Int {
   scenarios.now() - 3 + ticks  // `send` returns 3 ms after the reply.
 }
 
+// Sends a sensor's wakeups 0 to 6, after which it's given sleeps of ten minutes.
+fn settle(sensor: Str) {
+  for wakeup in 0..=6 {
+    expect send(sensor, request(sensor, wakeup)).starts_with("SLEEP ")
+  }
+}
+
 // These sensors' slots are 5 s and a tick long.
 fn are_apart(wake_times: [Int]) -> Bool {
   sorted = wake_times.sorted()
@@ -44,7 +51,8 @@ fn are_apart(wake_times: [Int]) -> Bool {
 // The simulated disk takes 4 ms to save a plan.
 test "a sensor is told how many ticks to sleep, within what its timer holds" {
   with_server(() => {
-    expect send("a", request("a")) == "SLEEP boot=1 wakeup=0 ticks=599996 lag_ms=4\n"
+    expect send("a", request("a")) == "SLEEP boot=1 wakeup=0 ticks=7996 lag_ms=4\n"
+    wait(1m)
     expect send("b", request("b", max_ticks: 5_000))
       == "SLEEP boot=1 wakeup=0 ticks=4996 lag_ms=4\n"
   })
@@ -87,7 +95,7 @@ test "the time that saving takes comes off the count" {
   with_server(() => {
     set_disk_fault(:slow(1s))
     asked_at = scenarios.now()
-    expect wake_time("a", request("a")) == asked_at + 600_000
+    expect wake_time("a", request("a")) == asked_at + 8_000
   })
 }
 
@@ -141,13 +149,14 @@ test "a sensor that has lost count of its boots is told how to go on" {
 // This runs many times, with a crash, a power loss or a bad disk at each write in turn.
 test "whatever fails, a slot that a sensor was told of stays its own" {
   with_server(() => {
-    a = wake_time("a", request("a"))
-    reply = simulate(() => send("b", request("b")))
-    c = wake_time("c", request("c"))
-    if reply.starts_with("SLEEP ") { expect stored_rows("sensors").size == 3 }
+    for sensor in ["a", "b", "c"] { settle(sensor) }
+    a = wake_time("a", request("a", 7))
+    reply = simulate(() => send("b", request("b", 7)))
+    c = wake_time("c", request("c", 7))
+    if reply.starts_with("SLEEP ") { expect send("late b", request("b", 6)).contains("=stale ") }
 
-    expect wake_time("a", request("a")) == a
-    expect are_apart([a, wake_time("b again", request("b")), c])
+    expect wake_time("a", request("a", 7)) == a
+    expect are_apart([a, wake_time("b again", request("b", 7)), c])
   })
 }
 

@@ -1,5 +1,6 @@
 // Decides what becomes of one sensor's request. Nothing here waits, or reads a clock.
 import ./clock { Instant }
+import ./pace { IntervalMs }
 import ./protocol { Answer, Name, Refusal, Request, RequestId }
 import ./radio { Slot, Window }
 import ./timer { Timer }
@@ -7,10 +8,16 @@ import ./timer { Timer }
 // However crowded the radio is, every sensor is heard from this often.
 const max_sleep_ms = 3_600_000
 
-const interval_ms = 600_000
-
 // A sensor's latest request, and the plan that was made for it.
-pub data Sensor { bench: Name, id: RequestId, heard: Instant, timer: Timer, slot: Slot }
+pub data Sensor {
+  bench: Name,
+  id: RequestId,
+  heard: Instant,
+  reading: i32,
+  timer: Timer,
+  interval_ms: IntervalMs,
+  slot: Slot,
+}
 
 // With a different timer it can't be the same request, and the slot may be out of that one's reach.
 pub fn Sensor.is_retried_by(self, request: Request) -> Bool {
@@ -20,22 +27,29 @@ pub fn Sensor.is_retried_by(self, request: Request) -> Bool {
 // Returns the sensor with its next wakeup planned.
 pub fn plan(request: Request, known: Sensor?, others: [Sensor], now: Instant) -> Sensor
     fails Refusal {
-  timer = if known is some(sensor) {
-    sensor.timer_after(request, now)
-  } else {
-    Timer(request.rating)
+  (timer, wanted_ms) = match known {
+    some(sensor) if sensor.timer.rating == request.rating =>
+      (sensor.timer_after(request, now), sensor.interval_after(request, now))
+    else => (Timer(request.rating), pace.first_interval_ms)
   }
 
   window = window_for(timer, now) else fail :short_timer
+  interval_ms = min(wanted_ms, timer.reach_ms())
   taken = others.map(other => other.slot)
   slot = radio.nearest_free(taken, timer.tick_ms(), window, now.ms + interval_ms) else fail :busy
-  Sensor { bench: request.bench, id: request.id, heard: now, timer, slot }
+  Sensor {
+    bench: request.bench,
+    id: request.id,
+    heard: now,
+    reading: request.reading,
+    timer,
+    interval_ms,
+    slot,
+  }
 }
 
 // Returns the sensor's timer, with whatever this request shows about its speed.
 fn Sensor.timer_after(self, request: Request, now: Instant) -> Timer {
-  if request.rating != @timer.rating { return Timer(request.rating) }
-
   var timer = @timer
   if request.id.is_next_after(@id)
       and request.slept is some(slept)
@@ -44,6 +58,14 @@ fn Sensor.timer_after(self, request: Request, now: Instant) -> Timer {
   }
 
   timer
+}
+
+fn Sensor.interval_after(self, request: Request, now: Instant) -> IntervalMs {
+  // Across a restart, the planned interval is the best guess at how long it's been. And requests
+  // that arrive together may be planned out of order.
+  over_ms = max(now.ms_since(@heard) else @interval_ms, 0)
+  change = pace.Change { amount: u32((Int(request.reading) - @reading).abs()), over_ms }
+  pace.next_interval(@interval_ms, change, request.step, request.battery)
 }
 
 // A new slot begins after the turn that's going on now, and is within the timer's reach.

@@ -46,3 +46,22 @@ test "what's been learned outlasts a reboot, but not a new timer" {
   rating = Rating { tick_ns: 2_000_000, max_ticks: 1_000_000 }
   expect plan(Request { ..rebooted, rating }, known, [], at(200_000)).timer == Timer(rating)
 }
+
+// Returns each sleep in seconds, for a lone sensor that wakes on time with these readings.
+fn sleeps_for(readings: [i32]) -> List<Int> {
+  var known: Sensor? = none, now = 0, sleeps = List<Int>()
+  for wakeup, reading in readings {
+    sensor = plan(Request { ..request_from("a", u32(wakeup)), reading }, known, [], at(now))
+    sleeps.push((sensor.slot.aim - now) / 1_000)
+    now = sensor.slot.aim
+    known = sensor
+  }
+
+  sleeps
+}
+
+test "a new sensor's sleeps grow, and shorten while its reading rises or falls" {
+  expect sleeps_for([0, 0, 0, 0, 0, 0, 0, 0, 25, 15, 15, 15])
+    == [8, 16, 32, 64, 128, 256, 512, 600, 120, 60, 120, 240]
+  expect sleeps_for([i32.min_value(), i32.max_value()]) == [8, 16]
+}

@@ -5,6 +5,7 @@ pub const max_datagram_size = 512
 
 pub type Name = Text where is_name(it)
 pub type Percent = Int where 0 <= it <= 100
+pub type Step = Int where 1 <= it <= 0x7fff_ffff  // A change in a reading that's worth a wakeup.
 
 // A sensor counts its boots, and its wakeups since the last boot.
 pub data RequestId { boot: u32, wakeup: u32 }
@@ -28,6 +29,7 @@ pub data Request {
   rating: Rating,
   battery: Percent,
   reading: i32,
+  step: Step,
   slept: Slept? = none,
 }
 
@@ -102,6 +104,7 @@ pub fn parse(datagram: [u8]) -> Request fails ParseError {
     },
     battery: fields.number("battery", n => Percent.of(n)),
     reading: fields.number("reading", n => i32.of(n)),
+    step: fields.number("step", n => Step.of(n)),
     slept: fields.slept(),
   }
 

@@ -1,5 +1,5 @@
 const sample = "WAKE sensor=basil bench=north boot=3 wakeup=7 tick_ns=30518 max_ticks=16777215"
-  + " battery=87 reading=-45"
+  + " battery=87 reading=-45 step=5"
 
 fn complaint_about(datagram: Str) -> Text? {
   _ = parse(datagram) catch e { return complaint(e) }
@@ -14,6 +14,7 @@ test "a request's fields come in any order, and it may end with a newline" {
     rating: Rating { tick_ns: 30_518, max_ticks: 16_777_215 },
     battery: 87,
     reading: -45,
+    step: 5,
   }
 
   expect parse(sample) == expected
@@ -32,6 +33,7 @@ test "a field that's missing or out of range is named" {
     ("max_ticks=16777215", "max_ticks=0"),
     ("battery=87", "battery=101"),
     ("battery=87", ""),
+    ("step=5", "step=0"),
     ("reading=-45", "reading=4.5"),
     ("reading=-45", "reading=99999999999999999999"),
   ] {
