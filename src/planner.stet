@@ -3,6 +3,7 @@ import ./clock { Instant }
 import ./pace { IntervalMs }
 import ./protocol { Answer, Name, Refusal, Request, RequestId }
 import ./radio { Slot, Window }
+import ./stagger { Rhythm }
 import ./timer { Timer }
 
 // However crowded the radio is, every sensor is heard from this often.
@@ -35,8 +36,10 @@ pub fn plan(request: Request, known: Sensor?, others: [Sensor], now: Instant) ->
 
   window = window_for(timer, now) else fail :short_timer
   interval_ms = min(wanted_ms, timer.reach_ms())
+  due = Rhythm { next: now.ms + interval_ms, interval_ms }
+  wanted = due.next + stagger.shift_ms(due, rhythms_on(request.bench, others, now), window.latest)
   taken = others.map(other => other.slot)
-  slot = radio.nearest_free(taken, timer.tick_ms(), window, now.ms + interval_ms) else fail :busy
+  slot = radio.nearest_free(taken, timer.tick_ms(), window, wanted) else fail :busy
   Sensor {
     bench: request.bench,
     id: request.id,
@@ -66,6 +69,13 @@ fn Sensor.interval_after(self, request: Request, now: Instant) -> IntervalMs {
   over_ms = max(now.ms_since(@heard) else @interval_ms, 0)
   change = pace.Change { amount: u32((Int(request.reading) - @reading).abs()), over_ms }
   pace.next_interval(@interval_ms, change, request.step, request.battery)
+}
+
+// A sensor that's a whole interval overdue isn't watching its bench any more.
+fn rhythms_on(bench: Name, sensors: [Sensor], now: Instant) -> List<Rhythm> {
+  sensors
+    .filter(sensor => sensor.bench == bench and now.ms <= sensor.slot.aim + sensor.interval_ms)
+    .map(sensor => Rhythm { next: sensor.slot.aim, interval_ms: sensor.interval_ms })
 }
 
 // A new slot begins after the turn that's going on now, and is within the timer's reach.

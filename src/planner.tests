@@ -65,3 +65,20 @@ test "a new sensor's sleeps grow, and shorten while its reading rises or falls" 
     == [8, 16, 32, 64, 128, 256, 512, 600, 120, 60, 120, 240]
   expect sleeps_for([i32.min_value(), i32.max_value()]) == [8, 16]
 }
+
+test "a wakeup is moved for a live sensor on the same bench, and for no other" {
+  known = Sensor { ..plan(request_from("a"), none, [], at(0)), interval_ms: 600_000 }
+  for (bench, aim, expected) in [
+    ("north", 1_500_000, 1_750_000),
+    ("south", 1_500_000, 1_600_000),
+    ("north", 300_000, 1_600_000),
+  ] {
+    other = Sensor {
+      ..known,
+      bench: Name.of(bench) else panic("a valid name"),
+      slot: Slot { aim, tick_ms: 1 },
+    }
+
+    expect plan(request_from("a", 1), known, [other], at(1_000_000)).slot.aim == expected
+  }
+}
