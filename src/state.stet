@@ -7,6 +7,9 @@ import ./protocol { Name, Refusal, Request }
 
 const max_sensors = 1_000
 
+// A sensor whose slot is this far from now can be forgotten, if its row is needed.
+const abandoned_after_ms = 24 * 3_600_000
+
 pub type State {
   sensors: store.Table<Name, Sensor> = store.Table(max_rows: max_sensors),
   pub readonly clock_offset: Duration = 0s,  // The slots' times are this far ahead of the date.
@@ -38,6 +41,13 @@ fn State.others(self, name: Name) -> List<Sensor> {
   @sensors.all().to_list().filter(row => row.0 != name).map(row => row.1)
 }
 
+// A slot can only be far in the future if the date was wrong when it was planned.
+fn State.most_abandoned(self, now: Instant) -> Name? {
+  rows = @sensors.all().to_list()
+  (name, sensor) = try rows.max_by(row => (row.1.slot.aim - now.ms).abs())
+  if (sensor.slot.aim - now.ms).abs() > abandoned_after_ms { name } else { none }
+}
+
 // Plans a sensor's next wakeup in place of its last one, and returns its row.
 pub fn State.wake(edit self, request: Request, now: Instant) -> Sensor fails Refusal {
   row = @sensors.get(request.sensor)
@@ -46,11 +56,13 @@ pub fn State.wake(edit self, request: Request, now: Instant) -> Sensor fails Ref
 
     // A late copy of an earlier request mustn't take the slot that the sensor is sleeping toward.
     if not request.id.is_after(known.id) { fail :stale(known.id.boot) }
-  } else if @sensors.size() >= max_sensors {
-    fail :full
   }
 
   sensor = planner.plan(request, row, @others(request.sensor), now)
+  if row is none and @sensors.size() >= max_sensors {
+    @sensors.remove(@most_abandoned(now) else fail :full)
+  }
+
   @sensors.put(request.sensor, sensor)
   sensor
 }

@@ -30,3 +30,17 @@ test "the same id with a smaller timer isn't a retry" {
   rating = Rating { tick_ns: 1_000_000, max_ticks: 4_000 }
   expect state.wake(Request { ..request_from("a"), rating }, at(0)) fails :stale(1)
 }
+
+test "a full table takes a new sensor only in place of one that's been gone for a day" {
+  var state = State {}
+  first = state.wake(request_from("first"), at(0))
+  for i in 1..max_sensors {
+    state.sensors.put("s{i}", Sensor { ..first, slot: Slot { aim: 8_000 + i * 6_000, tick_ms: 1 } })
+  }
+
+  day_later = first.slot.aim + 86_400_000
+  expect state.wake(request_from("new"), at(day_later)) fails :full
+  _ = state.wake(request_from("s5", 1), at(day_later))
+  _ = state.wake(request_from("new"), at(day_later + 1))
+  expect state.sensors.size() == max_sensors and not state.sensors.has("first")
+}
