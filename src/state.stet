@@ -11,11 +11,13 @@ const max_sensors = 1_000
 const abandoned_after_ms = 24 * 3_600_000
 
 pub type State {
-  sensors: store.Table<Name, Sensor> = store.Table(max_rows: max_sensors),
+  pub readonly sensors: store.Table<Name, Sensor> = store.Table(max_rows: max_sensors),
   pub readonly clock_offset: Duration = 0s,  // The slots' times are this far ahead of the date.
 }
 
 pub State is store.Tables
+
+pub fn State.new() -> State { State {} }
 
 pub const database = saved_state.Database<State>.new()
 
