@@ -1,7 +1,7 @@
 // The server's time, in milliseconds since 1970.
 
 // The first range is wider than a Moment's, and the second leaves room to plan ahead of it.
-type ClockMs = Int where -(1 << 50) <= it <= 1 << 50
+pub type ClockMs = Int where -(1 << 50) <= it <= 1 << 50
 pub type Millis = Int where -(1 << 51) <= it <= 1 << 51
 
 // A reading of the clock, and which run of the server made it.

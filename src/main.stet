@@ -1,6 +1,8 @@
 // sleep-planner --listen HOST:PORT [--data DIR]
 //
 // A UDP server that tells battery sensors how long to sleep. README.md has the protocol.
+must only panic explicitly
+
 import cli
 import net
 import serving

@@ -18,16 +18,44 @@ pub data Sensor {
   timer: Timer,
   interval_ms: IntervalMs,
   slot: Slot,
-}
+} where slot.tick_ms == timer.tick_ms()
 
 // With a different timer it can't be the same request, and the slot may be out of that one's reach.
 pub fn Sensor.is_retried_by(self, request: Request) -> Bool {
   request.id == @id and request.rating == @timer.rating
 }
 
+// Whether the sensor has rebooted, woken unheard or slept on a count of its own since this plan.
+pub spec fn Sensor.is_interrupted(self, request: Request) -> Bool {
+  request.id.boot != @id.boot or request.id.wakeup != @id.wakeup + 1 or request.slept is none
+}
+
+// A timer with a new rating starts from that rating.
+pub spec fn Sensor.has_learned_nothing_since(self, before: Sensor) -> Bool {
+  if @timer.rating == before.timer.rating {
+    @timer == before.timer
+  } else {
+    @timer.tick_ps == @timer.rating.tick_ns * 1_000
+  }
+}
+
 // Returns the sensor with its next wakeup planned.
 pub fn plan(request: Request, known: Sensor?, others: [Sensor], now: Instant) -> Sensor
     fails Refusal {
+  claim if succeeds {
+    every other in others { not result.slot.overlaps(other.slot) }
+  }
+
+  claim if succeeds {
+    result.id == request.id and result.timer.rating == request.rating
+  }
+
+  // A new plan can always be followed.
+  claim if succeeds { result.answer(now) is :sleep(_, _) }
+  claim if succeeds and known is some(sensor) and sensor.is_interrupted(request) {
+    result.has_learned_nothing_since(sensor)
+  }
+
   (timer, wanted_ms) = match known {
     some(sensor) if sensor.timer.rating == request.rating =>
       (sensor.timer_after(request, now), sensor.interval_after(request, now))
@@ -36,8 +64,8 @@ pub fn plan(request: Request, known: Sensor?, others: [Sensor], now: Instant) ->
 
   window = window_for(timer, now) else fail :short_timer
   interval_ms = min(wanted_ms, timer.reach_ms())
-  due = Rhythm { next: now.ms + interval_ms, interval_ms }
-  wanted = due.next + stagger.shift_ms(due, rhythms_on(request.bench, others, now), window.latest)
+  mates = rhythms_on(request.bench, others, now)
+  wanted = now.ms + interval_ms + stagger.shift_ms(now.ms, interval_ms, mates, window.latest)
   taken = others.map(other => other.slot)
   slot = radio.nearest_free(taken, timer.tick_ms(), window, wanted) else fail :busy
   Sensor {
@@ -88,6 +116,16 @@ fn window_for(timer: Timer, now: Instant) -> Window? {
 
 // Tells the sensor how to reach its slot, if it starts counting now.
 pub fn Sensor.answer(self, now: Instant) -> Answer {
+  claim if result is :sleep(ticks, _) { ticks <= @timer.rating.max_ticks }
+
+  // **On target.** At the speed that's been learned, the sensor could wake 2 s early or late, use
+  // the radio for 1 s, and still be inside its slot.
+  claim if result is :sleep(ticks, _) {
+    (@slot.start() + 2_000 - now.ms) * 1_000_000_000
+      <= ticks * @timer.tick_ps
+      <= (@slot.end() - 3_000 - now.ms) * 1_000_000_000
+  }
+
   ticks = @timer.count(@slot.aim - now.ms) else return :refused(:expired)
   :sleep(ticks, now.ms_since(@heard) else 0)  // A sleep that spans a restart is never measured.
 }

@@ -1,5 +1,5 @@
 // Spreads the wakeups of sensors on one bench, so that between them they watch it evenly.
-import ./clock { Millis }
+import ./clock { ClockMs, Millis }
 import ./pace { IntervalMs }
 
 // A wakeup may move by 32 steps either way, which is a quarter of its interval.
@@ -10,23 +10,24 @@ const steps_per_interval = 128
 pub data Rhythm { next: Millis, interval_ms: IntervalMs }
 
 // How far a time is from the nearest of these wakeups.
-fn Rhythm.distance(self, time: Int) -> Int {
+fn Rhythm.distance(self, time: Millis) -> Int {
   if time <= @next { return @next - time }
   since = (time - @next) % @interval_ms
   min(since, @interval_ms - since)
 }
 
-// Returns how much later than its own rhythm a sensor should wake, which may be negative. That's
-// the smallest move that gets it far enough from its bench mates, or else as far as it can get.
-pub fn shift_ms(own: Rhythm, mates: [Rhythm], latest: Millis) -> Int {
+// Returns how much later than an interval from now a sensor should wake, which may be negative.
+// That's the smallest move that gets it far enough from its bench mates, or else as far as it can
+// get.
+pub fn shift_ms(now: ClockMs, interval_ms: IntervalMs, mates: [Rhythm], latest: Millis) -> Int {
   // Asking for a little less than an even share lets the bench settle.
-  far_enough = own.interval_ms / (mates.size + 1) * 9 / 10
+  far_enough = interval_ms / (mates.size + 1) * 9 / 10
 
   var best_shift = 0, best_gap = -1
   for steps in 0..=max_steps {
-    size = own.interval_ms * steps / steps_per_interval
+    size = interval_ms * steps / steps_per_interval
     for shift in [size, -size] {
-      time = own.next + shift
+      time = now + interval_ms + shift
       if time > latest { continue }
       gap = mates.map(mate => mate.distance(time)).min() else far_enough
       if gap >= far_enough { return shift }

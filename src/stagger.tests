@@ -4,7 +4,7 @@ fn every_128s(next_second: Int) -> Rhythm {
 
 // Returns the shift in seconds, for a sensor that's due at 128 s.
 fn shift_among(mates: [Int], latest: Millis = 1_000_000) -> Int {
-  shift_ms(every_128s(128), mates.map(mate => every_128s(mate)), latest) / 1_000
+  shift_ms(0, 128_000, mates.map(mate => every_128s(mate)), latest) / 1_000
 }
 
 test "a sensor that's alone, or already between its mates, stays put" {

@@ -17,7 +17,11 @@ pub type State {
 
 pub State is store.Tables
 
-pub fn State.new() -> State { State {} }
+pub fn State.new() -> State {
+  claim result.slots_are_apart()
+
+  State {}
+}
 
 pub const database = saved_state.Database<State>.new()
 
@@ -38,8 +42,22 @@ pub fn State.note_clock_offset(edit self, offset: Duration) {
   if (offset - @clock_offset).abs() > 100ms { @clock_offset = offset }
 }
 
+spec fn State.slots_are_apart(self) -> Bool {
+  every a: Name {
+    every b: Name {
+      if a != b and @sensors.row(a) is some(first) and @sensors.row(b) is some(second) {
+        not first.slot.overlaps(second.slot)
+      }
+    }
+  }
+}
+
 // Every sensor but the named one.
 fn State.others(self, name: Name) -> List<Sensor> {
+  claim every other: Name {
+    if other != name and @sensors.row(other) is some(sensor) { result.has(sensor) }
+  }
+
   @sensors.all().to_list().filter(row => row.0 != name).map(row => row.1)
 }
 
@@ -52,6 +70,43 @@ fn State.most_abandoned(self, now: Instant) -> Name? {
 
 // Plans a sensor's next wakeup in place of its last one, and returns its row.
 pub fn State.wake(edit self, request: Request, now: Instant) -> Sensor fails Refusal {
+  spec old_row = old @sensors.row(request.sensor)
+
+  // **Slots.** No two overlap, and no other sensor's is moved.
+  claim if old @slots_are_apart() { @slots_are_apart() }
+  claim every name: Name {
+    if name != request.sensor and @sensors.row(name) is some(other) {
+      (old @sensors).row(name) == other
+    }
+  }
+
+  // What's returned is what's saved, and is for the timer that the request describes.
+  claim if succeeds {
+    @sensors.row(request.sensor) == result
+      and result.id == request.id
+      and result.timer.rating == request.rating
+  }
+
+  // **Retries.** A request that's sent again gets the plan that it got before. A late copy of an
+  // earlier one changes nothing, and nor does any other request that's refused.
+  claim if old_row is some(known)
+      and known.id == request.id
+      and known.timer.rating == request.rating {
+    succeeds and result == known
+  }
+
+  claim if old_row is some(known)
+      and (request.id.boot, request.id.wakeup) < (known.id.boot, known.id.wakeup) {
+    fails
+  }
+
+  claim if fails { identical(self, old self) }
+
+  // **Drift.** A missed wakeup or a reboot is never learned.
+  claim if succeeds and old_row is some(known) and known.is_interrupted(request) {
+    result.has_learned_nothing_since(known)
+  }
+
   row = @sensors.get(request.sensor)
   if row is some(known) {
     if known.is_retried_by(request) { return known }
@@ -61,6 +116,12 @@ pub fn State.wake(edit self, request: Request, now: Instant) -> Sensor fails Ref
   }
 
   sensor = planner.plan(request, row, @others(request.sensor), now)
+  prove every name: Name {
+    if name != request.sensor and @sensors.row(name) is some(other) {
+      not sensor.slot.overlaps(other.slot)
+    }
+  }
+
   if row is none and @sensors.size() >= max_sensors {
     @sensors.remove(@most_abandoned(now) else fail :full)
   }

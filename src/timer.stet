@@ -45,6 +45,16 @@ pub fn Timer.new(rating: Rating) -> Timer {
 // Learns from a sleep of `ticks` that took `ms`. A small difference moves the estimate halfway. A
 // large one may be a sensor that hung, so it only counts once the next measurement agrees.
 pub fn Timer.learn(edit self, ticks: Ticks, ms: Int) {
+  claim @rating == old @rating
+
+  // **Missed wakeups.** Even on a timer that runs 30% fast, sleeping twice over teaches nothing.
+  claim if ms * 1_000_000 * 100 >= 2 * ticks * @rating.tick_ns * 70 { self == old self }
+
+  // One odd sleep can't move a settled estimate by more than about 1%.
+  claim if old @unconfirmed_ps is none {
+    (@tick_ps - old @tick_ps).abs() * 100 <= old @tick_ps + 100
+  }
+
   measured = ms.mul_div(ps_per_ms, ticks, :floor) else return
   if not @rating.allows(measured) { return }
 
@@ -79,6 +89,11 @@ pub fn Timer.reach_ms(self) -> Int { Int(i128(@rating.max_ticks) * @tick_ps / ps
 // Returns the whole ticks in a length of time, or none if that's no tick or too many.
 pub fn Timer.count(self, ms: Int) -> Ticks? {
   claim if result is some(ticks) { ticks <= @rating.max_ticks }
+  claim if result is some(ticks) {
+    ticks * @tick_ps <= ms * 1_000_000_000 < (ticks + 1) * @tick_ps
+  }
+
+  claim if @tick_ms() <= ms <= @reach_ms() { result is not none }
 
   ticks = i128(ms) * ps_per_ms / @tick_ps
   if 1 <= ticks <= @rating.max_ticks { Int(ticks) } else { none }
