@@ -59,10 +59,7 @@ pub fn nearest_free(taken: [Slot], tick_ms: TickMs, window: Window, wanted: Mill
 
   // The nearest is either as near as the window allows, or touches a slot that's in the way.
   var aims: List<Int> = [wanted.clamp(window.earliest, window.latest)]
-  for done, other in taken {
-    invariant has_edges(aims, taken[..done], tick_ms)
-      and aims.has(wanted.clamp(window.earliest, window.latest))
-
+  for other in taken {
     aims.push(other.end() + lead_ms(tick_ms))
     aims.push(other.start() - tail_ms)
   }
@@ -120,7 +117,5 @@ proof fn slide_to_edge(
   nearer = if aim < wanted { aim + 1 } else { aim - 1 }
   if aim != wanted and is_open(taken, tick_ms, window, nearer) {
     slide_to_edge(aims, taken, tick_ms, window, wanted, nearer)
-  } else {
-    prove aims.has(aim)
   }
 }

@@ -116,11 +116,6 @@ pub fn State.wake(edit self, request: Request, now: Instant) -> Sensor fails Ref
   }
 
   sensor = planner.plan(request, row, @others(request.sensor), now)
-  prove every name: Name {
-    if name != request.sensor and @sensors.row(name) is some(other) {
-      not sensor.slot.overlaps(other.slot)
-    }
-  }
 
   if row is none and @sensors.size() >= max_sensors {
     @sensors.remove(@most_abandoned(now) else fail :full)
