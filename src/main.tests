@@ -178,6 +178,16 @@ test "a slow timer is given fewer ticks, once two sleeps have shown it" {
   })
 }
 
+test "each reading is logged, even if the request is refused" {
+  with_server(() => {
+    since = checkpoint()
+    for sensor in ["a", "b"] { _ = send(sensor, request(sensor, max_ticks: 5_000)) }
+    fields = "bench=north boot=1 wakeup=0 battery=90 reading=215"
+    expect since.was_logged("sensor=a {fields} drift_ppm=0 sleep=5s")
+    expect since.was_logged("sensor=b {fields} refused=busy")
+  })
+}
+
 test "a bad request is told why, but never in more bytes than it had" {
   with_server(() => {
     expect send("a", request("a").replace("=90", "=900")) == "BAD battery\n"

@@ -54,15 +54,27 @@ fn answer(request: Request, steady: SteadyClock) -> Answer {
     state.note_clock_offset(offset)
     state.wake(request, arrived)
   }) catch e {
-    match e {
-      Refusal(refusal) => return :refused(refusal)
+    refusal = match e {
+      Refusal(refusal) => refusal
       error.Error(failure) => {
         Log.line("can't save the plan for {request.sensor}: {failure}")
-        return :refused(:down)
+        Refusal.down
       }
     }
+
+    log_request(request, "refused={refusal}")
+    return :refused(refusal)
   }
+
+  sleep = Duration.from_ms(sensor.slot.aim - sensor.heard.ms)
+  log_request(request, "drift_ppm={sensor.timer.drift_ppm()} sleep={sleep}")
 
   // Saving takes time, and the sensor can't start counting until it has the reply.
   sensor.answer(steady.now())
+}
+
+fn log_request(request: Request, outcome: LogLine) {
+  Request { sensor, bench, id, battery, reading, .. } = request
+  sender: LogLine = "sensor={sensor} bench={bench} boot={id.boot} wakeup={id.wakeup}"
+  Log.line("{sender} battery={battery} reading={reading} {outcome}")
 }
