@@ -1,0 +1,83 @@
+// Checks the built server on real sockets and a real clock: a slow timer, a full radio, a kill and
+// a clean stop. It runs in an empty folder, with the program's path in PROGRAM and a free port in
+// PORT.
+import exec
+import net
+import settings
+import tasks
+
+fn start_server(port: net.Port) -> exec.Child {
+  program = Env.get("PROGRAM") else panic("PROGRAM isn't set")
+  command = exec.any_program(program, ["--listen", "127.0.0.1:{port}"])
+  :started(server) =
+    exec.start(command, exec.Start { output: :pipe }) else panic("the server didn't start")
+  if Exec.stream(server, :output)?.next() is none { panic("the server didn't listen") }
+  server
+}
+
+// `fields` has whatever differs between these sensors, whose timers are meant to count
+// milliseconds.
+fn ask(port: net.Port, fields: Str) -> Text {
+  :ok(socket) = Udp.connect("127.0.0.1", port) else panic("no socket")
+  _ = Udp.write(
+    socket,
+    "WAKE {fields} bench=north boot=1 tick_ns=1000000 battery=90 reading=215 step=5",
+  )
+  var reply = List<u8>()
+  received = tasks.limit_waits(20s, () => Udp.receive(socket, edit reply, 512))
+  if received is not :ok(_, _) { panic("no reply to {fields}") }
+  reply.utf8_lossy()
+}
+
+fn number_in(reply: Str, key: Str) -> Int {
+  value = reply.words().filter_map(word => word.strip_prefix("{key}=")).first()
+  value?.to_int() else panic("no {key} in {reply}")
+}
+
+// This timer runs 20% slow. Once that's learned, its third sleep, of 32 s, takes 26,667 ticks.
+fn check_slow_timer(port: net.Port) {
+  var report = ""
+  for wakeup in 0..3 {
+    reply = ask(port, "sensor=slow wakeup={wakeup} max_ticks=99999 {report}")
+    ticks = number_in(reply, "ticks")
+    if wakeup == 2 {
+      if (ticks - 26_667).abs() > 1_000 { panic("32 s should be about 26,667 ticks: {reply}") }
+      return
+    }
+
+    _ = tasks.sleep(Duration.from_ms(ticks * 6 / 5))
+    report = "slept={ticks} lag_ms={number_in(reply, "lag_ms")} awake_ms=0"
+  }
+}
+
+// An hour has room for about 720 slots, so the rest of 1,000 sensors are turned away.
+fn fill_radio(port: net.Port) {
+  replies =
+    tasks.map_index(1_000, max_tasks: 50, i => ask(port, "sensor=s{i} wakeup=0 max_ticks=4000000"))
+  planned = replies.count(reply => reply.starts_with("SLEEP "))
+  busy = replies.count(reply => reply.ends_with(" reason=busy\n"))
+  if planned < 700 or planned + busy != 1_000 or busy == 0 {
+    panic("{planned} planned, and {busy} busy")
+  }
+}
+
+fn wake_time(port: net.Port, fields: Str) -> MonotonicTime {
+  ticks = number_in(ask(port, fields), "ticks")
+  Clock.monotonic() + Duration.from_ms(ticks)
+}
+
+fn main() {
+  port = settings.port("PORT") else panic("PORT isn't set")
+  server = start_server(port)
+  check_slow_timer(port)
+  fill_radio(port)
+
+  // Slots are 5 s apart, so a second's difference can only be the same one.
+  retry = "sensor=s500 wakeup=0 max_ticks=4000000"
+  before = wake_time(port, retry)
+  _ = exec.stop(server, :kill, 10s)
+  restarted = start_server(port)
+  if (wake_time(port, retry) - before).abs() > 1s { panic("a retry's slot moved") }
+
+  if exec.stop(restarted, :term, 10s) is not :exited(0) { panic("the server didn't stop cleanly") }
+}
