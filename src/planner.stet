@@ -25,9 +25,14 @@ pub fn Sensor.is_retried_by(self, request: Request) -> Bool {
   request.id == @id and request.rating == @timer.rating
 }
 
-// Whether the sensor has rebooted, woken unheard or slept on a count of its own since this plan.
-pub spec fn Sensor.is_interrupted(self, request: Request) -> Bool {
-  request.id.boot != @id.boot or request.id.wakeup != @id.wakeup + 1 or request.slept is none
+// Whether the sensor has rebooted, woken unheard or slept on a count of its own since this plan, or
+// has slept twice as long as its count takes on a timer that's 30% fast.
+pub spec fn Sensor.is_interrupted(self, request: Request, now: Instant) -> Bool {
+  slept = request.slept else return true
+  asleep_ms = now.ms - @heard.ms - slept.lag_ms - slept.awake_ms
+  request.id.boot != @id.boot
+    or request.id.wakeup != @id.wakeup + 1
+    or asleep_ms * 1_000_000 * 100 >= 2 * slept.ticks * request.rating.tick_ns * 70
 }
 
 // A timer with a new rating starts from that rating.
@@ -52,7 +57,7 @@ pub fn plan(request: Request, known: Sensor?, others: [Sensor], now: Instant) ->
 
   // A new plan can always be followed.
   claim if succeeds { result.answer(now) is :sleep(_, _) }
-  claim if succeeds and known is some(sensor) and sensor.is_interrupted(request) {
+  claim if succeeds and known is some(sensor) and sensor.is_interrupted(request, now) {
     result.has_learned_nothing_since(sensor)
   }
 

@@ -80,6 +80,13 @@ pub fn State.wake(edit self, request: Request, now: Instant) -> Sensor fails Ref
     }
   }
 
+  // Nor is it given up, while it's within a day of now.
+  claim every name: Name {
+    if (old @sensors).row(name) is some(other) and (other.slot.aim - now.ms).abs() <= 86_400_000 {
+      @sensors.row(name) is not none
+    }
+  }
+
   // What's returned is what's saved, and is for the timer that the request describes.
   claim if succeeds {
     @sensors.row(request.sensor) == result
@@ -103,7 +110,7 @@ pub fn State.wake(edit self, request: Request, now: Instant) -> Sensor fails Ref
   claim if fails { identical(self, old self) }
 
   // **Drift.** A missed wakeup or a reboot is never learned.
-  claim if succeeds and old_row is some(known) and known.is_interrupted(request) {
+  claim if succeeds and old_row is some(known) and known.is_interrupted(request, now) {
     result.has_learned_nothing_since(known)
   }
 
