@@ -3,6 +3,7 @@
 ## Open questions
 - **Who may send a request?** The spec names no keys, so the server believes every datagram. Anyone who can reach the port can speak for any sensor. It should listen only on the greenhouse's own network.
 - **Should the readings be kept?** The spec only uses them to choose an interval. So the server saves each sensor's latest one, logs them all, and has no history to ask for.
+- **What if the date is wrong when the server starts?** A machine with no clock battery can come up with an old date, and the server can't tell. The saved slots are then off by that much until each sensor next reports, so real wakeups may collide for one round. Drift isn't affected.
 
 ## Rules that must always hold
 1. No two sensors are planned onto the radio at the same time.
@@ -10,3 +11,16 @@
 3. A sensor that sleeps for the count it was given wakes in its own slot, if its timer runs as it has been.
 4. A missed wakeup or a reboot is never learned as clock drift.
 5. A retried request keeps its original wakeup slot, even if the server has restarted since.
+
+## Other rules
+- A slot is 5 s and one tick long: a 1 s turn, 2 s on each side, and the tick that rounding can lose. So ten minutes have room for about 120 sensors, and with more than that, sleeps get longer.
+- A sensor holds one slot, which it gives up when its next request is planned. A refused request leaves the old slot in place.
+- A new sensor, or one that reports a different timer, starts with an interval of 8 s. An interval at most doubles from one wakeup to the next.
+- The interval aims at one wakeup for each `step` that the reading moves, between 1 and 10 minutes. At 20% battery or less, it's between 5 and 30 minutes. It's never more than the timer holds.
+- Staggering moves a wakeup by up to a quarter of its interval. A sensor that's a whole interval overdue no longer counts as covering its bench.
+- If the wanted time is taken, the sensor gets the nearest free slot, earlier or later, and never sleeps for more than an hour.
+- A measured speed within 2% of the estimate moves it halfway. One that's further off is learned only if the next agrees with it, and one that's over 30% from the timer's rating never is.
+- What's been learned outlasts a reboot of the sensor and a restart of the server. A sleep that spans either isn't measured.
+- With 1,000 sensors on record, a new one replaces the one whose slot is furthest from now, if that's over a day. Otherwise no sensor is forgotten.
+- A reply is never longer than its request, so a very short bad request gets none. Nor does a datagram that's too long or doesn't begin with `WAKE `.
+- A retry is logged again, with its original sleep. Log lines that aren't read in time are dropped.

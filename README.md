@@ -1,2 +1,65 @@
 # Sensor Sleep Planner
-A UDP server that tells battery sensors how long to sleep.
+A UDP server that tells battery sensors how long to sleep. A sensor wakes, sends its battery level and reading, and gets back a count in its own timer's ticks, aimed at a free radio slot. The server learns how fast each timer really runs, asks for readings sooner while they're changing, and staggers the sensors that share a bench.
+
+    stet build
+    tmp/main --listen 127.0.0.1:9000 --data data
+
+For real sensors, listen on the machine's address in the greenhouse network. There's no sign-in, so keep it off any other. The plan is saved in the data folder, and each request is logged to standard error with its reading.
+
+To play a sensor from another bash:
+
+    exec 3<> /dev/udp/127.0.0.1/9000
+    echo "WAKE sensor=basil bench=north boot=1 wakeup=0 tick_ns=30518 max_ticks=16777215 battery=87 reading=215 step=5" >&3
+    head -n 1 <&3
+
+The reply is about `SLEEP boot=1 wakeup=0 ticks=262107 lag_ms=1`, which is 8 seconds on a 32,768 Hz timer.
+
+## The protocol
+A request is one datagram of up to 512 bytes: `WAKE`, and then these fields as `key=value`, in any order. Numbers are decimal integers, and fit in 32 unsigned bits unless the table says otherwise.
+
+| Field | Meaning |
+|-|-|
+| `sensor`, `bench` | Names, of 1 to 32 letters, digits, `-` and `_` |
+| `boot` | A count that goes up at every reboot |
+| `wakeup` | A count that goes up at every wakeup, and may start again after a reboot. A retry repeats it |
+| `tick_ns` | How long a tick is meant to last, from 1,000 (1 µs) to 10,000,000,000 (10 s) |
+| `max_ticks` | The largest count that the timer holds |
+| `battery` | 0 to 100 percent |
+| `reading` | A signed 32-bit number in any unit, such as tenths of a degree |
+| `step` | The change in the reading that's worth a wakeup, from 1 to 2,147,483,647 |
+| `slept`, `lag_ms` | The `ticks` and `lag_ms` of the reply that it has just slept on |
+| `awake_ms` | The time since that sleep ended, brought up to date in each retry |
+
+Leave out the last three after a reboot, or a sleep that the server didn't give.
+
+| Reply | What the sensor does |
+|-|-|
+| `SLEEP boot=B wakeup=W ticks=N lag_ms=L` | Sleeps for N ticks, starting at once |
+| `REFUSED boot=B wakeup=W reason=R` | See below |
+| `BAD FIELD` | Needs mending. That field is missing or out of range. `BAD extra` means an unknown or repeated one |
+| Nothing | Retries after about 250 ms. After three tries it sleeps a minute or so, at random, by itself |
+
+A sensor ignores a reply whose `boot` and `wakeup` aren't its current ones.
+
+| Reason | Meaning | What the sensor does |
+|-|-|-|
+| `expired` | The slot for this request has passed | Asks again with the next `wakeup` |
+| `stale latest_boot=N` | It has used these counts or later ones before | Asks again with `boot` at N + 1. So a sensor with no flash can start from 0 each time |
+| `busy` | No slot is free within its timer's reach, or within an hour | Sleeps by itself |
+| `full`, `down` | The server has 1,000 other sensors, or can't save | Sleeps by itself |
+| `short_timer` | Its timer can't count 3 s and one more tick | Needs a slower tick, or a wider count in software |
+
+## What's proved
+These are about the planning code, from a parsed request to the numbers in its reply.
+- **Planned slots never overlap,** and planning for one sensor never moves another's, or drops one that's within a day of now. The store also checks for overlaps at every save. The search finds the free slot nearest to the time that it's asked for, whenever the allowed range has one.
+- **No count is more than the timer holds.** At the timer's learned speed, the count ends inside the sensor's slot, with 2 s to spare on each side of a 1 s turn.
+- **A missed wakeup or a reboot is never learned as drift.** That covers a new `boot`, a skipped `wakeup` and a sleep that the sensor chose. It also covers a sleep that lasts twice its count or more with no such sign, on any timer within 30% of its rating.
+- **A retry gets the plan that its request already has,** until the sensor sends a later request or is forgotten. A late copy of an earlier request changes no plan.
+
+## What's only tested
+- That the learned speed is close to the real one, so that sensors do wake in their slots. A simulated greenhouse runs 40 sensors that are up to 25% off, with lost datagrams, missed wakeups and reboots. A new timer can miss its first few slots, and so can one whose speed suddenly changes.
+- The choice of interval, the staggering on a bench, and that a new request is refused only for the reasons above.
+- Reading requests and writing replies, that a reply waits for its plan to be saved, and that slots outlast a crash, a power loss or a change of the machine's date.
+
+## The code
+In src/, **main** starts the server, **serve** handles datagrams and **protocol** reads and writes them. **state** has the saved table and recognizes retries. **planner** makes each plan from **timer** (drift and counts), **pace** (the interval), **stagger** (the bench) and **radio** (free slots), by the time in **clock**. NOTES.md has the numbers that they go by.
