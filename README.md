@@ -43,7 +43,7 @@ A sensor ignores a reply whose `boot` and `wakeup` aren't its current ones.
 
 | Reason | Meaning | What the sensor does |
 |-|-|-|
-| `expired` | The slot for this request has passed | Asks again with the next `wakeup` |
+| `expired` | Less than a tick is left before this request's wakeup. Or the server has restarted with an earlier date, which puts that wakeup beyond the timer's reach or over an hour away | Asks again with the next `wakeup` |
 | `stale latest_boot=N` | It has used these counts or later ones before | Asks again with `boot` at N + 1. So a sensor with no flash can start from 0 each time |
 | `busy` | No slot is free within its timer's reach, or within an hour | Sleeps by itself |
 | `full`, `down` | The server has 1,000 other sensors, or can't save | Sleeps by itself |

@@ -138,6 +138,19 @@ test "a retry isn't given a new slot once its own has passed" {
   })
 }
 
+test "a retry isn't sent to sleep for a day by a server that came up with yesterday's date" {
+  with_server(() => {
+    expect send("a", request("a", max_ticks: 100_000_000)).starts_with("SLEEP ")
+    power_loss()
+    move_clock(-24h)
+    start([])
+    expect send("a", request("a", max_ticks: 100_000_000))
+      == "REFUSED boot=1 wakeup=0 reason=expired\n"
+    expect send("a", request("a", 1, max_ticks: 100_000_000))
+      == "SLEEP boot=1 wakeup=1 ticks=15996 lag_ms=4\n"
+  })
+}
+
 test "a sensor that has lost count of its boots is told how to go on" {
   with_server(() => {
     expect send("a", request("a", 5)).starts_with("SLEEP ")

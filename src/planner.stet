@@ -131,6 +131,12 @@ pub fn Sensor.answer(self, now: Instant) -> Answer {
       <= (@slot.end() - 3_000 - now.ms) * 1_000_000_000
   }
 
-  ticks = @timer.count(@slot.aim - now.ms) else return :refused(:expired)
+  // Whatever the clock says, no count lasts more than an hour.
+  claim if result is :sleep(ticks, _) { ticks * @timer.tick_ps <= 3_600_000 * 1_000_000_000 }
+
+  // A slot can only be further off than that if the server has restarted with an earlier date.
+  left_ms = @slot.aim - now.ms
+  if left_ms > max_sleep_ms { return :refused(:expired) }
+  ticks = @timer.count(left_ms) else return :refused(:expired)
   :sleep(ticks, now.ms_since(@heard) else 0)  // A sleep that spans a restart is never measured.
 }
