@@ -1,5 +1,5 @@
 // Decides what becomes of one sensor's request. Nothing here waits, or reads a clock.
-import ./clock { Instant }
+import ./clock { Instant, Millis }
 import ./pace { IntervalMs }
 import ./protocol { Answer, Name, Refusal, Request, RequestId }
 import ./radio { Slot, Window }
@@ -44,12 +44,50 @@ pub spec fn Sensor.has_learned_nothing_since(self, before: Sensor) -> Bool {
   }
 }
 
+// The next three give README.md's and NOTES.md's numbers themselves, so that a slip in a constant
+// can't change the claims along with the code.
+
+// Whether the timer can't count 3 s and one more tick.
+pub spec fn is_too_short(timer: Timer) -> Bool {
+  timer.rating.max_ticks * timer.tick_ps < (3_000 + timer.tick_ms()) * 1_000_000_000
+}
+
+// Whether a new wakeup could be at `aim`: at least 3 s and a tick away, and within both the timer's
+// reach and an hour.
+pub spec fn is_in_reach(aim: Int, timer: Timer, now: Instant) -> Bool {
+  3_000 + timer.tick_ms() <= aim - now.ms <= 3_600_000
+    and (aim - now.ms) * 1_000_000_000 <= timer.rating.max_ticks * timer.tick_ps
+}
+
+// A slot runs from a tick and 2 s before its aim until 3 s after it.
+pub spec fn is_clear_of(aim: Int, timer: Timer, other: Slot) -> Bool {
+  aim + 3_000 <= other.aim - other.tick_ms - 2_000
+    or other.aim + 3_000 <= aim - timer.tick_ms() - 2_000
+}
+
+pub spec fn is_free(aim: Int, timer: Timer, others: [Sensor], now: Instant) -> Bool {
+  is_in_reach(aim, timer, now) and every other in others { is_clear_of(aim, timer, other.slot) }
+}
+
 // Returns the sensor with its next wakeup planned.
 pub fn plan(request: Request, known: Sensor?, others: [Sensor], now: Instant) -> Sensor
     fails Refusal {
+  spec its_timer = timer_for(request, known, now)
+
   claim if succeeds {
     every other in others { not result.slot.overlaps(other.slot) }
   }
+
+  // **Refusals.** A request is planned if, and only if, a slot is free within its timer's reach.
+  claim every aim: Millis {
+    if is_free(aim, its_timer, others, now) { succeeds }
+  }
+
+  claim if succeeds {
+    result.timer == its_timer and is_free(result.slot.aim, its_timer, others, now)
+  }
+
+  claim if is_too_short(its_timer) { fails :short_timer } else { succeeds or fails :busy }
 
   claim if succeeds {
     result.id == request.id and result.timer.rating == request.rating
@@ -61,14 +99,9 @@ pub fn plan(request: Request, known: Sensor?, others: [Sensor], now: Instant) ->
     result.has_learned_nothing_since(sensor)
   }
 
-  (timer, wanted_ms) = match known {
-    some(sensor) if sensor.timer.rating == request.rating =>
-      (sensor.timer_after(request, now), sensor.interval_after(request, now))
-    else => (Timer(request.rating), pace.first_interval_ms)
-  }
-
+  timer = timer_for(request, known, now)
   window = window_for(timer, now) else fail :short_timer
-  interval_ms = min(wanted_ms, timer.reach_ms())
+  interval_ms = min(interval_for(request, known, now), timer.reach_ms())
   mates = rhythms_on(request.bench, others, now)
   wanted = now.ms + interval_ms + stagger.shift_ms(now.ms, interval_ms, mates, window.latest)
   taken = others.map(other => other.slot)
@@ -85,23 +118,29 @@ pub fn plan(request: Request, known: Sensor?, others: [Sensor], now: Instant) ->
 }
 
 // Returns the sensor's timer, with whatever this request shows about its speed.
-fn Sensor.timer_after(self, request: Request, now: Instant) -> Timer {
-  var timer = @timer
-  if request.id.is_next_after(@id)
+pub fn timer_for(request: Request, known: Sensor?, now: Instant) -> Timer {
+  sensor = known else return Timer(request.rating)
+  if sensor.timer.rating != request.rating { return Timer(request.rating) }
+
+  var timer = sensor.timer
+  if request.id.is_next_after(sensor.id)
       and request.slept is some(slept)
-      and now.ms_since(@heard) is some(ms) {
+      and now.ms_since(sensor.heard) is some(ms) {
     timer.learn(slept.ticks, ms - slept.lag_ms - slept.awake_ms)
   }
 
   timer
 }
 
-fn Sensor.interval_after(self, request: Request, now: Instant) -> IntervalMs {
+fn interval_for(request: Request, known: Sensor?, now: Instant) -> IntervalMs {
+  sensor = known else return pace.first_interval_ms
+  if sensor.timer.rating != request.rating { return pace.first_interval_ms }
+
   // Across a restart, the planned interval is the best guess at how long it's been. And requests
   // that arrive together may be planned out of order.
-  over_ms = max(now.ms_since(@heard) else @interval_ms, 0)
-  change = pace.Change { amount: u32((Int(request.reading) - @reading).abs()), over_ms }
-  pace.next_interval(@interval_ms, change, request.step, request.battery)
+  over_ms = max(now.ms_since(sensor.heard) else sensor.interval_ms, 0)
+  change = pace.Change { amount: u32((Int(request.reading) - sensor.reading).abs()), over_ms }
+  pace.next_interval(sensor.interval_ms, change, request.step, request.battery)
 }
 
 // A sensor that's a whole interval overdue isn't watching its bench any more.

@@ -1,9 +1,10 @@
 // The saved table of sensors, and the changes that are made to it.
 import server/saved_state
 import server/store
-import ./clock { Instant }
+import ./clock { Instant, Millis }
 import ./planner { Sensor }
 import ./protocol { Name, Refusal, Request }
+import ./timer { Timer }
 
 const max_sensors = 1_000
 
@@ -52,10 +53,30 @@ spec fn State.slots_are_apart(self) -> Bool {
   }
 }
 
+// Whether the named sensor could wake at `aim`. Its own slot doesn't count against it.
+spec fn State.is_free_for(self, name: Name, timer: Timer, aim: Int, now: Instant) -> Bool {
+  planner.is_in_reach(aim, timer, now) and every other: Name {
+    if other != name and @sensors.row(other) is some(sensor) {
+      planner.is_clear_of(aim, timer, sensor.slot)
+    }
+  }
+}
+
+// Whether every sensor's slot is within a day of now.
+spec fn State.are_all_recent(self, now: Instant) -> Bool {
+  every name: Name {
+    if @sensors.row(name) is some(sensor) { (sensor.slot.aim - now.ms).abs() <= 86_400_000 }
+  }
+}
+
 // Every sensor but the named one.
 fn State.others(self, name: Name) -> List<Sensor> {
   claim every other: Name {
     if other != name and @sensors.row(other) is some(sensor) { result.has(sensor) }
+  }
+
+  claim every sensor in result {
+    any other: Name { other != name and @sensors.row(other) == sensor }
   }
 
   @sensors.all().to_list().filter(row => row.0 != name).map(row => row.1)
@@ -63,6 +84,11 @@ fn State.others(self, name: Name) -> List<Sensor> {
 
 // A slot can only be far in the future if the date was wrong when it was planned.
 fn State.most_abandoned(self, now: Instant) -> Name? {
+  claim if result is none { @are_all_recent(now) }
+  claim if result is some(name) {
+    @sensors.row(name) is some(sensor) and (sensor.slot.aim - now.ms).abs() > 86_400_000
+  }
+
   rows = @sensors.all().to_list()
   (name, sensor) = try rows.max_by(row => (row.1.slot.aim - now.ms).abs())
   if (sensor.slot.aim - now.ms).abs() > abandoned_after_ms { name } else { none }
@@ -71,6 +97,14 @@ fn State.most_abandoned(self, now: Instant) -> Name? {
 // Plans a sensor's next wakeup in place of its last one, and returns its row.
 pub fn State.wake(edit self, request: Request, now: Instant) -> Sensor fails Refusal {
   spec old_row = old @sensors.row(request.sensor)
+  spec its_timer = planner.timer_for(request, old_row, now)
+
+  // Every request from an unknown sensor is new.
+  spec is_new = if old_row is some(known) {
+    (request.id.boot, request.id.wakeup) > (known.id.boot, known.id.wakeup)
+  }
+
+  spec is_full = old_row is none and old @sensors.size() >= 1_000 and old @are_all_recent(now)
 
   // **Slots.** No two overlap, and no other sensor's is moved.
   claim if old @slots_are_apart() { @slots_are_apart() }
@@ -84,6 +118,37 @@ pub fn State.wake(edit self, request: Request, now: Instant) -> Sensor fails Ref
   claim every name: Name {
     if (old @sensors).row(name) is some(other) and (other.slot.aim - now.ms).abs() <= 86_400_000 {
       @sensors.row(name) is not none
+    }
+  }
+
+  // **Service.** A new request gets a slot whenever one is free, and the table has room.
+  claim every aim: Millis {
+    if is_new and not is_full and (old self).is_free_for(request.sensor, its_timer, aim, now) {
+      succeeds
+    }
+  }
+
+  // **Refusals.** Each has the reason that README.md gives.
+  claim succeeds or fails :stale(_) or fails :short_timer or fails :busy or fails :full
+  claim if fails :stale(boot) {
+    not is_new and old_row is some(known) and boot == known.id.boot
+  }
+
+  claim if fails and not is_new { fails :stale(_) }
+  claim (fails :short_timer) == (is_new and planner.is_too_short(its_timer))
+  claim if fails :full { is_full }
+  claim if fails :busy {
+    every aim: Millis {
+      not (old self).is_free_for(request.sensor, its_timer, aim, now)
+    }
+  }
+
+  // **Room.** The table stays within its limit, and forgets a sensor only to stay there.
+  claim if old @sensors.size() <= 1_000 { @sensors.size() <= 1_000 }
+  claim @sensors.size() >= old @sensors.size()
+  claim every name: Name {
+    if (old @sensors).row(name) is not none and @sensors.row(name) is none {
+      old_row is none and old @sensors.size() >= 1_000
     }
   }
 

@@ -31,6 +31,15 @@ test "the same id with a smaller timer isn't a retry" {
   expect state.wake(Request { ..request_from("a"), rating }, at(0)) fails :stale(1)
 }
 
+test "a slot stands in another sensor's way, but not in its own sensor's" {
+  // Any two slots within this timer's reach would overlap.
+  rating = Rating { tick_ns: 1_000_000, max_ticks: 5_000 }
+  var state = State {}
+  expect state.wake(Request { ..request_from("a"), rating }, at(0)).slot.aim == 5_000
+  expect state.wake(Request { ..request_from("b"), rating }, at(1)) fails :busy
+  expect state.wake(Request { ..request_from("a", 1), rating }, at(1)).slot.aim == 5_001
+}
+
 test "a full table takes a new sensor only in place of one that's been gone for a day" {
   var state = State {}
   first = state.wake(request_from("first"), at(0))
