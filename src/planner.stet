@@ -44,6 +44,14 @@ pub spec fn Sensor.has_learned_nothing_since(self, before: Sensor) -> Bool {
   }
 }
 
+// Whether the slot was within the timer's reach, and an hour, when the request was first heard.
+pub spec fn Sensor.can_reach_slot(self) -> Bool { is_in_reach(@slot.aim, @timer, @heard) }
+
+// Whether a whole tick is left before the planned wakeup.
+pub spec fn Sensor.has_a_tick_left(self, now: Instant) -> Bool {
+  (@slot.aim - now.ms) * 1_000_000_000 >= @timer.tick_ps
+}
+
 // The next three give README.md's and NOTES.md's numbers themselves, so that a slip in a constant
 // can't change the claims along with the code.
 
@@ -93,8 +101,10 @@ pub fn plan(request: Request, known: Sensor?, others: [Sensor], now: Instant) ->
     result.id == request.id and result.timer.rating == request.rating
   }
 
-  // A new plan can always be followed.
+  // A new plan can always be followed, now or in any retry while a whole tick is left.
   claim if succeeds { result.answer(now) is :sleep(_, _) }
+  claim if succeeds { result.heard == now and result.can_reach_slot() }
+
   claim if succeeds and known is some(sensor) and sensor.is_interrupted(request, now) {
     result.has_learned_nothing_since(sensor)
   }
@@ -169,6 +179,14 @@ pub fn Sensor.answer(self, now: Instant) -> Answer {
       <= ticks * @timer.tick_ps
       <= (@slot.end() - 3_000 - now.ms) * 1_000_000_000
   }
+
+  // **Retries.** There's a count for as long as a whole tick is left, unless the clock has gone
+  // back.
+  claim if @can_reach_slot() and now.ms >= @heard.ms {
+    (result is :sleep(_, _)) == @has_a_tick_left(now)
+  }
+
+  claim if result is :refused(reason) { reason == :expired }
 
   // Whatever the clock says, no count lasts more than an hour.
   claim if result is :sleep(ticks, _) { ticks * @timer.tick_ps <= 3_600_000 * 1_000_000_000 }

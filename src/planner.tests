@@ -82,3 +82,11 @@ test "a wakeup is moved for a live sensor on the same bench, and for no other" {
     expect plan(request_from("a", 1), known, [other], at(1_000_000)).slot.aim == expected
   }
 }
+
+test "a retry gets a count until less than a tick is left" {
+  rating = Rating { tick_ns: 8_000_000_000, max_ticks: 255 }
+  sensor = plan(Request { ..request_from("a"), rating }, none, [], at(0))
+  expect sensor.slot.aim == 11_000
+  expect sensor.answer(at(3_000)) == :sleep(1, 3_000)
+  expect sensor.answer(at(3_001)) == :refused(:expired)
+}

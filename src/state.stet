@@ -19,7 +19,7 @@ pub type State {
 pub State is store.Tables
 
 pub fn State.new() -> State {
-  claim result.slots_are_apart()
+  claim result.slots_are_apart() and result.slots_are_in_reach()
 
   State {}
 }
@@ -50,6 +50,12 @@ spec fn State.slots_are_apart(self) -> Bool {
         not first.slot.overlaps(second.slot)
       }
     }
+  }
+}
+
+spec fn State.slots_are_in_reach(self) -> Bool {
+  every name: Name {
+    if @sensors.row(name) is some(sensor) { sensor.can_reach_slot() }
   }
 }
 
@@ -164,7 +170,17 @@ pub fn State.wake(edit self, request: Request, now: Instant) -> Sensor fails Ref
   claim if old_row is some(known)
       and known.id == request.id
       and known.timer.rating == request.rating {
-    succeeds and result == known
+    succeeds and result == known and identical(self, old self)
+  }
+
+  // And it's given a count to that slot for as long as a whole tick is left.
+  claim if old @slots_are_in_reach() { @slots_are_in_reach() }
+  claim if old @slots_are_in_reach() and succeeds {
+    every later: Instant {
+      if later.ms >= result.heard.ms and result.has_a_tick_left(later) {
+        result.answer(later) is :sleep(_, _)
+      }
+    }
   }
 
   claim if old_row is some(known)
