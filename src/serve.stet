@@ -3,9 +3,11 @@ import error
 import net
 import tasks
 import server/rules
+import server/saved_state
 import ./clock { SteadyClock }
+import ./planner { Sensor }
 import ./protocol { Answer, Refusal, Request }
-import ./state { database }
+import ./state { State, database }
 
 // Past this many requests at once, the rest wait in the socket's buffer or are dropped.
 const max_open_requests = 256
@@ -33,6 +35,11 @@ fn receive(socket: net.Socket) -> tasks.Next<Datagram> {
 }
 
 fn respond(socket: net.Socket, datagram: Datagram, steady: SteadyClock) {
+  claim Udp.reply.calls.size <= 1
+  claim before Udp.reply(_, receiver, bytes) {
+    receiver == datagram.sender and bytes.size <= datagram.bytes.size
+  }
+
   reply = reply_to(datagram.bytes, steady) else return
 
   // A sender's address can be forged, so a longer reply would help to flood someone else.
@@ -48,6 +55,15 @@ fn reply_to(datagram: [u8], steady: SteadyClock) -> Text? {
 }
 
 fn answer(request: Request, steady: SteadyClock) -> Answer {
+  claim if result is :sleep(ticks, _) { ticks <= request.rating.max_ticks }
+
+  // A count is only given for a plan that the store has saved, and is the count for that plan.
+  claim if result is :sleep(_, _) {
+    any saved_state.Database<State>.change<Sensor>(_, _, _) returned saved {
+      saved.id == request.id and last SteadyClock.now returned now and result == saved.answer(now)
+    }
+  }
+
   arrived = steady.now()
   offset = steady.offset()
   sensor = database.change(rules.no_caller(), (state, _) => {

@@ -35,6 +35,12 @@ pub State is saved_state.Stored {
     })
 
     tx.guard_rule("planned radio slots never overlap", slots_are_apart)
+
+    // Any change that's added later has to prove these too.
+    if not tx.skips_proof {
+      proved require if before.slots_are_apart() { after.slots_are_apart() and slots_are_apart }
+      proved require if before.slots_are_in_reach() { after.slots_are_in_reach() }
+    }
   }
 }
 
