@@ -26,13 +26,20 @@ pub fn Sensor.is_retried_by(self, request: Request) -> Bool {
 }
 
 // Whether the sensor has rebooted, woken unheard or slept on a count of its own since this plan, or
-// has slept twice as long as its count takes on a timer that's 30% fast.
+// has slept twice as long as its count takes on a timer that's 30% fast, or the server has
+// restarted.
 pub spec fn Sensor.is_interrupted(self, request: Request, now: Instant) -> Bool {
   slept = request.slept else return true
   asleep_ms = now.ms - @heard.ms - slept.lag_ms - slept.awake_ms
   request.id.boot != @id.boot
     or request.id.wakeup != @id.wakeup + 1
+    or now.run != @heard.run
     or asleep_ms * 1_000_000 * 100 >= 2 * slept.ticks * request.rating.tick_ns * 70
+}
+
+// Whether this is the sensor's next wakeup, and neither it nor the server has restarted.
+pub spec fn Sensor.is_followed_by(self, request: Request, now: Instant) -> Bool {
+  request.id.boot == @id.boot and request.id.wakeup == @id.wakeup + 1 and now.run == @heard.run
 }
 
 // A timer with a new rating starts from that rating.
@@ -129,17 +136,31 @@ pub fn plan(request: Request, known: Sensor?, others: [Sensor], now: Instant) ->
 
 // Returns the sensor's timer, with whatever this request shows about its speed.
 pub fn timer_for(request: Request, known: Sensor?, now: Instant) -> Timer {
+  // A clean sleep is always learned from. It ran from the reply until the sensor woke, so it leaves
+  // out the retries at both ends.
+  claim if known is some(before) and before.timer.rating == request.rating {
+    if request.slept is some(slept) and before.is_followed_by(request, now) {
+      result == before.timer.after_sleep(
+        slept.ticks,
+        (now.ms - slept.awake_ms) - (before.heard.ms + slept.lag_ms),
+      )
+    } else {
+      result == before.timer
+    }
+  } else {
+    result.rating == request.rating and result.tick_ps == request.rating.tick_ns * 1_000
+  }
+
   sensor = known else return Timer(request.rating)
   if sensor.timer.rating != request.rating { return Timer(request.rating) }
 
-  var timer = sensor.timer
   if request.id.is_next_after(sensor.id)
       and request.slept is some(slept)
       and now.ms_since(sensor.heard) is some(ms) {
-    timer.learn(slept.ticks, ms - slept.lag_ms - slept.awake_ms)
+    return sensor.timer.after_sleep(slept.ticks, ms - slept.lag_ms - slept.awake_ms)
   }
 
-  timer
+  sensor.timer
 }
 
 fn interval_for(request: Request, known: Sensor?, now: Instant) -> IntervalMs {

@@ -196,7 +196,8 @@ pub fn State.wake(edit self, request: Request, now: Instant) -> Sensor fails Ref
 
   claim if fails { identical(self, old self) }
 
-  // **Drift.** A missed wakeup or a reboot is never learned.
+  // **Drift.** What a clean sleep shows is saved. A missed wakeup or a reboot is never learned.
+  claim if succeeds and is_new { result.timer == its_timer }
   claim if succeeds and old_row is some(known) and known.is_interrupted(request, now) {
     result.has_learned_nothing_since(known)
   }
