@@ -16,7 +16,7 @@
 - A slot is 5 s and one tick long: a 1 s turn, 2 s on each side, and the tick that rounding can lose. So ten minutes have room for about 120 sensors, and with more than that, sleeps get longer.
 - A sensor holds one slot, which it gives up when its next request is planned. A refused request leaves the old slot in place.
 - A new sensor, or one that reports a different timer, starts with an interval of 8 s. An interval at most doubles from one wakeup to the next.
-- The interval aims at one wakeup for each `step` that the reading moves, between 1 and 10 minutes. At 20% battery or less, it's between 5 and 30 minutes. It's never more than the timer holds.
+- The interval aims at one wakeup for each `step` that the reading moves, between 1 and 10 minutes. At 20% battery or less, it's between 5 and 30 minutes. It's under those only while it's doubling up to them, or if the timer holds no more.
 - Staggering moves a wakeup by up to a quarter of its interval. A sensor that's a whole interval overdue no longer counts as covering its bench.
 - If the wanted time is taken, the sensor gets the nearest free slot, earlier or later, and never sleeps for more than an hour.
 - A measured speed within 2% of the estimate moves it halfway. One that's further off is learned only if the next agrees with it, and one that's over 30% from the timer's rating never is.

@@ -1,7 +1,7 @@
 // Decides what becomes of one sensor's request. Nothing here waits, or reads a clock.
 import ./clock { Instant, Millis }
 import ./pace { IntervalMs }
-import ./protocol { Answer, Name, Refusal, Request, RequestId }
+import ./protocol { Answer, Name, Percent, Refusal, Request, RequestId }
 import ./radio { Slot, Window }
 import ./stagger { Rhythm }
 import ./timer { Timer }
@@ -48,6 +48,17 @@ pub spec fn Sensor.has_learned_nothing_since(self, before: Sensor) -> Bool {
     @timer == before.timer
   } else {
     @timer.tick_ps == @timer.rating.tick_ns * 1_000
+  }
+}
+
+// Whether this plan's interval is within NOTES.md's bounds, given the plan before it.
+pub spec fn Sensor.is_paced_after(self, known: Sensor?, battery: Percent) -> Bool {
+  reach_ms = @timer.reach_ms()
+  if known is some(before) and before.timer.rating == @timer.rating {
+    limit = min(2 * before.interval_ms, reach_ms)
+    min(pace.floor_ms(battery), limit) <= @interval_ms <= min(pace.ceiling_ms(battery), limit)
+  } else {
+    @interval_ms == min(8_000, reach_ms)
   }
 }
 
@@ -116,6 +127,13 @@ pub fn plan(request: Request, known: Sensor?, others: [Sensor], now: Instant) ->
     result.has_learned_nothing_since(sensor)
   }
 
+  // **Intervals.** The next request is compared with this one's reading.
+  claim if succeeds { result.is_paced_after(known, request.battery) }
+  claim if succeeds {
+    result.interval_ms == min(interval_for(request, known, now), its_timer.reach_ms())
+      and result.reading == request.reading
+  }
+
   timer = timer_for(request, known, now)
   window = window_for(timer, now) else fail :short_timer
   interval_ms = min(interval_for(request, known, now), timer.reach_ms())
@@ -163,7 +181,18 @@ pub fn timer_for(request: Request, known: Sensor?, now: Instant) -> Timer {
   sensor.timer
 }
 
-fn interval_for(request: Request, known: Sensor?, now: Instant) -> IntervalMs {
+pub fn interval_for(request: Request, known: Sensor?, now: Instant) -> IntervalMs {
+  // It goes by how far the reading has moved, up or down, since the sensor was last heard.
+  claim every change: pace.Change {
+    if known is some(before)
+        and before.timer.rating == request.rating
+        and before.heard.run == now.run
+        and change.amount == (Int(request.reading) - before.reading).abs()
+        and change.over_ms == now.ms - before.heard.ms {
+      result == pace.next_interval(before.interval_ms, change, request.step, request.battery)
+    }
+  }
+
   sensor = known else return pace.first_interval_ms
   if sensor.timer.rating != request.rating { return pace.first_interval_ms }
 

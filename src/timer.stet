@@ -164,7 +164,11 @@ pub fn Timer.tick_ms(self) -> TickMs {
 }
 
 // The longest time that the timer can count.
-pub fn Timer.reach_ms(self) -> Int { Int(i128(@rating.max_ticks) * @tick_ps / ps_per_ms) }
+pub fn Timer.reach_ms(self) -> Int {
+  claim result * 1_000_000_000 <= @rating.max_ticks * @tick_ps < (result + 1) * 1_000_000_000
+
+  Int(i128(@rating.max_ticks) * @tick_ps / ps_per_ms)
+}
 
 // Returns the whole ticks in a length of time, or none if that's no tick or too many.
 pub fn Timer.count(self, ms: Int) -> Ticks? {
