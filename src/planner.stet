@@ -95,6 +95,13 @@ pub spec fn is_free(aim: Int, timer: Timer, others: [Sensor], now: Instant) -> B
   is_in_reach(aim, timer, now) and every other in others { is_clear_of(aim, timer, other.slot) }
 }
 
+// Whether no free slot is nearer to `target` than this sensor's is.
+pub spec fn Sensor.is_nearest_to(self, target: Int, others: [Sensor]) -> Bool {
+  every aim: Millis {
+    if is_free(aim, @timer, others, @heard) { (@slot.aim - target).abs() <= (aim - target).abs() }
+  }
+}
+
 // Returns the sensor with its next wakeup planned.
 pub fn plan(request: Request, known: Sensor?, others: [Sensor], now: Instant) -> Sensor
     fails Refusal {
@@ -132,6 +139,19 @@ pub fn plan(request: Request, known: Sensor?, others: [Sensor], now: Instant) ->
   claim if succeeds {
     result.interval_ms == min(interval_for(request, known, now), its_timer.reach_ms())
       and result.reading == request.reading
+  }
+
+  // **Staggering.** The slot is the free one nearest to a time that's within a quarter of an
+  // interval of when the sensor is due. With nobody else on its bench, that's just when it's due.
+  claim if succeeds {
+    any target: Millis {
+      (target - now.ms - result.interval_ms).abs() * 4 <= result.interval_ms
+        and result.is_nearest_to(target, others)
+    }
+  }
+
+  claim if succeeds and every other in others { other.bench != request.bench } {
+    result.is_nearest_to(now.ms + result.interval_ms, others)
   }
 
   timer = timer_for(request, known, now)

@@ -23,3 +23,11 @@ test "it moves by a quarter of its interval at most, and never past its timer's 
   expect shift_among([128]) == 32
   expect shift_among([128], latest: 128_000) == -32
 }
+
+test "a mate with a shorter or a longer interval is avoided by its own rhythm" {
+  // This one wakes at 88 s, 128 s and 168 s, so 20 s from it is as far as there is.
+  expect shift_ms(0, 128_000, [Rhythm { next: 8_000, interval_ms: 40_000 }], 1_000_000) == 20_000
+
+  // This one won't wake again until 520 s.
+  expect shift_ms(0, 128_000, [Rhythm { next: 8_000, interval_ms: 512_000 }], 1_000_000) == 0
+}
