@@ -1,14 +1,16 @@
 // Runs whole greenhouses against the planner. The devices follow README.md, and know nothing of the
 // server but its replies.
 import random
-import ./helpers { at, request_from }
-import ./protocol { Answer, Name, Request, RequestId, Slept }
+import ./clock { Instant }
+import ./helpers { request_from }
+import ./protocol { Answer, Name, Percent, Request, RequestId, Slept }
 import ./state { State }
 import ./timer { Rating }
 import ./radio
 
 const hour_ms = 3_600_000
 const retry_ms = 250
+const outage_ms = 20_000
 
 const ratings = [
   Rating { tick_ns: 1_000, max_ticks: 0xffff_ffff },  // microseconds
@@ -17,34 +19,56 @@ const ratings = [
   Rating { tick_ns: 8_000_000_000, max_ticks: 255 },  // and its longest
 ]
 
+// How a device changes over the day. By default it doesn't.
+data Trends {
+  warming: Int = 0,       // How far its reading rises in the sun.
+  slowing_ppm: Int = 0,   // How much its timer slows down in the sun.
+  battery: Percent = 90,  // What its battery starts with.
+  drain_per_hour: Int = 0,
+}
+
+// The sun comes out over the fifth hour, and goes in over the sixth. Returns that much of `peak`.
+fn in_sun(peak: Int, time: Int) -> Int {
+  peak * max(hour_ms - (time - 5 * hour_ms).abs(), 0) / hour_ms
+}
+
 data Device {
   request: Request,
   drift_ppm: Int,
+  trends: Trends,
   wakes_at: Int,
   // The slot that it's sleeping toward. Only the test's checks look at this.
   slot: radio.Slot? = none,
 }
 
 fn Device.sleep_ms(self, ticks: Int) -> Int {
-  Int(i128(ticks) * @request.rating.tick_ns * (1_000_000 + @drift_ppm) / 1_000_000_000_000)
+  drift_ppm = @drift_ppm + in_sun(@trends.slowing_ppm, @wakes_at)
+  Int(i128(ticks) * @request.rating.tick_ns * (1_000_000 + drift_ppm) / 1_000_000_000_000)
+}
+
+fn Device.measure(edit self) {
+  @request.reading = i32(215 + in_sun(@trends.warming, @wakes_at))
+  @request.battery = @trends.battery - @trends.drain_per_hour * @wakes_at / hour_ms
 }
 
 data Wakeup { device: Size, time: Int, was_planned: Bool, is_in_slot: Bool }
 
 type Greenhouse {
   devices: List<Device> = [],
-  mishap_percent: Int,  // The chance of each lost datagram, missed wakeup and reboot.
+  mishap_percent: Int,       // The chance of each lost datagram, missed wakeup and reboot.
+  restarts: List<Int> = [],  // When the server goes down, for `outage_ms` each time.
   rng: random.Rng,
   state: State = State(),
   wakeups: List<Wakeup> = [],
 }
 
 // The devices are all switched on within a second.
-fn Greenhouse.add(edit self, bench: Str, rating: Rating) {
+fn Greenhouse.add(edit self, bench: Str, rating: Rating, trends: Trends = Trends {}) {
   request = Request { ..request_from(name("s{@devices.size}")), bench: name(bench), rating }
   @devices.push(Device {
     request,
     drift_ppm: @rng.below(500_001) - 250_000,
+    trends,
     wakes_at: @rng.below(1_000),
   })
 }
@@ -53,27 +77,33 @@ fn name(text: Str) -> Name { Name.of(text) else panic("a valid name") }
 
 fn Greenhouse.has_mishap(edit self) -> Bool { @rng.below(100) < @mishap_percent }
 
+// Returns the server's clock, or none while it's down.
+fn Greenhouse.server_time(self, ms: Int) -> Instant? {
+  if @restarts.any(down => down <= ms < down + outage_ms) { return none }
+  Instant { run: @restarts.count(down => down <= ms), ms }
+}
+
 // Tries three times. Returns the count, the lag and the time when they arrived.
 fn Greenhouse.ask(edit self, edit device: Device) -> (Int, Int, Int)? {
   for attempt in 0..3 {
     if @has_mishap() { continue }
     awake_ms = attempt * retry_ms
-    now = device.wakes_at + awake_ms + @rng.below(20)
+    now = @server_time(device.wakes_at + awake_ms + @rng.below(20)) else continue
     request = Request {
       ..device.request,
       slept: device.request.slept.map(slept => Slept { ..slept, awake_ms: u32(awake_ms) }),
     }
 
-    sensor = @state.wake(request, at(now)) catch refusal {
+    sensor = @state.wake(request, now) catch refusal {
       expect refusal == :busy
       return none
     }
 
     if device.slot is some(earlier) { expect sensor.slot == earlier }
     device.slot = sensor.slot
-    :sleep(ticks, lag_ms) = sensor.answer(at(now)) else panic("a slot is out of reach")
+    :sleep(ticks, lag_ms) = sensor.answer(now) else panic("a slot is out of reach")
     expect ticks <= request.rating.max_ticks
-    if not @has_mishap() { return (ticks, lag_ms, now + @rng.below(20)) }
+    if not @has_mishap() { return (ticks, lag_ms, now.ms + @rng.below(20)) }
   }
 
   none
@@ -87,6 +117,7 @@ fn Greenhouse.wake(edit self, index: Size) {
   @wakeups.push(Wakeup { device: index, time, was_planned: device.slot is not none, is_in_slot })
   device.slot = none
 
+  device.measure()
   reply = @ask(edit device)
   device.request.id.wakeup += 1
   device.request.slept = none
@@ -130,19 +161,71 @@ fn gaps(wakeups: [Wakeup]) -> List<Int> {
   List.filled_by(wakeups.size - 1, i => wakeups[i + 1].time - wakeups[i].time)
 }
 
+fn Greenhouse.expect_orderly(self) {
+  planned = @wakeups.filter(wakeup => wakeup.was_planned)
+  expect planned.size > @devices.size * 25
+  expect planned.all(wakeup => wakeup.is_in_slot)
+  expect gaps(planned).all(gap => gap >= radio.turn_ms)
+  for device in @devices {
+    known = @state.sensors.get(device.request.sensor) else panic("it was heard")
+    expect (known.timer.drift_ppm() - device.drift_ppm).abs() < 500
+  }
+}
+
 test "despite lost datagrams, missed wakeups and reboots, poor clocks keep to their own slots" {
   var greenhouse = Greenhouse { mishap_percent: each(0, 5), rng: random.new(each(1, 2, 3)) }
   for i in 0..40 { greenhouse.add("bench{i % 7}", ratings[i % ratings.size]) }
   greenhouse.watch()
+  greenhouse.expect_orderly()
+}
 
-  planned = greenhouse.wakeups.filter(wakeup => wakeup.was_planned)
-  expect planned.size > 40 * 25
-  expect planned.all(wakeup => wakeup.is_in_slot)
-  expect gaps(planned).all(gap => gap >= radio.turn_ms)
-  for device in greenhouse.devices {
-    known = greenhouse.state.sensors.get(device.request.sensor) else panic("it was heard")
-    expect (known.timer.drift_ppm() - device.drift_ppm).abs() < 500
+test "they keep to them as readings, batteries and timers change, and the server restarts" {
+  var greenhouse = Greenhouse {
+    mishap_percent: each(0, 5),
+    restarts: List.filled_by(7, hour => hour * hour_ms + hour_ms / 2),
+    rng: random.new(each(1, 2, 3)),
   }
+
+  for i in 0..24 {
+    trends = Trends {
+      warming: i % 5 * 100 - 100,
+      slowing_ppm: if i % 2 == 0 { 700 } else { -700 },
+      battery: if i % 3 == 0 { 40 } else { 90 },
+      drain_per_hour: 4,
+    }
+
+    greenhouse.add("bench{i % 7}", ratings[i % ratings.size], trends)
+  }
+
+  greenhouse.watch()
+  greenhouse.expect_orderly()
+}
+
+// Returns each sleep, to the nearest second, that a lone device had between these minutes.
+fn Greenhouse.sleeps_between(self, from: Int, to: Int) -> Set<Int> {
+  wakeups = @wakeups.filter(wakeup => from * 60_000 <= wakeup.time <= to * 60_000)
+  Set.of(gaps(wakeups).map(gap => (gap + 500) / 1_000))
+}
+
+test "a sensor wakes once a step while the sun moves its reading, unless its battery is low" {
+  // The reading moves a step in 120 s. It's a whole number, so its 5 can be seen as 4 or 6.
+  (battery, calm, shortest, longest) = each((90, 600, 100, 150), (20, 1_800, 300, 300))
+  var greenhouse = Greenhouse { mishap_percent: 0, rng: random.new(each(1, 2, 3)) }
+  greenhouse.add("north", ratings[0], Trends { warming: each(150, -150), battery })
+  greenhouse.watch()
+
+  expect greenhouse.sleeps_between(120, 240) == Set.of([calm])
+  expect greenhouse.sleeps_between(310, 360).all(sleep => shortest <= sleep <= longest)
+  expect greenhouse.sleeps_between(400, 480) == Set.of([calm])
+}
+
+test "a sensor's sleeps lengthen when its battery runs down to 20%" {
+  var greenhouse = Greenhouse { mishap_percent: 0, rng: random.new(each(1, 2, 3)) }
+  greenhouse.add("north", ratings[0], Trends { battery: 30, drain_per_hour: 2 })
+  greenhouse.watch()
+
+  expect greenhouse.sleeps_between(120, 300) == Set.of([600])
+  expect greenhouse.sleeps_between(330, 480) == Set.of([1_800])
 }
 
 test "sensors that are switched on together spread out evenly over their bench's interval" {
@@ -155,4 +238,42 @@ test "sensors that are switched on together spread out evenly over their bench's
   on_bench = greenhouse.wakeups.filter(wakeup => wakeup.device % 2 == 0)
   expect (on_bench.size - 36 * count).abs() <= count
   expect gaps(on_bench).all(gap => even_gap * 3 / 4 <= gap <= even_gap * 7 / 4)
+}
+
+// The timer's reach and the battery that give a device an interval of about 2, 7, 10 or 30 minutes.
+table Mate | reach_seconds: Int | battery: Percent {
+  quick    | 120                | 90
+  narrow   | 420                | 90
+  plain    | 4_000              | 90
+  weak     | 4_000              | 10
+}
+
+const mixed_benches: List<List<Mate>> = [
+  [:plain, :weak],
+  [:plain, :narrow],
+  [:plain, :quick],
+  [:plain, :plain, :quick],
+  [:plain, :quick, :weak],
+  [:plain, :plain, :weak, :weak],
+  [:plain, :plain, :narrow, :narrow],
+]
+
+test "bench mates with different intervals keep apart, and each keeps to its own pace" {
+  mates = mixed_benches[each(0..mixed_benches.size)]
+  var greenhouse = Greenhouse { mishap_percent: 0, rng: random.new(each(1, 2, 3)) }
+  for mate in mates {
+    rating = Rating { tick_ns: 1_000_000, max_ticks: mate.reach_seconds * 1_000 }
+    greenhouse.add("north", rating, Trends { battery: mate.battery })
+  }
+
+  greenhouse.watch()
+
+  intervals = greenhouse.state.sensors.all().to_list().map(row => row.1.interval_ms)
+  even_gap = (intervals.min() else panic("they were heard")) / mates.size
+  expect gaps(greenhouse.wakeups).all(gap => gap >= even_gap / 3)
+  for index, interval_ms in intervals {
+    // A second allows for the radio's delays, and for rounding.
+    sleeps = gaps(greenhouse.wakeups.filter(wakeup => wakeup.device == index))
+    expect sleeps.all(sleep => (sleep - interval_ms).abs() <= interval_ms / 4 + 1_000)
+  }
 }
