@@ -36,7 +36,7 @@ Leave out the last three after a reboot, or a sleep that the server didn't give.
 |-|-|
 | `SLEEP boot=B wakeup=W ticks=N lag_ms=L` | Sleeps for N ticks, starting at once |
 | `REFUSED boot=B wakeup=W reason=R` | See below |
-| `BAD FIELD` | Needs mending. That field is missing or out of range. `BAD extra` means an unknown or repeated one |
+| `BAD FIELD` | Needs mending. That field is missing or out of range. `BAD extra` means an unknown or repeated one, or `lag_ms` or `awake_ms` without `slept` |
 | Nothing | Retries after about 250 ms. After three tries it sleeps a minute or so, at random, by itself |
 
 A sensor ignores a reply whose `boot` and `wakeup` aren't its current ones.

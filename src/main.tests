@@ -210,6 +210,20 @@ test "a bad request is told why, but never in more bytes than it had" {
   })
 }
 
+test "a request may have 512 bytes, and one with 513 isn't answered or planned" {
+  with_server(() => {
+    expect send("a", request("a", 1).pad_end(513)) == ""
+    expect send("a", request("a").pad_end(512)).starts_with("SLEEP boot=1 wakeup=0 ")
+  })
+}
+
+test "a complaint is sent if it's exactly as long as the request" {
+  with_server(() => {
+    expect send("a", "WAKE xxxx") == ""
+    expect send("a", "WAKE xxxxx") == "BAD extra\n"
+  })
+}
+
 test "a sensor is refused while its plan can't be saved" {
   with_server(() => {
     expect send("a", request("a")).starts_with("SLEEP ")

@@ -1,6 +1,6 @@
-// Checks the built server on real sockets and a real clock: a slow timer, a full radio, a kill and
-// a clean stop. It runs in an empty folder, with the program's path in PROGRAM and a free port in
-// PORT.
+// Checks the built server on real sockets and a real clock: the longest datagram, a slow timer, a
+// full radio, a kill and a clean stop. It runs in an empty folder, with the program's path in
+// PROGRAM and a free port in PORT.
 import exec
 import net
 import settings
@@ -15,23 +15,36 @@ fn start_server(port: net.Port) -> exec.Child {
   server
 }
 
+fn exchange(port: net.Port, datagram: Str, patience: Duration = 20s) -> Text? {
+  :ok(socket) = Udp.connect("127.0.0.1", port) else panic("no socket")
+  _ = Udp.write(socket, datagram)
+  var reply = List<u8>()
+  received = tasks.limit_waits(patience, () => Udp.receive(socket, edit reply, 512))
+  if received is :ok(_, _) { reply.utf8_lossy() } else { none }
+}
+
 // `fields` has whatever differs between these sensors, whose timers are meant to count
 // milliseconds.
+fn request(fields: Str) -> Text {
+  "WAKE {fields} bench=north boot=1 tick_ns=1000000 battery=90 reading=215 step=5"
+}
+
 fn ask(port: net.Port, fields: Str) -> Text {
-  :ok(socket) = Udp.connect("127.0.0.1", port) else panic("no socket")
-  _ = Udp.write(
-    socket,
-    "WAKE {fields} bench=north boot=1 tick_ns=1000000 battery=90 reading=215 step=5",
-  )
-  var reply = List<u8>()
-  received = tasks.limit_waits(20s, () => Udp.receive(socket, edit reply, 512))
-  if received is not :ok(_, _) { panic("no reply to {fields}") }
-  reply.utf8_lossy()
+  exchange(port, request(fields)) else panic("no reply to {fields}")
 }
 
 fn number_in(reply: Str, key: Str) -> Int {
   value = reply.words().filter_map(word => word.strip_prefix("{key}=")).first()
   value?.to_int() else panic("no {key} in {reply}")
+}
+
+// A real socket could cut a long datagram down to a valid request. This one is refused, so that it
+// takes no slot.
+fn check_longest_datagram(port: net.Port) {
+  datagram = request("sensor=long wakeup=0 max_ticks=1")
+  reply = exchange(port, datagram.pad_end(512))
+  if reply != "REFUSED boot=1 wakeup=0 reason=short_timer\n" { panic("512 bytes weren't read") }
+  if exchange(port, datagram.pad_end(513), 1s) is not none { panic("513 bytes were answered") }
 }
 
 // This timer runs 20% slow. Once that's learned, its third sleep, of 32 s, takes 26,667 ticks.
@@ -69,6 +82,7 @@ fn wake_time(port: net.Port, fields: Str) -> MonotonicTime {
 fn main() {
   port = settings.port("PORT") else panic("PORT isn't set")
   server = start_server(port)
+  check_longest_datagram(port)
   check_slow_timer(port)
   fill_radio(port)
 
