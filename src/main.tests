@@ -2,7 +2,7 @@
 import sim
 import tasks
 import server/scenarios {
-  checkpoint, move_clock, power_loss, send_sigterm, set_disk_fault, start, stored_rows,
+  checkpoint, kill, move_clock, power_loss, send_sigterm, set_disk_fault, start, stored_rows,
   udp_connect_to, wait, write_bytes,
 }
 
@@ -170,6 +170,99 @@ test "whatever fails, a slot that a sensor was told of stays its own" {
 
     expect wake_time("a", request("a", 7)) == a
     expect are_apart([a, wake_time("b again", request("b", 7)), c])
+  })
+}
+
+type Plant = basil | mint | sage
+type Pause = Int where 1 <= it <= 12
+
+type Event =
+  | wake(Plant)
+  | retry(Plant)
+  | late_copy(Plant)
+  | pause(seconds: Pause)
+  | crash
+  | outage
+  | restart
+
+type Events = List<Event> where it.size <= 20
+
+// A sensor's latest request, and when it was told to wake.
+data Told { wakeup: Int, time: Int }
+
+test "through drawn wakeups, retries and restarts, each sensor keeps the slot it was told of" (
+  events: Events,
+) {
+  with_server(() => {
+    var told = Plant.all.map(plant => Told {
+      wakeup: 1,
+      time: wake_time(plant.name, request(plant.name, 1)),
+    })
+
+    for event in events {
+      match event {
+        :wake(plant) => {
+          wakeup = told[Int(plant)].wakeup + 1
+          told[Int(plant)] = Told {
+            wakeup,
+            time: wake_time(plant.name, request(plant.name, wakeup)),
+          }
+        }
+        :retry(plant) => expect_same_slot(plant, told[Int(plant)])
+        :late_copy(plant) => {
+          earlier = request(plant.name, told[Int(plant)].wakeup - 1)
+          expect send(plant.name, earlier).ends_with(" reason=stale latest_boot=1\n")
+        }
+        :pause(seconds) => wait(Duration.from_seconds(seconds))
+        :crash => {
+          kill()
+          start([])
+        }
+        :outage => {
+          power_loss()
+          start([])
+        }
+        :restart => {
+          send_sigterm()
+          start([])
+        }
+      }
+
+      expect are_apart(told.map(sensor => sensor.time))
+    }
+
+    for plant in Plant.all { expect_same_slot(plant, told[Int(plant)]) }
+  })
+}
+
+fn expect_same_slot(plant: Plant, told: Told) {
+  reply = send(plant.name, request(plant.name, told.wakeup))
+  left_ms = told.time - (scenarios.now() - 3)
+  if left_ms > 0 {
+    expect number_in(reply, "ticks") == left_ms
+  } else {
+    expect reply.ends_with(" reason=expired\n")
+  }
+}
+
+test "a learned speed outlasts a restart, and a sleep across one isn't measured" {
+  with_server(() => {
+    var reply = send("a", request("a", max_ticks: 8_000))
+    for wakeup in 1..=3 {
+      (ticks, lag_ms) = (number_in(reply, "ticks"), number_in(reply, "lag_ms"))
+      wait(Duration.from_ms(ticks * 5 / 4))
+      if wakeup == 3 {
+        // If this sleep were measured, it would seem about 1% longer than the others.
+        power_loss()
+        start([])
+        wait(50ms)
+      }
+
+      since = checkpoint()
+      report = "slept={ticks} lag_ms={lag_ms} awake_ms=3"
+      reply = send("a", "{request("a", wakeup, max_ticks: 8_000)} {report}")
+      if wakeup >= 2 { expect since.was_logged("drift_ppm=250000 ") }
+    }
   })
 }
 
