@@ -83,7 +83,7 @@ test "slots are kept through a power loss, and when the machine's clock is set" 
 test "setting the machine's clock doesn't move the slots at the next restart" {
   with_server(() => {
     expect send("b", request("b")).starts_with("SLEEP ")
-    move_clock(each(-1h, 24h))
+    move_clock(each(-1h, -1s, 1s, 24h))
     first = wake_time("a", request("a"))
     send_sigterm()
     start([])

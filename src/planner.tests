@@ -66,12 +66,21 @@ test "a new sensor's sleeps grow, and shorten while its reading rises or falls" 
   expect sleeps_for([i32.min_value(), i32.max_value()]) == [8, 16]
 }
 
+test "across a restart of the server, the reading is taken to have moved over one interval" {
+  known = Sensor { ..plan(request_from("a"), none, [], at(0)), interval_ms: 600_000 }
+  two_steps_up = Request { ..request_from("a", 1), reading: 225 }
+  now = Instant { run: 2, ms: each(-86_400_000, 1_000, 86_400_000) }
+  expect plan(two_steps_up, known, [], now).interval_ms == 300_000
+}
+
 test "a wakeup is moved for a live sensor on the same bench, and for no other" {
   known = Sensor { ..plan(request_from("a"), none, [], at(0)), interval_ms: 600_000 }
   for (bench, aim, expected) in [
     ("north", 1_500_000, 1_750_000),
     ("south", 1_500_000, 1_600_000),
     ("north", 300_000, 1_600_000),
+    ("north", 399_999, 1_600_000),
+    ("north", 400_000, 1_750_000),  // It's overdue, but not by more than its interval.
   ] {
     other = Sensor {
       ..known,
