@@ -258,6 +258,9 @@ pub fn Sensor.answer(self, now: Instant) -> Answer {
 
   claim if result is :refused(reason) { reason == :expired }
 
+  // The sensor sends the lag back, and the next measurement starts from it.
+  claim if result is :sleep(_, lag_ms) and now.run == @heard.run { @heard.ms + lag_ms == now.ms }
+
   // Whatever the clock says, no count lasts more than an hour.
   claim if result is :sleep(ticks, _) { ticks * @timer.tick_ps <= 3_600_000 * 1_000_000_000 }
 

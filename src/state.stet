@@ -200,7 +200,7 @@ pub fn State.wake(edit self, request: Request, now: Instant) -> Sensor fails Ref
   claim if succeeds and is_new { result.is_paced_after(old_row, request.battery) }
 
   // **Drift.** What a clean sleep shows is saved. A missed wakeup or a reboot is never learned.
-  claim if succeeds and is_new { result.timer == its_timer }
+  claim if succeeds and is_new { result.timer == its_timer and result.heard == now }
   claim if succeeds and old_row is some(known) and known.is_interrupted(request, now) {
     result.has_learned_nothing_since(known)
   }
