@@ -99,3 +99,22 @@ test "a retry gets a count until less than a tick is left" {
   expect sensor.answer(at(3_000)) == :sleep(1, 3_000)
   expect sensor.answer(at(3_001)) == :refused(:expired)
 }
+
+test "the radio's delay in a very short sleep doesn't make a perfect timer miss its next slot" {
+  known = Sensor { ..plan(request_from("a"), none, [], at(0)), interval_ms: 600_000 }
+
+  // The radio is taken for twenty minutes, apart from the next few seconds.
+  others = List.filled_by(240, i => Sensor {
+    ..known,
+    bench: "south",
+    slot: Slot { aim: 8_002 + i * 5_001, tick_ms: 1 },
+  })
+
+  short = plan(request_from("a", 1), known, others, at(0))
+  expect short.answer(at(0)) == :sleep(3_001, 0)
+
+  slept = Slept { ticks: 3_001, lag_ms: 0, awake_ms: 0 }
+  now = at(3_001 + 40)
+  long = plan(Request { ..request_from("a", 2), slept }, short, others, now)
+  expect long.answer(now) is :sleep(ticks, _) and now.ms + ticks == long.slot.aim
+}
