@@ -201,6 +201,17 @@ test "they keep to them as readings, batteries and timers change, and the server
   greenhouse.expect_orderly()
 }
 
+test "they keep to them on a crowded radio, which makes some sleeps very short" {
+  set_time_limit(120s)
+  var greenhouse = Greenhouse { mishap_percent: 0, rng: random.new(each(1, 2)) }
+  for i in 0..each(80, 120) {
+    greenhouse.add("bench{i % 7}", ratings[0], Trends { warming: i % 5 * 100 })
+  }
+
+  greenhouse.watch()
+  greenhouse.expect_orderly()
+}
+
 // Returns each sleep, to the nearest second, that a lone device had between these minutes.
 fn Greenhouse.sleeps_between(self, from: Int, to: Int) -> Set<Int> {
   wakeups = @wakeups.filter(wakeup => from * 60_000 <= wakeup.time <= to * 60_000)

@@ -1,7 +1,7 @@
 // Decides what becomes of one sensor's request. Nothing here waits, or reads a clock.
 import ./clock { Instant, Millis }
 import ./pace { IntervalMs }
-import ./protocol { Answer, Name, Percent, Refusal, Request, RequestId }
+import ./protocol { Answer, Name, Percent, Refusal, Request, RequestId, Slept }
 import ./radio { Slot, Window }
 import ./stagger { Rhythm }
 import ./timer { Timer }
@@ -25,16 +25,20 @@ pub fn Sensor.is_retried_by(self, request: Request) -> Bool {
   request.id == @id and request.rating == @timer.rating
 }
 
+// A sleep runs from the reply until the sensor wakes, so it leaves out the retries at both ends.
+spec fn Sensor.asleep_ms(self, slept: Slept, now: Instant) -> Int {
+  (now.ms - slept.awake_ms) - (@heard.ms + slept.lag_ms)
+}
+
 // Whether the sensor has rebooted, woken unheard or slept on a count of its own since this plan, or
 // has slept twice as long as its count takes on a timer that's 30% fast, or the server has
 // restarted.
 pub spec fn Sensor.is_interrupted(self, request: Request, now: Instant) -> Bool {
   slept = request.slept else return true
-  asleep_ms = now.ms - @heard.ms - slept.lag_ms - slept.awake_ms
   request.id.boot != @id.boot
     or request.id.wakeup != @id.wakeup + 1
     or now.run != @heard.run
-    or asleep_ms * 1_000_000 * 100 >= 2 * slept.ticks * request.rating.tick_ns * 70
+    or @asleep_ms(slept, now) * 1_000_000 * 100 >= 2 * slept.ticks * request.rating.tick_ns * 70
 }
 
 // Whether this is the sensor's next wakeup, and neither it nor the server has restarted.
@@ -199,6 +203,26 @@ pub fn timer_for(request: Request, known: Sensor?, now: Instant) -> Timer {
   }
 
   sensor.timer
+}
+
+// However short a sleep was, timing it 50 ms wrong can't spoil a settled sensor's estimate. That
+// gets no worse, or stays within 0.2% of the real speed, and 0.1% for an interval of two minutes.
+pub proof fn radio_delay_is_not_drift(
+  known: Sensor,
+  request: Request,
+  slept: Slept,
+  now: Instant,
+  real_ps: Int,
+) {
+  require request.rating == known.timer.rating, request.slept == slept
+  require request.rating.could_run_at(real_ps)
+  require (known.asleep_ms(slept, now) * 1_000_000_000 - slept.ticks * real_ps).abs()
+    <= 50 * 1_000_000_000
+
+  spec error_ps = (timer_for(request, known, now).tick_ps - real_ps).abs()
+  spec is_worse = error_ps > (known.timer.tick_ps - real_ps).abs()
+  claim if is_worse and known.interval_ms >= 60_000 { error_ps * 500 <= real_ps }
+  claim if is_worse and known.interval_ms >= 120_000 { error_ps * 1_000 <= real_ps }
 }
 
 pub fn interval_for(request: Request, known: Sensor?, now: Instant) -> IntervalMs {
