@@ -19,7 +19,8 @@
 - The interval aims at one wakeup for each `step` that the reading moves, between 1 and 10 minutes. At 20% battery or less, it's between 5 and 30 minutes. It's under those only while it's doubling up to them, or if the timer holds no more.
 - Staggering moves a wakeup by up to a quarter of its interval. A sensor that's a whole interval overdue no longer counts as covering its bench.
 - If the wanted time is taken, the sensor gets the nearest free slot, earlier or later, and never sleeps for more than an hour.
-- A measured speed within 2% of the estimate moves it halfway. One that's further off is learned only if the next agrees with it, and one that's over 30% from the timer's rating never is.
+- A sleep is only measured if it lasted half the sensor's interval, or a minute.
+- A measured speed within 2% of the estimate moves it halfway. One that's further off is learned only if the next measurement agrees with it, and one that's over 30% from the timer's rating never is.
 - What's been learned outlasts a reboot of the sensor and a restart of the server. A sleep that spans either isn't measured.
 - With 1,000 sensors on record, a new one replaces the one whose slot is furthest from now, if that's over a day. Otherwise no sensor is forgotten.
 - A reply is never longer than its request, so a very short bad request gets none. Nor does a datagram that's too long or doesn't begin with `WAKE `.

@@ -4,10 +4,13 @@ import ./pace { IntervalMs }
 import ./protocol { Answer, Name, Percent, Refusal, Request, RequestId, Slept }
 import ./radio { Slot, Window }
 import ./stagger { Rhythm }
-import ./timer { Timer }
+import ./timer { Timer, long_sleeps_dilute_a_delay }
 
 // However crowded the radio is, every sensor is heard from this often.
 const max_sleep_ms = 3_600_000
+
+// In a sleep this long, the radio's delay is too small to matter, whatever the interval.
+const long_sleep_ms = 60_000
 
 // A sensor's latest request, and the plan that was made for it.
 pub data Sensor {
@@ -178,14 +181,12 @@ pub fn plan(request: Request, known: Sensor?, others: [Sensor], now: Instant) ->
 
 // Returns the sensor's timer, with whatever this request shows about its speed.
 pub fn timer_for(request: Request, known: Sensor?, now: Instant) -> Timer {
-  // A clean sleep is always learned from. It ran from the reply until the sensor woke, so it leaves
-  // out the retries at both ends.
+  // A clean sleep is always learned from, if it lasted half the interval or a minute.
   claim if known is some(before) and before.timer.rating == request.rating {
-    if request.slept is some(slept) and before.is_followed_by(request, now) {
-      result == before.timer.after_sleep(
-        slept.ticks,
-        (now.ms - slept.awake_ms) - (before.heard.ms + slept.lag_ms),
-      )
+    if request.slept is some(slept)
+        and before.is_followed_by(request, now)
+        and before.asleep_ms(slept, now) >= min(before.interval_ms / 2, 60_000) {
+      result == before.timer.after_sleep(slept.ticks, before.asleep_ms(slept, now))
     } else {
       result == before.timer
     }
@@ -195,14 +196,20 @@ pub fn timer_for(request: Request, known: Sensor?, now: Instant) -> Timer {
 
   sensor = known else return Timer(request.rating)
   if sensor.timer.rating != request.rating { return Timer(request.rating) }
+  sensor.measure_sleep(request, now) else sensor.timer
+}
 
-  if request.id.is_next_after(sensor.id)
-      and request.slept is some(slept)
-      and now.ms_since(sensor.heard) is some(ms) {
-    return sensor.timer.after_sleep(slept.ticks, ms - slept.lag_ms - slept.awake_ms)
-  }
+// Returns the timer once it has learned from this plan's sleep, if the request reports a clean one.
+fn Sensor.measure_sleep(self, request: Request, now: Instant) -> Timer? {
+  if not request.id.is_next_after(@id) { return none }
+  slept = try request.slept
+  since_heard_ms = try now.ms_since(@heard)
+  ms = since_heard_ms - slept.lag_ms - slept.awake_ms
 
-  sensor.timer
+  // A crowded radio or a late retry can leave a sleep of seconds between two of many minutes. The
+  // radio's delay is part of every measurement, and in that one it would pass for drift.
+  if ms < min(@interval_ms / 2, long_sleep_ms) { return none }
+  @timer.after_sleep(slept.ticks, ms)
 }
 
 // However short a sleep was, timing it 50 ms wrong can't spoil a settled sensor's estimate. That
@@ -223,6 +230,8 @@ pub proof fn radio_delay_is_not_drift(
   spec is_worse = error_ps > (known.timer.tick_ps - real_ps).abs()
   claim if is_worse and known.interval_ms >= 60_000 { error_ps * 500 <= real_ps }
   claim if is_worse and known.interval_ms >= 120_000 { error_ps * 1_000 <= real_ps }
+
+  long_sleeps_dilute_a_delay(slept.ticks, known.asleep_ms(slept, now), real_ps)
 }
 
 pub fn interval_for(request: Request, known: Sensor?, now: Instant) -> IntervalMs {

@@ -154,6 +154,18 @@ proof fn timing_carries_over(ticks: Ticks, ms: Int, real_ps: Int) {
   claim (tick_ps_shown_by(ticks, ms) - real_ps).abs() * 400 <= real_ps + 400
 }
 
+// The longer a sleep is, the less an error of 50 ms changes the speed that it shows.
+pub proof fn long_sleeps_dilute_a_delay(ticks: Ticks, ms: Int, real_ps: Int) {
+  require real_ps >= 700_000, (ms * 1_000_000_000 - ticks * real_ps).abs() <= 50 * 1_000_000_000
+  claim if ms >= 30_000 {
+    (tick_ps_shown_by(ticks, ms) - real_ps).abs() * 500 <= real_ps
+  }
+
+  claim if ms >= 60_000 {
+    (tick_ps_shown_by(ticks, ms) - real_ps).abs() * 1_000 <= real_ps
+  }
+}
+
 // ## Counting
 
 // A tick's length, rounded up.
