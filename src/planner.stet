@@ -1,5 +1,5 @@
 // Decides what becomes of one sensor's request. Nothing here waits, or reads a clock.
-import ./clock { Instant, Millis }
+import ./clock { ClockMs, Instant, Millis }
 import ./pace { IntervalMs }
 import ./protocol { Answer, Name, Percent, Refusal, Request, RequestId, Slept }
 import ./radio { Slot, Window }
@@ -33,6 +33,12 @@ spec fn Sensor.asleep_ms(self, slept: Slept, now: Instant) -> Int {
   (now.ms - slept.awake_ms) - (@heard.ms + slept.lag_ms)
 }
 
+// Whether this plan's reply, at the lag that's reported, has the count that's reported.
+spec fn Sensor.could_have_given(self, slept: Slept) -> Bool {
+  ms = ClockMs.of(@heard.ms + slept.lag_ms) else return false
+  @answer(Instant { ..@heard, ms }) == :sleep(slept.ticks, slept.lag_ms)
+}
+
 // Whether the sensor has rebooted, woken unheard or slept on a count of its own since this plan, or
 // has slept twice as long as its count takes on a timer that's 30% fast, or the server has
 // restarted.
@@ -40,6 +46,7 @@ pub spec fn Sensor.is_interrupted(self, request: Request, now: Instant) -> Bool 
   slept = request.slept else return true
   request.id.boot != @id.boot
     or request.id.wakeup != @id.wakeup + 1
+    or not @could_have_given(slept)
     or now.run != @heard.run
     or @asleep_ms(slept, now) * 1_000_000 * 100 >= 2 * slept.ticks * request.rating.tick_ns * 70
 }
