@@ -4,7 +4,7 @@ import ./pace { IntervalMs }
 import ./protocol { Answer, Name, Percent, Refusal, Request, RequestId, Slept }
 import ./radio { Slot, Window }
 import ./stagger { Rhythm }
-import ./timer { Timer, long_sleeps_dilute_a_delay }
+import ./timer { Ticks, Timer, long_sleeps_dilute_a_delay }
 
 // However crowded the radio is, every sensor is heard from this often.
 const max_sleep_ms = 3_600_000
@@ -192,6 +192,7 @@ pub fn timer_for(request: Request, known: Sensor?, now: Instant) -> Timer {
   claim if known is some(before) and before.timer.rating == request.rating {
     if request.slept is some(slept)
         and before.is_followed_by(request, now)
+        and before.could_have_given(slept)
         and before.asleep_ms(slept, now) >= min(before.interval_ms / 2, 60_000) {
       result == before.timer.after_sleep(slept.ticks, before.asleep_ms(slept, now))
     } else {
@@ -210,6 +211,7 @@ pub fn timer_for(request: Request, known: Sensor?, now: Instant) -> Timer {
 fn Sensor.measure_sleep(self, request: Request, now: Instant) -> Timer? {
   if not request.id.is_next_after(@id) { return none }
   slept = try request.slept
+  if @count_at(@heard.ms + slept.lag_ms) != slept.ticks { return none }
   since_heard_ms = try now.ms_since(@heard)
   ms = since_heard_ms - slept.lag_ms - slept.awake_ms
 
@@ -304,9 +306,12 @@ pub fn Sensor.answer(self, now: Instant) -> Answer {
   // Whatever the clock says, no count lasts more than an hour.
   claim if result is :sleep(ticks, _) { ticks * @timer.tick_ps <= 3_600_000 * 1_000_000_000 }
 
-  // A slot can only be further off than that if the server has restarted with an earlier date.
-  left_ms = @slot.aim - now.ms
-  if left_ms > max_sleep_ms { return :refused(:expired) }
-  ticks = @timer.count(left_ms) else return :refused(:expired)
+  ticks = @count_at(now.ms) else return :refused(:expired)
   :sleep(ticks, now.ms_since(@heard) else 0)  // A sleep that spans a restart is never measured.
+}
+
+// A slot can only be over an hour away if the server has restarted with an earlier date.
+fn Sensor.count_at(self, time: Millis) -> Ticks? {
+  left_ms = @slot.aim - time
+  if left_ms > max_sleep_ms { none } else { @timer.count(left_ms) }
 }

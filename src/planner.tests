@@ -2,23 +2,20 @@ import ./helpers { at, request_from }
 import ./protocol { Slept }
 import ./timer { Rating }
 
-// The sensor got its reply at 2 s, slept for 100,000 ticks, and has been awake for 3 s.
+// The sensor got its reply at 2 s, slept for 6,000 ticks, and has been awake for 3 s.
 fn second_request() -> Request {
-  Request {
-    ..request_from("a", 1),
-    slept: Slept { ticks: 100_000, lag_ms: 2_000, awake_ms: 3_000 },
-  }
+  Request { ..request_from("a", 1), slept: Slept { ticks: 6_000, lag_ms: 2_000, awake_ms: 3_000 } }
 }
 
-// At 106 s, that sleep took 1% too long.
-fn drift_after(request: Request, now: Instant = at(106_000)) -> Int {
+// At 11.06 s, that sleep took 1% too long.
+fn drift_after(request: Request, now: Instant = at(11_060)) -> Int {
   first = plan(request_from("a"), none, [], at(0))
   plan(request, first, [], now).timer.drift_ppm()
 }
 
 test "only the sleep is measured, and not the retries before and after it" {
   expect drift_after(second_request()) == 5_000
-  expect drift_after(second_request(), at(105_000)) == 0
+  expect drift_after(second_request(), at(11_000)) == 0
 }
 
 test "nothing is learned across a missed wakeup or a reboot" {
@@ -41,11 +38,11 @@ test "nor is anything learned from a sleep that the sensor chose, and reports as
 }
 
 test "nothing is learned across a restart of the server" {
-  expect drift_after(second_request(), Instant { run: 2, ms: 106_000 }) == 0
+  expect drift_after(second_request(), Instant { run: 2, ms: 11_060 }) == 0
 }
 
 test "what's been learned outlasts a reboot, but not a new timer" {
-  known = plan(second_request(), plan(request_from("a"), none, [], at(0)), [], at(106_000))
+  known = plan(second_request(), plan(request_from("a"), none, [], at(0)), [], at(11_060))
   rebooted = Request { ..request_from("a"), id: RequestId { boot: 2, wakeup: 0 } }
   expect plan(rebooted, known, [], at(200_000)).timer.drift_ppm() == 5_000
 
