@@ -284,6 +284,27 @@ test "a slow timer is given fewer ticks, once two sleeps have shown it" {
   })
 }
 
+test "a sleep is learned from once, even if the radio is too busy for the sensor's next one" {
+  with_server(() => {
+    expect send("a", request("a", max_ticks: 5_004)).ends_with(" ticks=5000 lag_ms=4\n")
+    wakes_at = scenarios.now() - 3 + 5_050  // Its timer is 1% slow.
+    wait(4s)
+    expect send("b", request("b", max_ticks: 6_100)).starts_with("SLEEP ")
+    wait(Duration.from_ms(wakes_at - scenarios.now()))
+    for _ in 0..3 {
+      report = "slept=5000 lag_ms=4 awake_ms={scenarios.now() - wakes_at}"
+      expect send("a", "{request("a", 1, max_ticks: 5_004)} {report}").ends_with(" reason=busy\n")
+    }
+
+    power_loss()
+    start([])
+    wait(1m)
+    since = checkpoint()
+    expect send("a", request("a", 2, max_ticks: 5_004)).starts_with("SLEEP ")
+    expect since.was_logged("drift_ppm=5000 ")
+  })
+}
+
 test "each reading is logged, even if the request is refused" {
   with_server(() => {
     since = checkpoint()
