@@ -212,6 +212,18 @@ test "they keep to them on a crowded radio, which makes some sleeps very short" 
   greenhouse.expect_orderly()
 }
 
+// Two sleeps bring an estimate within 2%, and three more halve that to under 2 s in ten minutes.
+test "a new timer misses five slots at most, even if the radio is often too busy for it" {
+  set_time_limit(120s)
+  var greenhouse = Greenhouse { mishap_percent: 0, rng: random.new(each(1, 2, 3)) }
+  for i in 0..90 { greenhouse.add("bench{i % 7}", ratings[i % ratings.size]) }
+  greenhouse.run_until(6 * hour_ms)
+
+  expect greenhouse.wakeups.count(wakeup => not wakeup.was_planned) > 1_000
+  misses = greenhouse.wakeups.filter(wakeup => wakeup.was_planned and not wakeup.is_in_slot)
+  for device in 0..90 { expect misses.count(miss => miss.device == device) <= 5 }
+}
+
 // Returns each sleep, to the nearest second, that a lone device had between these minutes.
 fn Greenhouse.sleeps_between(self, from: Int, to: Int) -> Set<Int> {
   wakeups = @wakeups.filter(wakeup => from * 60_000 <= wakeup.time <= to * 60_000)

@@ -205,6 +205,20 @@ pub fn State.wake(edit self, request: Request, now: Instant) -> Sensor fails Ref
     result.has_learned_nothing_since(known)
   }
 
+  // A busy radio doesn't lose what a sleep showed, and a retry doesn't count that sleep again.
+  claim if fails :busy
+      and old_row is some(known)
+      and known.timer.rating == request.rating
+      and known.timer != its_timer {
+    every next: Request {
+      every later: Instant {
+        if next.rating == request.rating {
+          planner.timer_for(next, @sensors.row(request.sensor), later) == its_timer
+        }
+      }
+    }
+  }
+
   row = @sensors.get(request.sensor)
   if row is some(known) {
     if known.is_retried_by(request) { return known }
