@@ -18,10 +18,14 @@ pub data Sensor {
   id: RequestId,
   heard: Instant,
   reading: i32,
-  timer: Timer,
+  timer: Timer,  // The slot and its counts go by this speed, so it never changes.
   interval_ms: IntervalMs,
   slot: Slot,
-} where slot.tick_ms == timer.tick_ms()
+  // What the planned sleep taught, if the request that reported it found the radio busy.
+  timer_after: Timer? = none,
+} where slot.tick_ms == timer.tick_ms() and (timer_after else timer).rating == timer.rating
+
+spec fn Sensor.latest_timer(self) -> Timer { @timer_after else @timer }
 
 // With a different timer it can't be the same request, and the slot may be out of that one's reach.
 pub fn Sensor.is_retried_by(self, request: Request) -> Bool {
@@ -59,9 +63,9 @@ pub spec fn Sensor.is_followed_by(self, request: Request, now: Instant) -> Bool 
 // A timer with a new rating starts from that rating.
 pub spec fn Sensor.has_learned_nothing_since(self, before: Sensor) -> Bool {
   if @timer.rating == before.timer.rating {
-    @timer == before.timer
+    @latest_timer() == before.latest_timer()
   } else {
-    @timer.tick_ps == @timer.rating.tick_ns * 1_000
+    @latest_timer().tick_ps == @timer.rating.tick_ns * 1_000
   }
 }
 
@@ -183,20 +187,22 @@ pub fn plan(request: Request, known: Sensor?, others: [Sensor], now: Instant) ->
     timer,
     interval_ms,
     slot,
+    timer_after: none,
   }
 }
 
 // Returns the sensor's timer, with whatever this request shows about its speed.
 pub fn timer_for(request: Request, known: Sensor?, now: Instant) -> Timer {
-  // A clean sleep is always learned from, if it lasted half the interval or a minute.
+  // A clean sleep is always learned from, once, if it lasted half the interval or a minute.
   claim if known is some(before) and before.timer.rating == request.rating {
     if request.slept is some(slept)
+        and before.timer_after is none
         and before.is_followed_by(request, now)
         and before.could_have_given(slept)
         and before.asleep_ms(slept, now) >= min(before.interval_ms / 2, 60_000) {
       result == before.timer.after_sleep(slept.ticks, before.asleep_ms(slept, now))
     } else {
-      result == before.timer
+      result == before.latest_timer()
     }
   } else {
     result.rating == request.rating and result.tick_ps == request.rating.tick_ns * 1_000
@@ -204,12 +210,18 @@ pub fn timer_for(request: Request, known: Sensor?, now: Instant) -> Timer {
 
   sensor = known else return Timer(request.rating)
   if sensor.timer.rating != request.rating { return Timer(request.rating) }
-  sensor.measure_sleep(request, now) else sensor.timer
+  sensor.after_report(request, now).timer_after else sensor.timer
+}
+
+// Returns the same plan, with what the request shows about its sleep. Only the first report counts,
+// or a retry would confirm its own measurement.
+pub fn Sensor.after_report(self, request: Request, now: Instant) -> Sensor {
+  Sensor { ..self, timer_after: @timer_after else @measure_sleep(request, now) }
 }
 
 // Returns the timer once it has learned from this plan's sleep, if the request reports a clean one.
 fn Sensor.measure_sleep(self, request: Request, now: Instant) -> Timer? {
-  if not request.id.is_next_after(@id) { return none }
+  if request.rating != @timer.rating or not request.id.is_next_after(@id) { return none }
   slept = try request.slept
   if @count_at(@heard.ms + slept.lag_ms) != slept.ticks { return none }
   since_heard_ms = try now.ms_since(@heard)
@@ -236,7 +248,7 @@ pub proof fn radio_delay_is_not_drift(
     <= 50 * 1_000_000_000
 
   spec error_ps = (timer_for(request, known, now).tick_ps - real_ps).abs()
-  spec is_worse = error_ps > (known.timer.tick_ps - real_ps).abs()
+  spec is_worse = error_ps > (known.latest_timer().tick_ps - real_ps).abs()
   claim if is_worse and known.interval_ms >= 60_000 { error_ps * 500 <= real_ps }
   claim if is_worse and known.interval_ms >= 120_000 { error_ps * 1_000 <= real_ps }
 

@@ -1,5 +1,4 @@
 // Receives datagrams, and answers each one once its plan is on disk.
-import error
 import net
 import tasks
 import server/rules
@@ -13,6 +12,8 @@ import ./state { State, database }
 const max_open_requests = 256
 
 data Datagram { sender: net.Peer, bytes: List<u8> }
+
+type Decision = planned(Sensor) | refused(Refusal)
 
 // Returns when it's canceled, or if the socket fails.
 pub fn run(socket: net.Socket) {
@@ -59,34 +60,39 @@ fn answer(request: Request, steady: SteadyClock) -> Answer {
 
   // A count is only given for a plan that the store has saved, and is the count for that plan.
   claim if result is :sleep(_, _) {
-    any saved_state.Database<State>.change<Sensor>(_, _, _) returned saved {
-      saved.id == request.id and last SteadyClock.now returned now and result == saved.answer(now)
+    any saved_state.Database<State>.change<Decision>(_, _, _) returned decision {
+      decision is :planned(saved)
+        and saved.id == request.id
+        and last SteadyClock.now returned now
+        and result == saved.answer(now)
     }
   }
 
   arrived = steady.now()
   offset = steady.offset()
-  sensor = database.change(rules.no_caller(), (state, _) => {
+  decision = database.change(rules.no_caller(), (state, _) => {
     state.note_clock_offset(offset)
-    state.wake(request, arrived)
-  }) catch e {
-    refusal = match e {
-      Refusal(refusal) => refusal
-      error.Error(failure) => {
-        Log.line("can't save the plan for {request.sensor}: {failure}")
-        Refusal.down
-      }
-    }
 
-    log_request(request, "refused={refusal}")
-    return :refused(refusal)
+    // A change that fails isn't saved, so a refusal is returned.
+    Decision.planned(state.wake(request, arrived)) catch refusal { Decision.refused(refusal) }
+  }) catch failure {
+    Log.line("can't save the plan for {request.sensor}: {failure}")
+    Decision.refused(:down)
   }
 
-  sleep = Duration.from_ms(sensor.slot.aim - sensor.heard.ms)
-  log_request(request, "drift_ppm={sensor.timer.drift_ppm()} sleep={sleep}")
+  match decision {
+    :planned(sensor) => {
+      sleep = Duration.from_ms(sensor.slot.aim - sensor.heard.ms)
+      log_request(request, "drift_ppm={sensor.timer.drift_ppm()} sleep={sleep}")
 
-  // Saving takes time, and the sensor can't start counting until it has the reply.
-  sensor.answer(steady.now())
+      // Saving takes time, and the sensor can't start counting until it has the reply.
+      sensor.answer(steady.now())
+    }
+    :refused(refusal) => {
+      log_request(request, "refused={refusal}")
+      :refused(refusal)
+    }
+  }
 }
 
 fn log_request(request: Request, outcome: LogLine) {

@@ -106,7 +106,8 @@ fn State.most_abandoned(self, now: Instant) -> Name? {
   if (sensor.slot.aim - now.ms).abs() > abandoned_after_ms { name } else { none }
 }
 
-// Plans a sensor's next wakeup in place of its last one, and returns its row.
+// Plans a sensor's next wakeup in place of its last one, and returns its row. The state has to be
+// saved even if the request is refused, since its sleep may have been learned from.
 pub fn State.wake(edit self, request: Request, now: Instant) -> Sensor fails Refusal {
   spec old_row = old @sensors.row(request.sensor)
   spec its_timer = planner.timer_for(request, old_row, now)
@@ -172,7 +173,7 @@ pub fn State.wake(edit self, request: Request, now: Instant) -> Sensor fails Ref
   }
 
   // **Retries.** A request that's sent again gets the plan that it got before. A late copy of an
-  // earlier one changes nothing, and nor does any other request that's refused.
+  // earlier one changes no plan, and nor does any other request that's refused.
   claim if old_row is some(known)
       and known.id == request.id
       and known.timer.rating == request.rating {
@@ -194,15 +195,22 @@ pub fn State.wake(edit self, request: Request, now: Instant) -> Sensor fails Ref
     fails
   }
 
-  claim if fails { identical(self, old self) }
+  claim if fails and not fails :busy { identical(self, old self) }
+  claim if fails :busy {
+    @sensors.row(request.sensor).map(sensor => Sensor { ..sensor, timer_after: none })
+      == old_row.map(sensor => Sensor { ..sensor, timer_after: none })
+  }
 
   // **Intervals.** A new plan's is within the bounds for its battery.
   claim if succeeds and is_new { result.is_paced_after(old_row, request.battery) }
 
   // **Drift.** What a clean sleep shows is saved. A missed wakeup or a reboot is never learned.
-  claim if succeeds and is_new { result.timer == its_timer and result.heard == now }
-  claim if succeeds and old_row is some(known) and known.is_interrupted(request, now) {
-    result.has_learned_nothing_since(known)
+  claim if succeeds and is_new {
+    result.timer == its_timer and result.timer_after is none and result.heard == now
+  }
+
+  claim if old_row is some(known) and known.is_interrupted(request, now) {
+    @sensors.row(request.sensor) is some(saved) and saved.has_learned_nothing_since(known)
   }
 
   // A busy radio doesn't lose what a sleep showed, and a retry doesn't count that sleep again.
@@ -227,7 +235,15 @@ pub fn State.wake(edit self, request: Request, now: Instant) -> Sensor fails Ref
     if not request.id.is_after(known.id) { fail :stale(known.id.boot) }
   }
 
-  sensor = planner.plan(request, row, @others(request.sensor), now)
+  sensor = planner.plan(request, row, @others(request.sensor), now) catch refusal {
+    // A timer that overshoots its slot tends to find the radio busy, and has the most to learn.
+    if refusal is :busy and row is some(known) {
+      reported = known.after_report(request, now)
+      if reported != known { @sensors.put(request.sensor, reported) }
+    }
+
+    fail refusal
+  }
 
   if row is none and @sensors.size() >= max_sensors {
     @sensors.remove(@most_abandoned(now) else fail :full)
