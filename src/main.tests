@@ -159,6 +159,13 @@ test "a sensor that has lost count of its boots is told how to go on" {
   })
 }
 
+test "a sensor whose boot count began in blank flash can go on once the count wraps to 0" {
+  with_server(() => {
+    expect send("a", request("a").replace("boot=1", "boot=4294967295")).starts_with("SLEEP ")
+    expect send("a", request("a").replace("boot=1", "boot=0")).starts_with("SLEEP boot=0 ")
+  })
+}
+
 // This runs many times, with a crash, a power loss or a bad disk at each write in turn.
 test "whatever fails, a slot that a sensor was told of stays its own" {
   with_server(() => {
