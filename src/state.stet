@@ -156,6 +156,9 @@ pub fn State.wake(edit self, request: Request, now: Instant) -> Sensor fails Ref
     }
   }
 
+  // No sensor is locked out, since the boot after the one that `stale` names is never stale.
+  claim if old_row is some(known) and request.id.boot == known.id.boot +% 1 { not fails :stale(_) }
+
   // **Room.** The table stays within its limit, and forgets a sensor only to stay there.
   claim if old @sensors.size() <= 1_000 { @sensors.size() <= 1_000 }
   claim @sensors.size() >= old @sensors.size()
