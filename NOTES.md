@@ -22,6 +22,7 @@
 - A sleep is only measured if it lasted half the sensor's interval, or a minute.
 - A measured speed within 2% of the estimate moves it halfway. One that's further off is learned only if the next measurement agrees with it, and one that's over 30% from the timer's rating never is.
 - What's been learned outlasts a reboot of the sensor and a restart of the server. A sleep that spans either isn't measured.
+- Since boots wrap around, one counts as later than another if it's ahead by less than 2,147,483,648.
 - With 1,000 sensors on record, a new one replaces the one whose slot is furthest from now, if that's over a day. Otherwise no sensor is forgotten.
 - A reply is never longer than its request, so a very short bad request gets none. Nor does a datagram that's too long or doesn't begin with `WAKE `.
 - A retry is logged again, with its original sleep. Log lines that aren't read in time are dropped.

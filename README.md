@@ -20,7 +20,7 @@ A request is one datagram of up to 512 bytes: `WAKE`, and then these fields as `
 | Field | Meaning |
 |-|-|
 | `sensor`, `bench` | Names, of 1 to 32 letters, digits, `-` and `_` |
-| `boot` | A count that goes up at every reboot |
+| `boot` | A count that goes up at every reboot, and wraps to 0 after 4,294,967,295 |
 | `wakeup` | A count that goes up at every wakeup, and may start again after a reboot. A retry repeats it |
 | `tick_ns` | How long a tick is meant to last, from 1,000 (1 µs) to 10,000,000,000 (10 s) |
 | `max_ticks` | The largest count that the timer holds |
@@ -44,7 +44,7 @@ A sensor ignores a reply whose `boot` and `wakeup` aren't its current ones.
 | Reason | Meaning | What the sensor does |
 |-|-|-|
 | `expired` | Less than a tick is left before this request's wakeup. Or the server has restarted with an earlier date, which puts that wakeup beyond the timer's reach or over an hour away | Asks again with the next `wakeup` |
-| `stale latest_boot=N` | It has used these counts or later ones before | Asks again with `boot` at N + 1. So a sensor with no flash can start from 0 each time |
+| `stale latest_boot=N` | It has used these counts or later ones before | Asks again with `boot` at N + 1, or 0 after the largest. So a sensor with no flash can start from 0 each time |
 | `busy` | No slot is free within its timer's reach, or within an hour | Sleeps by itself |
 | `full`, `down` | The server has 1,000 other sensors, or can't save | Sleeps by itself |
 | `short_timer` | Its timer can't count 3 s and one more tick | Needs a slower tick, or a wider count in software |

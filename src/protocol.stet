@@ -10,8 +10,9 @@ pub type Step = Int where 1 <= it <= 0x7fff_ffff  // A change in a reading that'
 // A sensor counts its boots, and its wakeups since the last boot.
 pub data RequestId { boot: u32, wakeup: u32 }
 
+// Boots wrap around, as RFC 1982's serial numbers do, so that every one has a later one.
 pub fn RequestId.is_after(self, other: RequestId) -> Bool {
-  @boot > other.boot or (@boot == other.boot and @wakeup > other.wakeup)
+  if @boot == other.boot { @wakeup > other.wakeup } else { @boot -% other.boot < 0x8000_0000 }
 }
 
 // Whether the sensor has slept just once since the other request, with no reboot.

@@ -3,7 +3,7 @@ import server/saved_state
 import server/store
 import ./clock { Instant, Millis }
 import ./planner { Sensor }
-import ./protocol { Name, Refusal, Request }
+import ./protocol { Name, Refusal, Request, RequestId }
 import ./timer { Timer }
 
 const max_sensors = 1_000
@@ -81,6 +81,12 @@ spec fn State.are_all_recent(self, now: Instant) -> Bool {
   }
 }
 
+// Whether an id has a later wakeup in the same boot, or is ahead by under half of all the boots.
+spec fn is_later(id: RequestId, other: RequestId) -> Bool {
+  boots_ahead = (Int(id.boot) - Int(other.boot)).floor_mod(4_294_967_296)
+  0 < boots_ahead < 2_147_483_648 or (boots_ahead == 0 and id.wakeup > other.wakeup)
+}
+
 // Every sensor but the named one.
 fn State.others(self, name: Name) -> List<Sensor> {
   claim every other: Name {
@@ -113,9 +119,7 @@ pub fn State.wake(edit self, request: Request, now: Instant) -> Sensor fails Ref
   spec its_timer = planner.timer_for(request, old_row, now)
 
   // Every request from an unknown sensor is new.
-  spec is_new = if old_row is some(known) {
-    (request.id.boot, request.id.wakeup) > (known.id.boot, known.id.wakeup)
-  }
+  spec is_new = if old_row is some(known) { is_later(request.id, known.id) }
 
   spec is_full = old_row is none and old @sensors.size() >= 1_000 and old @are_all_recent(now)
 
@@ -157,7 +161,9 @@ pub fn State.wake(edit self, request: Request, now: Instant) -> Sensor fails Ref
   }
 
   // No sensor is locked out, since the boot after the one that `stale` names is never stale.
-  claim if old_row is some(known) and request.id.boot == known.id.boot +% 1 { not fails :stale(_) }
+  claim if old_row is some(known) and request.id.boot == known.id.boot +% 1 {
+    never fails :stale(_)
+  }
 
   // **Room.** The table stays within its limit, and forgets a sensor only to stay there.
   claim if old @sensors.size() <= 1_000 { @sensors.size() <= 1_000 }
@@ -193,10 +199,7 @@ pub fn State.wake(edit self, request: Request, now: Instant) -> Sensor fails Ref
     }
   }
 
-  claim if old_row is some(known)
-      and (request.id.boot, request.id.wakeup) < (known.id.boot, known.id.wakeup) {
-    fails
-  }
+  claim if old_row is some(known) and is_later(known.id, request.id) { fails :stale(_) }
 
   claim if fails and not fails :busy { identical(self, old self) }
   claim if fails :busy {
