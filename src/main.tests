@@ -91,6 +91,16 @@ test "setting the machine's clock doesn't move the slots at the next restart" {
   })
 }
 
+test "nor does setting it after the last plan, even just before the server is stopped" {
+  with_server(() => {
+    first = wake_time("a", request("a"))
+    move_clock(each(-30s, 1s, 24h))
+    send_sigterm()
+    start([])
+    expect wake_time("a", request("a")) == first
+  })
+}
+
 test "the time that saving takes comes off the count" {
   with_server(() => {
     set_disk_fault(:slow(1s))
