@@ -198,6 +198,7 @@ type Event =
   | retry(Plant)
   | late_copy(Plant)
   | pause(seconds: Pause)
+  | set_date(seconds: i16)
   | crash
   | outage
   | restart
@@ -207,7 +208,7 @@ type Events = List<Event> where it.size <= 20
 // A sensor's latest request, and when it was told to wake.
 data Told { wakeup: Int, time: Int }
 
-test "through drawn wakeups, retries and restarts, each sensor keeps the slot it was told of" (
+test "through drawn wakeups, retries, dates and restarts, a sensor keeps the slot it was told of" (
   events: Events,
 ) {
   with_server(() => {
@@ -231,6 +232,10 @@ test "through drawn wakeups, retries and restarts, each sensor keeps the slot it
           expect send(plant.name, earlier).ends_with(" reason=stale latest_boot=1\n")
         }
         :pause(seconds) => wait(Duration.from_seconds(seconds))
+        :set_date(seconds) => {
+          move_clock(Duration.from_seconds(seconds))
+          wait(2s)  // No server could save the change if it crashed at once.
+        }
         :crash => {
           kill()
           start([])
