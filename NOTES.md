@@ -3,7 +3,7 @@
 ## Open questions
 - **Who may send a request?** The spec names no keys, so the server believes every datagram. Anyone who can reach the port can speak for any sensor. It should listen only on the greenhouse's own network.
 - **Should the readings be kept?** The spec only uses them to choose an interval. So the server saves each sensor's latest one, logs them all, and has no history to ask for.
-- **What if the date is wrong when the server starts?** A machine with no clock battery can come up with an old date, and the server can't tell. The saved slots are then off by that much until each sensor next reports, so real wakeups may collide for one round. The same goes for a date that's set after the last plan was saved, and before a restart. Drift isn't affected. If a retry's slot then seems over an hour away, the limit of an hour wins over rule 5, and the retry is refused as `expired`.
+- **What if the date is wrong when the server starts?** A machine with no clock battery can come up with an old date, and the server can't tell. The saved slots are then off by that much until each sensor next reports, so real wakeups may collide for one round. The same goes for a date that's set while the server is down, or in the second before a crash. Drift isn't affected. If a retry's slot then seems over an hour away, the limit of an hour wins over rule 5, and the retry is refused as `expired`.
 
 ## Rules that must always hold
 1. No two sensors are planned onto the radio at the same time.

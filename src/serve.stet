@@ -18,6 +18,26 @@ type Decision = planned(Sensor) | refused(Refusal)
 // Returns when it's canceled, or if the socket fails.
 pub fn run(socket: net.Socket) {
   steady = SteadyClock(database.state().clock_offset)
+  tasks.cancel_when(
+    () => answer_requests(socket, steady),
+    () => {
+      while tasks.sleep(1s) is :woke { save_clock_offset(steady) }
+    },
+  )
+
+  as_cleanup(() => save_clock_offset(steady))
+}
+
+// The date may be set while every sensor is asleep, and the next run needs the offset to find their
+// slots. This writes nothing unless it has changed.
+fn save_clock_offset(steady: SteadyClock) {
+  offset = steady.offset()
+  database.change(rules.no_caller(), (state, _) => state.note_clock_offset(offset)) catch failure {
+    Log.line("can't save the clock's offset from the date: {failure}")
+  }
+}
+
+fn answer_requests(socket: net.Socket, steady: SteadyClock) {
   tasks.workers<Datagram>(
     max_tasks: max_open_requests,
     limits: tasks.request_limits,
