@@ -101,6 +101,21 @@ test "nor does setting it after the last plan, even just before the server is st
   })
 }
 
+test "the clock still runs after a hundred starts with a date that's centuries ahead" {
+  with_server(() => {
+    for _ in 0..100 {
+      send_sigterm()
+      move_clock(200 * 365 * 24h)
+      start([])
+      move_clock(-200 * 365 * 24h)
+    }
+
+    first = wake_time("a", request("a"))
+    wait(3s)
+    expect wake_time("a", request("a")) == first
+  })
+}
+
 test "the time that saving takes comes off the count" {
   with_server(() => {
     set_disk_fault(:slow(1s))
