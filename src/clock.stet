@@ -25,9 +25,13 @@ pub fn SteadyClock.new(offset: Duration) -> SteadyClock {
   }
 }
 
-fn SteadyClock.moment(self) -> Moment { @started + (Clock.monotonic() - @started_monotonic) }
+fn SteadyClock.uptime(self) -> Duration { Clock.monotonic() - @started_monotonic }
 
-pub fn SteadyClock.now(self) -> Instant { Instant { run: @run, ms: @moment().ms() } }
+// A Moment would stop at the end of its range, and offsets can add up to that.
+pub fn SteadyClock.now(self) -> Instant {
+  ms = (@started.micros() + @uptime().micros()).floor_div(1_000)
+  Instant { run: @run, ms: ClockMs.of(ms) else panic("a run lasts under 17,000 years") }
+}
 
 // How far this clock is ahead of the machine's date.
-pub fn SteadyClock.offset(self) -> Duration { @moment() - Clock.now() }
+pub fn SteadyClock.offset(self) -> Duration { (@started - Clock.now()) + @uptime() }
