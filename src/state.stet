@@ -174,12 +174,14 @@ pub fn State.wake(edit self, request: Request, now: Instant) -> Sensor fails Ref
     }
   }
 
-  // What's returned is what's saved, and is for the timer that the request describes.
+  // What's returned is what's saved, and is for the timer and the bench that the request describes.
   claim if succeeds {
     @sensors.row(request.sensor) == result
       and result.id == request.id
       and result.timer.rating == request.rating
   }
+
+  claim if succeeds and is_new { result.bench == request.bench }
 
   // **Retries.** A request that's sent again gets the plan that it got before. A late copy of an
   // earlier one changes no plan, and nor does any other request that's refused.
