@@ -54,8 +54,8 @@ These are about the code from a parsed request to the numbers in its reply. They
 - **Planned slots never overlap,** after any change to the store. Planning for one sensor never moves another's slot, or drops one that's within a day of now. The store also checks for overlaps at run time, at every save.
 - **No count is more than the timer holds, or lasts over an hour.** It ends inside the sensor's slot, with 2 s to spare on each side of a 1 s turn. A count is only given for a plan that the store has saved.
 - **A new request gets a slot whenever one is free** within its timer's reach and an hour, unless the table is full. The sensor's own old slot is never in its way. `stale`, `busy`, `full` and `short_timer` are only given for the reasons above, and change no plan. The table is only full if it has 1,000 other sensors, all with slots within a day of now. Saving can still fail, which is `down`.
-- **A retry gets the plan that its request already has,** until the sensor sends a later request or is forgotten. It's given a count to that slot, and not `expired`, for exactly as long as a whole tick is left, provided that the server's clock hasn't gone back to before the request. A late copy of an earlier request changes no plan.
-- **A missed wakeup or a reboot is never learned as drift.** That covers a new `boot`, a skipped `wakeup`, a request with no `slept`, a `slept` and `lag_ms` that the sensor's plan couldn't have given, and a restart of the server. It also covers a sleep that lasts twice its count or more with no such sign, on any timer within 30% of its rating.
+- **A retry gets the plan that its request already has,** if it describes the same timer, until the sensor sends a later request or is forgotten. It's given a count to that slot, and not `expired`, for exactly as long as a whole tick is left, provided that the server's clock hasn't gone back to before the request. A late copy of an earlier request changes no plan.
+- **A missed wakeup or a reboot is never learned as drift.** That covers a new `boot`, a skipped `wakeup`, a request with no `slept`, a `slept` and `lag_ms` that the sensor's plan couldn't have given, and a restart of the server. It also covers a sleep that lasts twice its count or more with no such sign, on any timer within 30% of its rating. A shorter delay with no such sign can't be told from drift.
 - **A clean sleep is learned,** if it lasted half the interval or a minute, and the request that reports it gets a slot or is refused as `busy`. A retry doesn't count it twice. The estimate only moves toward what the sleep showed. Take a steady timer within 29% of its rating, whose sleeps are timed to within 0.25%. Two in a row bring any estimate within 1.5% of its real speed, and each one after that halves the error, apart from the error in timing it.
 - **A radio delay of up to 50 ms can't spoil a learned speed,** however short the sleep, once the interval has reached a minute. The estimate gets no worse, or stays within 0.2% of the real speed, and 0.1% from an interval of two minutes. That's 1.2 s and 0.6 s in a sleep of ten minutes.
 - **The interval keeps to NOTES.md's bounds** for the battery, and at most doubles. Within them, it's the longest in which the reading would move no more than a step. A faster reading never makes it longer, and a weaker battery never makes it shorter.
