@@ -53,9 +53,9 @@ A sensor ignores a reply whose `boot` and `wakeup` aren't its current ones.
 These are about the code from a parsed request to the numbers in its reply. They go by the server's clock and each timer's learned speed. They take the store's word for its tables and for what it saves, and assume that the saved plan was made by this program.
 - **Planned slots never overlap,** after any change to the store. Planning for one sensor never moves another's slot, or drops one that's within a day of now. The store also checks for overlaps at run time, at every save.
 - **No count is more than the timer holds, or lasts over an hour.** It ends inside the sensor's slot, with 2 s to spare on each side of a 1 s turn. A count is only given for a plan that the store has saved.
-- **A new request gets a slot whenever one is free** within its timer's reach and an hour, unless the table is full. The sensor's own old slot is never in its way. `stale`, `busy`, `full` and `short_timer` are only given for the reasons above, and change no plan. The table is only full if it has 1,000 other sensors, all with slots within a day of now. Saving can still fail, which is `down`.
+- **A new request gets a slot whenever one is free** within its timer's reach and an hour, unless the table is full. The sensor's own old slot is never in its way. `stale`, `busy`, `full` and `short_timer` are only given for the reasons above, and change no plan. The boot after the one that `stale` names is never stale. The table is only full if it has 1,000 other sensors, all with slots within a day of now. Saving can still fail, which is `down`.
 - **A retry gets the plan that its request already has,** if it describes the same timer, until the sensor sends a later request or is forgotten. It's given a count to that slot, and not `expired`, for exactly as long as a whole tick is left, provided that the server's clock hasn't gone back to before the request. A late copy of an earlier request changes no plan.
-- **A missed wakeup or a reboot is never learned as drift.** That covers a new `boot`, a skipped `wakeup`, a request with no `slept`, a `slept` and `lag_ms` that the sensor's plan couldn't have given, and a restart of the server. It also covers a sleep that lasts twice its count or more with no such sign, on any timer within 30% of its rating. A shorter delay with no such sign can't be told from drift.
+- **A missed wakeup or a reboot is never learned as drift.** That covers a new `boot`, a skipped `wakeup`, a request with no `slept`, a `slept` and `lag_ms` that the sensor's plan couldn't have given, and a restart of the server. It also covers a sleep that lasts twice its count or more with no such sign, on any timer within 30% of its rating. One that overruns by less, with no such sign, may pass for drift.
 - **A clean sleep is learned,** if it lasted half the interval or a minute, and the request that reports it gets a slot or is refused as `busy`. A retry doesn't count it twice. The estimate only moves toward what the sleep showed. Take a steady timer within 29% of its rating, whose sleeps are timed to within 0.25%. Two in a row bring any estimate within 1.5% of its real speed, and each one after that halves the error, apart from the error in timing it.
 - **A radio delay of up to 50 ms can't spoil a learned speed,** however short the sleep, once the interval has reached a minute. The estimate gets no worse, or stays within 0.2% of the real speed, and 0.1% from an interval of two minutes. That's 1.2 s and 0.6 s in a sleep of ten minutes.
 - **The interval keeps to NOTES.md's bounds** for the battery, and at most doubles. Within them, it's the longest in which the reading would move no more than a step. A faster reading never makes it longer, and a weaker battery never makes it shorter.
@@ -63,7 +63,7 @@ These are about the code from a parsed request to the numbers in its reply. They
 - **A datagram gets one reply at most,** which goes to its sender and is no longer than it was.
 
 ## What's only tested
-- **That sensors really wake in their slots.** A simulated greenhouse runs up to 120 sensors that are up to 25% off. In some runs of up to 40, datagrams are lost, wakeups are missed, sensors reboot, readings swing, batteries fade, timers wander by 700 ppm in an hour and the server restarts. A new timer can miss its first few slots, which is five at most in a run of 90 on a busy radio, and so can one whose speed changes suddenly. No real hardware has been tried.
+- **That sensors really wake in their slots.** A simulated greenhouse runs up to 120 sensors that are up to 25% off. In some runs of up to 40, datagrams are lost, wakeups are missed, sensors reboot, readings swing, batteries fade, timers wander by 700 ppm in an hour and the server restarts. A new timer can miss its first few slots, and so can one whose speed changes suddenly. Among 90 new sensors that often find the radio busy, none misses more than five. No real hardware has been tried.
 - **That a bench ends up spread out,** with equal intervals and with mixed ones. Also the interval that's chosen just after the server restarts.
 - **Reading requests and writing replies.** Drawn and damaged datagrams are compared with a plain reader of the table above. Each field is tried at both ends of its range, and 512 and 513 bytes are tried on a real socket.
 - **The running server:** that a valid request is answered, that its clock is steady and tells one run from the next, that requests which arrive together get separate slots, that what a `busy` request taught is saved, and that slots and learned speeds outlast a restart. Slots are also tried through crashes, power losses, a bad disk and changes of the machine's date.
