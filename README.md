@@ -49,6 +49,16 @@ A sensor ignores a reply whose `boot` and `wakeup` aren't its current ones.
 | `full`, `down` | The server has 1,000 other sensors, or can't save | Sleeps by itself |
 | `short_timer` | Its timer can't count 3 s and one more tick | Needs a slower tick, or a wider count in software |
 
+## Limits of this server
+It's meant for a private network and about forty sensors.
+- **It believes every datagram.** Anyone who can reach the port can speak for any sensor.
+- **It keeps no history.** It saves each sensor's latest reading, and logs them all.
+- **It can't tell that the date is wrong when it starts,** as on a machine with no clock battery. The saved slots are then off by that much until each sensor next reports, so real wakeups may collide for one round. The same goes for a date that's set while the server is down, or in the second before a crash. Drift isn't affected. A retry whose slot then seems over an hour away is refused as `expired`.
+- **Long timers crowd out short ones,** since slots go to whoever asks first. In a simulated mix of timers, those that hold 512 s got a slot on every wakeup among 40 sensors, on 85% among 60, and on 6% among 100. The rest were `busy`, and such a sensor wakes unplanned, on top of others.
+- **A crowded radio can give a sleep of 3 s,** whatever the interval or the battery. That spends a wakeup, and a reading that hasn't moved in 3 s counts as calm. In the same mix, 1% of planned sleeps were under 10 s among 40 sensors, and 12% among 100.
+- **A late wakeup looks like drift,** if a hang stretched the sleep or its report waited on a stalled server. So 8 s too long in ten minutes is learned as 0.7%, and the next wakeup is 4 s early. Up to 30% is learned if it happens twice in a row. A sensor that can tell should leave out `slept`.
+- **A new timer can wake in others' slots a few times.** The interval doubles even if nothing was measured, and a crowded radio can give a new sensor a long first sleep.
+
 ## What's proved
 These are about the code from a parsed request to the numbers in its reply. They go by the server's clock and each timer's learned speed. They take the store's word for its tables and for what it saves, and assume that the saved plan was made by this program.
 - **Planned slots never overlap,** after any change to the store. Planning for one sensor never moves another's slot, or drops one that's within a day of now. The store also checks for overlaps at run time, at every save.
