@@ -398,3 +398,36 @@ test "SIGTERM stops the server at once" {
     expect since.exit_codes() == [0] and checkpoint().at - since.at < 1_000
   })
 }
+
+// ## Limits
+
+test "a mistaken WATCH is told why, and changes nothing" {
+  with_server(() => {
+    expect send("basil", request("basil")).starts_with("SLEEP ")
+    expect send("owner", "WATCH sensor=basil low=5") == "OK\n"
+    for (fields, reply) in [
+      ("sensor=basil low=20 high=20", "BAD high\n"),
+      ("sensor=basil margin=-1", "BAD margin\n"),
+      ("sensor=basil low=2147483648", "BAD low\n"),
+      ("low=20", "BAD sensor\n"),
+      ("sensor=basil low=1 low=2", "BAD extra\n"),
+      ("sensor=basil bench=north", "BAD extra\n"),
+      ("sensor=nobody low=20 high=19", "BAD high\n"),
+      ("sensor=nobody low=20", "UNKNOWN\n"),
+    ] {
+      expect send("owner", "WATCH {fields}") == reply
+    }
+  })
+}
+
+test "WATCH gets DOWN while its limits can't be saved, unless the sensor is unknown" {
+  with_server(() => {
+    expect send("basil", request("basil")).starts_with("SLEEP ")
+    set_disk_fault(each(:full, :error))
+    for _ in 0..2 {
+      expect send("owner", "WATCH sensor=basil low=20") == "DOWN\n"
+    }
+
+    expect send("owner", "WATCH sensor=nobody low=20") == "UNKNOWN\n"
+  })
+}

@@ -1,7 +1,7 @@
 // Decides what becomes of one sensor's request. Nothing here waits, or reads a clock.
 import ./clock { ClockMs, Instant, Millis }
 import ./pace { IntervalMs }
-import ./protocol { Answer, Name, Percent, Refusal, Request, RequestId, Slept }
+import ./protocol { Answer, Limits, Name, Percent, Refusal, Request, RequestId, Slept }
 import ./radio { Slot, Window }
 import ./stagger { Rhythm }
 import ./timer { Ticks, Timer, long_sleeps_dilute_a_delay }
@@ -23,6 +23,7 @@ pub data Sensor {
   slot: Slot,
   // What the planned sleep taught, if the request that reported it found the radio busy.
   timer_after: Timer? = none,
+  limits: Limits = Limits {},
 } where slot.tick_ms == timer.tick_ms() and (timer_after else timer).rating == timer.rating
 
 spec fn Sensor.latest_timer(self) -> Timer { @timer_after else @timer }
@@ -188,6 +189,7 @@ pub fn plan(request: Request, known: Sensor?, others: [Sensor], now: Instant) ->
     interval_ms,
     slot,
     timer_after: none,
+    limits: known?.limits else Limits {},
   }
 }
 

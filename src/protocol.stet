@@ -1,4 +1,4 @@
-// The datagrams that sensors and the server exchange. README.md describes them.
+// The datagrams that the server exchanges with sensors and their owner. README.md describes them.
 import ./timer { Rating, TickNs, Ticks }
 
 pub const max_datagram_size = 512
@@ -6,6 +6,7 @@ pub const max_datagram_size = 512
 pub type Name = Text where is_name(it)
 pub type Percent = Int where 0 <= it <= 100
 pub type Step = Int where 1 <= it <= 0x7fff_ffff  // A change in a reading that's worth a wakeup.
+pub type Margin = Int where 0 <= it <= 0x7fff_ffff
 
 // A sensor counts its boots, and its wakeups since the last boot.
 pub data RequestId { boot: u32, wakeup: u32 }
@@ -32,6 +33,17 @@ pub data Request {
   reading: i32,
   step: Step,
   slept: Slept? = none,
+}
+
+// The readings that a sensor should stay between. With neither, it's unwatched.
+pub data Limits { low: i32? = none, high: i32? = none, margin: Margin = 0 }
+
+pub type Message = wake(Request) | watch(sensor: Name, limits: Limits)
+
+pub table WatchOutcome | reply: Str {
+  saved                | "OK\n"
+  unknown              | "UNKNOWN\n"
+  down                 | "DOWN\n"
 }
 
 pub type Refusal =
@@ -79,6 +91,11 @@ fn Fields.number<T: Owned>(edit self, key: Str, narrow: fn(Int) -> T?) -> T fail
   @field(key, value => narrow(try value.to_int()))
 }
 
+fn Fields.optional_number<T: Owned>(edit self, key: Str, narrow: fn(Int) -> T?) -> T?
+    fails ParseError {
+  if @values.has(key) { @number(key, narrow) } else { none }
+}
+
 // These three fields come together or not at all.
 fn Fields.slept(edit self) -> Slept? fails ParseError {
   if not @values.has("slept") { return none }
@@ -89,7 +106,12 @@ fn Fields.slept(edit self) -> Slept? fails ParseError {
   }
 }
 
-pub fn parse(datagram: [u8]) -> Request fails ParseError {
+pub fn parse(datagram: [u8]) -> Message fails ParseError {
+  if datagram.strip_prefix("WATCH ") is some(body) { return parse_watch(body) }
+  :wake(parse_wake(datagram))
+}
+
+fn parse_wake(datagram: [u8]) -> Request fails ParseError {
   body = datagram.strip_prefix("WAKE ") else fail :not_a_request
   var fields = Fields(body.utf8_lossy())
   request = Request {
@@ -111,6 +133,18 @@ pub fn parse(datagram: [u8]) -> Request fails ParseError {
 
   if not fields.values.is_empty() { fail :unknown_field }
   request
+}
+
+fn parse_watch(body: [u8]) -> Message fails ParseError {
+  var fields = Fields(body.utf8_lossy())
+  sensor = fields.field("sensor", value => Name.of(value))
+  low = fields.optional_number("low", n => i32.of(n))
+  high = fields.optional_number("high", n => i32.of(n))
+  if low is some(bottom) and high is some(top) and top <= bottom { fail :bad_field("high") }
+  margin = fields.optional_number("margin", n => Margin.of(n)) else 0
+
+  if not fields.values.is_empty() { fail :unknown_field }
+  :watch(sensor, Limits { low, high, margin })
 }
 
 // ## Replies

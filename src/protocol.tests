@@ -19,8 +19,8 @@ test "a request's fields come in any order, and it may end with a newline" {
     step: 5,
   }
 
-  expect parse(sample) == expected
-  expect parse("{sample.replace(" boot=3", "")} boot=3\r\n") == expected
+  expect parse_wake(sample) == expected
+  expect parse_wake("{sample.replace(" boot=3", "")} boot=3\r\n") == expected
 }
 
 test "a field that's missing or out of range is named" {
@@ -44,14 +44,14 @@ test "a field that's missing or out of range is named" {
 }
 
 test "a report of the last sleep has to be whole" {
-  expect parse("{sample} slept=900 lag_ms=4 awake_ms=250").slept
+  expect parse_wake("{sample} slept=900 lag_ms=4 awake_ms=250").slept
     == Slept { ticks: 900, lag_ms: 4, awake_ms: 250 }
   expect complaint_about("{sample} slept=900 lag_ms=4") == "BAD awake_ms\n"
   expect complaint_about("{sample} lag_ms=4 awake_ms=250") == "BAD extra\n"
 }
 
 test "an unknown or repeated field is refused" {
-  expect parse("{sample} {each("color=red", "boot=3", "boot")}") fails :unknown_field
+  expect parse_wake("{sample} {each("color=red", "boot=3", "boot")}") fails :unknown_field
 }
 
 test "the server's own replies aren't requests" {
@@ -130,12 +130,12 @@ fn words_of(request: Request) -> List<Text> {
 
 fn expect_plain_reading(datagram: [u8]) {
   body = datagram.strip_prefix("WAKE ") else {
-    expect parse(datagram) fails :not_a_request
+    expect parse_wake(datagram) fails :not_a_request
     return
   }
 
   plain = read_plainly(body)
-  request = parse(datagram) catch e {
+  request = parse_wake(datagram) catch e {
     expect complaint(e) is some(text) and plain.complaints.has(text)
     return
   }
@@ -160,7 +160,7 @@ test "any request reads back the same, whatever the order of its fields" (
   rng.shuffle(edit words)
   datagram = "WAKE {words.join(" ")}\n"
   expect datagram.size <= max_datagram_size
-  expect parse(datagram) == request
+  expect parse_wake(datagram) == request
 }
 
 test "each number is accepted up to both ends of its range, and no further" {
@@ -168,7 +168,7 @@ test "each number is accepted up to both ends of its range, and no further" {
   value = each(field.low - 1, field.low, field.high, field.high + 1)
   datagram = with_value(field.name, "{value}")
   if field.low <= value <= field.high {
-    expect words_of(parse(datagram)).has("{field.name}={value}")
+    expect words_of(parse_wake(datagram)).has("{field.name}={value}")
   } else {
     expect complaint_about(datagram.utf8_lossy()) == "BAD {field.name}\n"
   }
@@ -224,6 +224,37 @@ test "and so are drawn bytes" (bytes: List<u8>) {
   for start in ["", "WAKE ", sample] { expect_plain_reading(concat([start, bytes])) }
 }
 
+// ## The owner's messages
+
+test "any limits read back the same, in any order, unless high isn't above low" (
+  sensor: Name,
+  limits: Limits,
+  seed: u32,
+) {
+  var words: List<Text> = ["sensor={sensor}"], rng = random.new(seed)
+  if limits.low is some(low) { words.push("low={low}") }
+  if limits.high is some(high) { words.push("high={high}") }
+  if limits.margin != 0 { words.push("margin={limits.margin}") }
+  rng.shuffle(edit words)
+  datagram = "WATCH {words.join(" ")}\n"
+  if limits.low is some(low) and limits.high is some(high) and low >= high {
+    expect complaint_about(datagram) == "BAD high\n"
+  } else {
+    expect parse(datagram) == :watch(sensor, limits)
+  }
+}
+
+test "limits and margins are accepted up to both ends of their ranges, and no further" {
+  (key, least) = each(("low", -2_147_483_648), ("high", -2_147_483_648), ("margin", 0))
+  for value in [least, 2_147_483_647] {
+    expect complaint_about("WATCH sensor=a {key}={value}") is none
+  }
+
+  for value in ["{least - 1}", "2147483648", "", "none", "1.5"] {
+    expect complaint_about("WATCH sensor=a {key}={value}") == "BAD {key}\n"
+  }
+}
+
 // ## Replies
 
 test "a reply is one line with README.md's fields" (id: RequestId, ticks: Ticks, number: u32) {
@@ -239,5 +270,5 @@ test "a reply is one line with README.md's fields" (id: RequestId, ticks: Ticks,
 test "no reply is too long for even the shortest valid request" (id: RequestId, answer: Answer) {
   shortest = "WAKE sensor=a bench=a boot={id.boot} wakeup={id.wakeup} tick_ns=1000 max_ticks=1"
     + " battery=0 reading=0 step=1"
-  expect reply(parse(shortest).id, answer).size <= shortest.size
+  expect reply(parse_wake(shortest).id, answer).size <= shortest.size
 }

@@ -1,11 +1,11 @@
-// Receives datagrams, and answers each one once its plan is on disk.
+// Receives datagrams, and answers each one once what it changed is on disk.
 import net
 import tasks
 import server/rules
 import server/saved_state
 import ./clock { SteadyClock }
 import ./planner { Sensor }
-import ./protocol { Answer, Refusal, Request }
+import ./protocol { Answer, Limits, Name, Refusal, Request, WatchOutcome }
 import ./state { State, database }
 
 // Past this many requests at once, the rest wait in the socket's buffer or are dropped.
@@ -71,8 +71,28 @@ fn respond(socket: net.Socket, datagram: Datagram, steady: SteadyClock) {
 }
 
 fn reply_to(datagram: [u8], steady: SteadyClock) -> Text? {
-  request = protocol.parse(datagram) catch e { return protocol.complaint(e) }
-  protocol.reply(request.id, answer(request, steady))
+  message = protocol.parse(datagram) catch e { return protocol.complaint(e) }
+  match message {
+    :wake(request) => protocol.reply(request.id, answer(request, steady))
+    :watch(sensor, limits) => watch(sensor, limits).reply
+  }
+}
+
+fn watch(sensor: Name, limits: Limits) -> WatchOutcome {
+  claim if result is :saved {
+    saved_state.Database<State>.change<Bool>(_, _, _) returned true
+  }
+
+  is_known = database.change(rules.no_caller(), (state, _) => {
+    state.watch(sensor, limits)
+  }) catch failure {
+    // A store that can't save doesn't run the change at all.
+    if not database.state().sensors.has(sensor) { return :unknown }
+    Log.line("can't save the limits for {sensor}: {failure}")
+    return :down
+  }
+
+  if is_known { :saved } else { :unknown }
 }
 
 fn answer(request: Request, steady: SteadyClock) -> Answer {

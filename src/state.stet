@@ -3,7 +3,7 @@ import server/saved_state
 import server/store
 import ./clock { Instant, Millis }
 import ./planner { Sensor }
-import ./protocol { Name, Refusal, Request, RequestId }
+import ./protocol { Limits, Name, Refusal, Request, RequestId }
 import ./timer { Timer }
 
 const max_sensors = 1_000
@@ -235,6 +235,11 @@ pub fn State.wake(edit self, request: Request, now: Instant) -> Sensor fails Ref
     }
   }
 
+  // **Limits.** No request changes them, and a sensor that wasn't on record has none.
+  claim if @sensors.row(request.sensor) is some(saved) {
+    saved.limits == (old_row?.limits else Limits { low: none, high: none, margin: 0 })
+  }
+
   row = @sensors.get(request.sensor)
   if row is some(known) {
     if known.is_retried_by(request) { return known }
@@ -259,4 +264,19 @@ pub fn State.wake(edit self, request: Request, now: Instant) -> Sensor fails Ref
 
   @sensors.put(request.sensor, sensor)
   sensor
+}
+
+// Replaces a sensor's limits. Returns false if it isn't on record.
+pub fn State.watch(edit self, name: Name, limits: Limits) -> Bool {
+  claim result == (old @sensors.row(name) is not none)
+
+  // Nothing changes but that sensor's limits, so every slot stays where it is.
+  claim @sensors.row(name) == (old @sensors.row(name)).map(sensor => Sensor { ..sensor, limits })
+  claim every other: Name {
+    if other != name { @sensors.row(other) == (old @sensors).row(other) }
+  }
+
+  sensor = @sensors.get(name) else return false
+  @sensors.put(name, Sensor { ..sensor, limits })
+  true
 }

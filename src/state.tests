@@ -47,9 +47,14 @@ test "a full table takes a new sensor only in place of one that's been gone for 
     state.sensors.put("s{i}", Sensor { ..first, slot: Slot { aim: 8_000 + i * 6_000, tick_ms: 1 } })
   }
 
+  expect state.watch("first", Limits { low: 20 })
   day_later = first.slot.aim + 86_400_000
   expect state.wake(request_from("new"), at(day_later)) fails :full
   _ = state.wake(request_from("s5", 1), at(day_later))
   _ = state.wake(request_from("new"), at(day_later + 1))
   expect state.sensors.size() == max_sensors and not state.sensors.has("first")
+
+  // Its limits went with it.
+  expect not state.watch("first", Limits { low: 20 })
+  expect state.wake(request_from("first", 1), at(2 * day_later)).limits == Limits {}
 }
