@@ -12,7 +12,10 @@ const max_sleep_ms = 3_600_000
 // In a sleep this long, the radio's delay is too small to matter, whatever the interval.
 const long_sleep_ms = 60_000
 
-// A sensor's latest request, and the plan that was made for it.
+// What a request said, and when it was first heard.
+pub data Report { id: RequestId, heard: Instant, bench: Name, reading: i32, battery: Percent? }
+
+// A sensor's latest planned request, and the plan that was made for it.
 pub data Sensor {
   bench: Name,
   id: RequestId,
@@ -24,9 +27,16 @@ pub data Sensor {
   // What the planned sleep taught, if the request that reported it found the radio busy.
   timer_after: Timer? = none,
   limits: Limits = Limits {},
+  // This is later than the plan if the radio has been busy. Only old data has none.
+  report: Report? = none,
 } where slot.tick_ms == timer.tick_ms() and (timer_after else timer).rating == timer.rating
 
 spec fn Sensor.latest_timer(self) -> Timer { @timer_after else @timer }
+
+// Data from before reports were saved has only the planned request, without its battery.
+pub fn Sensor.latest_report(self) -> Report {
+  @report else Report { id: @id, heard: @heard, bench: @bench, reading: @reading, battery: none }
+}
 
 // With a different timer it can't be the same request, and the slot may be out of that one's reach.
 pub fn Sensor.is_retried_by(self, request: Request) -> Bool {
@@ -190,7 +200,15 @@ pub fn plan(request: Request, known: Sensor?, others: [Sensor], now: Instant) ->
     slot,
     timer_after: none,
     limits: known?.limits else Limits {},
+    report: report_for(request, known, now),
   }
+}
+
+// Returns the sensor's latest report, which a retry or a late copy leaves as it was.
+fn report_for(request: Request, known: Sensor?, now: Instant) -> Report {
+  if known?.latest_report() is some(latest) and not request.id.is_after(latest.id) { return latest }
+  Request { id, bench, reading, battery, .. } = request
+  Report { id, heard: now, bench, reading, battery }
 }
 
 // Returns the sensor's timer, with whatever this request shows about its speed.
@@ -215,10 +233,14 @@ pub fn timer_for(request: Request, known: Sensor?, now: Instant) -> Timer {
   sensor.after_report(request, now).timer_after else sensor.timer
 }
 
-// Returns the same plan, with what the request shows about its sleep. Only the first report counts,
-// or a retry would confirm its own measurement.
+// Returns the same plan, with the request's report and what it shows about its sleep. A sleep is
+// only measured once, or a retry would confirm its own measurement.
 pub fn Sensor.after_report(self, request: Request, now: Instant) -> Sensor {
-  Sensor { ..self, timer_after: @timer_after else @measure_sleep(request, now) }
+  Sensor {
+    ..self,
+    timer_after: @timer_after else @measure_sleep(request, now),
+    report: report_for(request, self, now),
+  }
 }
 
 // Returns the timer once it has learned from this plan's sleep, if the request reports a clean one.

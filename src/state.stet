@@ -2,7 +2,7 @@
 import server/saved_state
 import server/store
 import ./clock { Instant, Millis }
-import ./planner { Sensor }
+import ./planner { Report, Sensor }
 import ./protocol { Limits, Name, Refusal, Request, RequestId }
 import ./timer { Timer }
 
@@ -113,13 +113,14 @@ fn State.most_abandoned(self, now: Instant) -> Name? {
 }
 
 // Plans a sensor's next wakeup in place of its last one, and returns its row. The state has to be
-// saved even if the request is refused, since its sleep may have been learned from.
+// saved even if the request is refused, since a busy radio loses neither its report nor its sleep.
 pub fn State.wake(edit self, request: Request, now: Instant) -> Sensor fails Refusal {
   spec old_row = old @sensors.row(request.sensor)
   spec its_timer = planner.timer_for(request, old_row, now)
 
   // Every request from an unknown sensor is new.
   spec is_new = if old_row is some(known) { is_later(request.id, known.id) }
+  spec is_latest = if old_row is some(known) { is_later(request.id, known.latest_report().id) }
 
   spec is_full = old_row is none and old @sensors.size() >= 1_000 and old @are_all_recent(now)
 
@@ -205,8 +206,8 @@ pub fn State.wake(edit self, request: Request, now: Instant) -> Sensor fails Ref
 
   claim if fails and not fails :busy { identical(self, old self) }
   claim if fails :busy {
-    @sensors.row(request.sensor).map(sensor => Sensor { ..sensor, timer_after: none })
-      == old_row.map(sensor => Sensor { ..sensor, timer_after: none })
+    @sensors.row(request.sensor).map(sensor => Sensor { ..sensor, timer_after: none, report: none })
+      == old_row.map(sensor => Sensor { ..sensor, timer_after: none, report: none })
   }
 
   // **Intervals.** A new plan's is within the bounds for its battery.
@@ -238,6 +239,22 @@ pub fn State.wake(edit self, request: Request, now: Instant) -> Sensor fails Ref
   // **Limits.** No request changes them, and a sensor that wasn't on record has none.
   claim if @sensors.row(request.sensor) is some(saved) {
     saved.limits == (old_row?.limits else Limits { low: none, high: none, margin: 0 })
+  }
+
+  // **Reports.** The latest request that was planned or found the radio busy is the report. Retries
+  // and late copies never replace or refresh it.
+  claim if @sensors.row(request.sensor) is some(saved) {
+    if (succeeds or fails :busy) and is_latest {
+      saved.latest_report() == Report {
+        id: request.id,
+        heard: now,
+        bench: request.bench,
+        reading: request.reading,
+        battery: request.battery,
+      }
+    } else {
+      saved.latest_report() == old_row?.latest_report()
+    }
   }
 
   row = @sensors.get(request.sensor)

@@ -58,3 +58,42 @@ test "a full table takes a new sensor only in place of one that's been gone for 
   expect not state.watch("first", Limits { low: 20 })
   expect state.wake(request_from("first", 1), at(2 * day_later)).limits == Limits {}
 }
+
+// ## Reports
+
+// Any two slots within this timer's reach would overlap.
+const narrow = Rating { tick_ns: 1_000_000, max_ticks: 5_000 }
+
+fn reading_from_a(wakeup: u32, reading: i32) -> Request {
+  Request { ..request_from("a", wakeup), rating: narrow, reading }
+}
+
+fn State.report_of_a(self) -> (i32, Int)? {
+  report = try @sensors.get("a")?.latest_report()
+  (report.reading, report.heard.ms)
+}
+
+test "a busy request is the report, whether a retry or a late copy is then refused or planned" {
+  var state = State {}
+  _ = state.wake(reading_from_a(4, 80), at(0))
+  _ = state.wake(Request { ..request_from("b"), rating: narrow }, at(10_000))
+  expect state.wake(reading_from_a(5, 30), at(10_001)) fails :busy
+  expect state.report_of_a() == (30, 10_001)
+  expect state.wake(reading_from_a(6, 15), at(10_002)) fails :busy
+
+  again = each(reading_from_a(5, 30), reading_from_a(6, 15), reading_from_a(6, 99))
+  expect state.wake(again, at(10_003)) fails :busy
+  _ = state.wake(again, at(60_000))
+  expect state.report_of_a() == (15, 10_002)
+
+  _ = state.wake(reading_from_a(7, 40), at(65_000))
+  expect state.report_of_a() == (40, 65_000)
+}
+
+test "a request that's refused for its timer is no report" {
+  var state = State {}
+  _ = state.wake(reading_from_a(4, 80), at(0))
+  rating = Rating { ..narrow, max_ticks: 1 }
+  expect state.wake(Request { ..reading_from_a(5, 30), rating }, at(5_000)) fails :short_timer
+  expect state.report_of_a() == (80, 0)
+}
