@@ -399,12 +399,27 @@ test "SIGTERM stops the server at once" {
   })
 }
 
-// ## Limits
+// ## Limits and status
+
+fn status_page(fields: Str = "", size: Int = 512) -> Text {
+  send("owner", "STATUS{fields}".pad_end(size))
+}
+
+fn watch_basil(fields: Str) {
+  expect send("owner", "WATCH sensor=basil {fields}") == "OK\n"
+}
+
+fn basil_reads(reading: Int, wakeup: Int = 0, max_ticks: Int = 4_000_000) -> Text {
+  request("basil", wakeup, max_ticks)
+    .replace("battery=90 reading=215 step=5", "battery=87 reading={reading} step=50")
+}
+
+fn wait_until(time: Int) { wait(Duration.from_ms(time - scenarios.now())) }
 
 test "a mistaken WATCH is told why, and changes nothing" {
   with_server(() => {
     expect send("basil", request("basil")).starts_with("SLEEP ")
-    expect send("owner", "WATCH sensor=basil low=5") == "OK\n"
+    watch_basil("low=5")
     for (fields, reply) in [
       ("sensor=basil low=20 high=20", "BAD high\n"),
       ("sensor=basil margin=-1", "BAD margin\n"),
@@ -417,6 +432,9 @@ test "a mistaken WATCH is told why, and changes nothing" {
     ] {
       expect send("owner", "WATCH {fields}") == reply
     }
+
+    expect send("owner", "STATUS after=a.b") == "BAD after\n"
+    expect status_page().ends_with(" low=5 high=none margin=0 alerts=none\nEND\n")
   })
 }
 
@@ -429,5 +447,108 @@ test "WATCH gets DOWN while its limits can't be saved, unless the sensor is unkn
     }
 
     expect send("owner", "WATCH sensor=nobody low=20") == "UNKNOWN\n"
+  })
+}
+
+test "STATUS gives as many whole lines as fit in its own size" {
+  with_server(() => {
+    expect send("owner", "STATUS") == "END\n"
+    _ = send("basil", basil_reads(215))
+    _ = send("Mint", basil_reads(-5).replace("basil", "Mint").replace("=87", "=20"))
+    expect send("owner", "WATCH sensor=Mint low=20") == "OK\n"
+    wait(2.5s)
+
+    mint = "sensor=Mint bench=north reading=-5 battery=20 age_s=2 low=20 high=none margin=0"
+      + " alerts=low,battery\n"
+    basil = "sensor=basil bench=north reading=215 battery=87 age_s=2 low=none high=none margin=0"
+      + " alerts=none\n"
+    expect status_page(size: 199) == "{mint}{basil}END\n"
+    expect status_page(size: 198) == "{mint}MORE\n"
+    expect status_page(size: mint.size + 5) == "{mint}MORE\n"
+    expect status_page(size: mint.size + 4) == "MORE\n"
+    expect send("owner", "STATUS") == "MORE\n"
+    for name in ["Mint", "Z"] { expect status_page(" after={name}") == "{basil}END\n" }
+    expect status_page(" after=basil") == "END\n"
+    expect status_page(size: 513) == ""
+  })
+}
+
+test "a sensor that finds the radio busy shows its latest reading, and then goes silent" {
+  with_server(() => {
+    expect send("basil", basil_reads(80, 4, 5_000)).starts_with("SLEEP ")
+    watch_basil("low=20")
+    wait(1m)
+    expect send("a", request("a", max_ticks: 5_000)).starts_with("SLEEP ")
+    expect send("basil", basil_reads(30, 5, 5_000)).ends_with(" reason=busy\n")
+    heard_at = scenarios.now()
+    expect send("basil", basil_reads(15, 6, 5_000)).ends_with(" reason=busy\n")
+    wait(2s)
+    expect send("basil", basil_reads(15, 6, 5_000)).ends_with(" reason=busy\n")
+    expect send("basil", basil_reads(30, 5, 5_000)).ends_with(" reason=busy\n")
+
+    for (age_s, alerts) in [(3, "low"), (119, "low"), (121, "low,silent")] {
+      wait_until(heard_at + age_s * 1_000 + 10)
+      expect status_page(" after=a")
+        == "sensor=basil bench=north reading=15 battery=87 age_s={age_s}"
+          + " low=20 high=none margin=0 alerts={alerts}\nEND\n"
+      power_loss()
+      start([])
+    }
+  })
+}
+
+test "limits last until they're replaced" {
+  with_server(() => {
+    _ = send("basil", basil_reads(215))
+    watch_basil("low=20 high=350 margin=10")
+    power_loss()
+    start([])
+    rebooted = basil_reads(215, max_ticks: 99_999).replace("north boot=1", "south boot=2")
+    expect send("basil", rebooted).starts_with("SLEEP boot=2 ")
+
+    report = "sensor=basil bench=south reading=215 battery=87 age_s=0"
+    expect status_page() == "{report} low=20 high=350 margin=10 alerts=none\nEND\n"
+    watch_basil("high=300")
+    expect status_page() == "{report} low=none high=300 margin=0 alerts=none\nEND\n"
+    watch_basil("")
+    expect status_page() == "{report} low=none high=none margin=0 alerts=none\nEND\n"
+  })
+}
+
+test "whatever fails, limits that got OK are saved" {
+  with_server(() => {
+    _ = send("basil", request("basil"))
+    reply = simulate(() => send("watcher", "WATCH sensor=basil low=215"))
+    power_loss()
+    start([])
+    if reply == "OK\n" { expect status_page().contains(" low=215 ") }
+  })
+}
+
+test "whatever fails, WATCH moves no slot" {
+  with_server(() => {
+    settle("basil")
+    planned = wake_time("basil", request("basil", 7))
+    _ = simulate(() => send("watcher", "WATCH sensor=basil low=215"))
+    expect wake_time("basil", request("basil", 7)) == planned
+  })
+}
+
+test "a WATCH and a WAKE that arrive together both take effect" {
+  with_server(() => {
+    _ = send("basil", basil_reads(215))
+    datagrams = [Text("WATCH sensor=basil low=20"), basil_reads(15, 1), "STATUS".pad_end(512)]
+    _ = simulate(only: [], () => tasks.map_index(3, i => send("client {i}", datagrams[i])))
+    expect status_page().ends_with(" alerts=low\nEND\n")
+  })
+}
+
+test "STATUS is answered while nothing can be saved" {
+  with_server(() => {
+    _ = send("basil", basil_reads(15))
+    watch_basil("low=20")
+    set_disk_fault(each(:full, :error))
+    expect send("owner", "WATCH sensor=basil") == "DOWN\n"
+    expect status_page().ends_with(" alerts=low\nEND\n")
   })
 }

@@ -11,8 +11,10 @@ table Charge | shortest_ms: Int | longest_ms: Int {
   low        | 300_000          | 1_800_000
 }
 
+pub fn is_low(battery: Percent) -> Bool { battery <= 20 }
+
 fn Charge.of_battery(battery: Percent) -> Charge {
-  if battery <= 20 { :low } else { :good }
+  if is_low(battery) { :low } else { :good }
 }
 
 // How far a reading moved, either way, and in how long.

@@ -38,7 +38,7 @@ pub data Request {
 // The readings that a sensor should stay between. With neither, it's unwatched.
 pub data Limits { low: i32? = none, high: i32? = none, margin: Margin = 0 }
 
-pub type Message = wake(Request) | watch(sensor: Name, limits: Limits)
+pub type Message = wake(Request) | watch(sensor: Name, limits: Limits) | status(after: Name?)
 
 pub table WatchOutcome | reply: Str {
   saved                | "OK\n"
@@ -91,9 +91,8 @@ fn Fields.number<T: Owned>(edit self, key: Str, narrow: fn(Int) -> T?) -> T fail
   @field(key, value => narrow(try value.to_int()))
 }
 
-fn Fields.optional_number<T: Owned>(edit self, key: Str, narrow: fn(Int) -> T?) -> T?
-    fails ParseError {
-  if @values.has(key) { @number(key, narrow) } else { none }
+fn Fields.optional<T: Owned>(edit self, key: Str, convert: fn(Str) -> T?) -> T? fails ParseError {
+  if @values.has(key) { @field(key, convert) } else { none }
 }
 
 // These three fields come together or not at all.
@@ -108,6 +107,12 @@ fn Fields.slept(edit self) -> Slept? fails ParseError {
 
 pub fn parse(datagram: [u8]) -> Message fails ParseError {
   if datagram.strip_prefix("WATCH ") is some(body) { return parse_watch(body) }
+
+  // This one may have no fields, and so no space.
+  if datagram.strip_prefix("STATUS") is some(body) and (body.is_empty() or body[0].is_space()) {
+    return parse_status(body)
+  }
+
   :wake(parse_wake(datagram))
 }
 
@@ -138,13 +143,21 @@ fn parse_wake(datagram: [u8]) -> Request fails ParseError {
 fn parse_watch(body: [u8]) -> Message fails ParseError {
   var fields = Fields(body.utf8_lossy())
   sensor = fields.field("sensor", value => Name.of(value))
-  low = fields.optional_number("low", n => i32.of(n))
-  high = fields.optional_number("high", n => i32.of(n))
+  low = fields.optional("low", value => i32.of(try value.to_int()))
+  high = fields.optional("high", value => i32.of(try value.to_int()))
   if low is some(bottom) and high is some(top) and top <= bottom { fail :bad_field("high") }
-  margin = fields.optional_number("margin", n => Margin.of(n)) else 0
+  margin = fields.optional("margin", value => Margin.of(try value.to_int())) else 0
 
   if not fields.values.is_empty() { fail :unknown_field }
   :watch(sensor, Limits { low, high, margin })
+}
+
+fn parse_status(body: [u8]) -> Message fails ParseError {
+  var fields = Fields(body.utf8_lossy())
+  after = fields.optional("after", value => Name.of(value))
+
+  if not fields.values.is_empty() { fail :unknown_field }
+  :status(after)
 }
 
 // ## Replies

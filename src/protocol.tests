@@ -255,6 +255,23 @@ test "limits and margins are accepted up to both ends of their ranges, and no fu
   }
 }
 
+test "STATUS may be bare, padded or end with a newline, but has to be a word of its own" {
+  padding = each("", " ", "\n", "\r\n", "   \n", "\n   ")
+  expect parse("STATUS{padding}") == :status(none)
+  expect parse("STATUS after=Mint{padding}") == :status("Mint")
+  expect parse(each("STATUSES", "STATUSafter=a", " STATUS", "status")) fails :not_a_request
+}
+
+test "a mistaken STATUS is told why" {
+  for name in ["", "a.b", "a".repeat(33)] {
+    expect complaint_about("STATUS after={name}") == "BAD after\n"
+  }
+
+  for fields in ["after", "after=a after=b", "sensor=a"] {
+    expect complaint_about("STATUS {fields}") == "BAD extra\n"
+  }
+}
+
 // ## Replies
 
 test "a reply is one line with README.md's fields" (id: RequestId, ticks: Ticks, number: u32) {

@@ -7,6 +7,7 @@ import ./clock { SteadyClock }
 import ./planner { Sensor }
 import ./protocol { Answer, Limits, Name, Refusal, Request, WatchOutcome }
 import ./state { State, database }
+import ./status
 
 // Past this many requests at once, the rest wait in the socket's buffer or are dropped.
 const max_open_requests = 256
@@ -75,6 +76,8 @@ fn reply_to(datagram: [u8], steady: SteadyClock) -> Text? {
   match message {
     :wake(request) => protocol.reply(request.id, answer(request, steady))
     :watch(sensor, limits) => watch(sensor, limits).reply
+    :status(after) =>
+      status.page(database.state().sensors_after(after), steady.now(), datagram.size)
   }
 }
 

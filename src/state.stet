@@ -100,6 +100,11 @@ fn State.others(self, name: Name) -> List<Sensor> {
   @sensors.all().to_list().filter(row => row.0 != name).map(row => row.1)
 }
 
+// The sensors whose names come after that one, or else all of them, in byte order of name.
+pub fn State.sensors_after(self, after: Name?) -> List<(Name, Sensor)> {
+  @sensors.all().to_list().filter(row => if after is some(name) { row.0 > name } else { true })
+}
+
 // A slot can only be far in the future if the date was wrong when it was planned.
 fn State.most_abandoned(self, now: Instant) -> Name? {
   claim if result is none { @are_all_recent(now) }

@@ -1,0 +1,66 @@
+// What the owner is told about the sensors. README.md describes the lines and the pages.
+import ./clock { Instant }
+import ./pace
+import ./planner { Sensor }
+import ./protocol { Name }
+
+const silent_after_ms = 120_000
+
+// A page's last line.
+const more = "MORE\n"
+const end = "END\n"
+
+// A line lists them in this order.
+type Alert = low | high | battery | silent
+
+fn Alert.applies_to(self, sensor: Sensor, now: Instant) -> Bool {
+  report = sensor.latest_report()
+  match self {
+    :low => sensor.limits.low is some(low) and report.reading <= low
+    :high => sensor.limits.high is some(high) and report.reading >= high
+    :battery => report.battery is some(battery) and pace.is_low(battery)
+    :silent => now.ms - max(sensor.slot.aim, report.heard.ms) > silent_after_ms
+  }
+}
+
+fn alerts_for(sensor: Sensor, now: Instant) -> List<Alert> {
+  spec report = sensor.latest_report()
+
+  // No alert is hidden, and none is false.
+  claim result.has(:low) == (sensor.limits.low is some(low) and report.reading <= low)
+  claim result.has(:high) == (sensor.limits.high is some(high) and report.reading >= high)
+  claim result.has(:battery) == (report.battery is some(battery) and battery <= 20)
+  claim result.has(:silent)
+    == (sensor.slot.aim + 120_000 < now.ms and report.heard.ms + 120_000 < now.ms)
+
+  Alert.all.filter(alert => alert.applies_to(sensor, now))
+}
+
+fn or_none(number: Int?) -> Text {
+  if number is some(value) { "{value}" } else { "none" }
+}
+
+fn line_for(name: Name, sensor: Sensor, now: Instant) -> Text {
+  report = sensor.latest_report()
+  limits = sensor.limits
+
+  // A report seems to be in the future if the server has restarted with an earlier date.
+  age_s = max(now.ms - report.heard.ms, 0) / 1_000
+  alerts = alerts_for(sensor, now).map(alert => alert.name).join(",")
+  "sensor={name} bench={report.bench} reading={report.reading} battery={or_none(report.battery)}"
+    + " age_s={age_s} low={or_none(limits.low)} high={or_none(limits.high)} margin={limits.margin}"
+    + " alerts={if alerts.is_empty() { "none" } else { alerts }}\n"
+}
+
+// Lists as many of the sensors as fit in `room` bytes, from the first, and says whether any remain.
+pub fn page(sensors: [(Name, Sensor)], now: Instant, room: Size) -> Text {
+  var lines = ""
+  for index, (name, sensor) in sensors {
+    line = line_for(name, sensor, now)
+    ending = if index + 1 < sensors.size { more } else { end }
+    if lines.size + line.size + ending.size > room { return lines + more }
+    lines.add(line)
+  }
+
+  lines + end
+}
