@@ -212,6 +212,7 @@ type Event =
   | wake(Plant)
   | retry(Plant)
   | late_copy(Plant)
+  | watch(Plant, low: i16)
   | pause(seconds: Pause)
   | set_date(seconds: i16)
   | crash
@@ -248,6 +249,9 @@ test "through drawn wakeups, retries, dates and restarts, a sensor keeps the slo
         :late_copy(plant) => {
           earlier = request(plant.name, told[Int(plant)].wakeup - 1)
           expect send(plant.name, earlier).ends_with(" reason=stale latest_boot=1\n")
+        }
+        :watch(plant, low) => {
+          expect send("owner", "WATCH sensor={plant.name} low={low} margin=215") == "OK\n"
         }
         :pause(seconds) => wait(Duration.from_seconds(seconds))
         :set_date(seconds) => {
@@ -550,5 +554,20 @@ test "STATUS is answered while nothing can be saved" {
     set_disk_fault(each(:full, :error))
     expect send("owner", "WATCH sensor=basil") == "DOWN\n"
     expect status_page().ends_with(" alerts=low\nEND\n")
+  })
+}
+
+test "a limit that's set between a request and its retry shows at once, and moves the next slot" {
+  with_server(() => {
+    for wakeup in 0..=6 { _ = send("basil", basil_reads(80, wakeup)) }
+    asked_at = scenarios.now()
+    expect wake_time("basil", basil_reads(80, 7)) == asked_at + 600_000
+    watch_basil("low=80")
+    expect status_page().ends_with(" age_s=0 low=80 high=none margin=0 alerts=low\nEND\n")
+
+    wait_until(asked_at + 2_000)
+    expect send("basil", basil_reads(80, 7)) == "SLEEP boot=1 wakeup=7 ticks=598000 lag_ms=2000\n"
+    expect number_in(status_page(), "age_s") == 2
+    expect send("basil", basil_reads(80, 8)) == "SLEEP boot=1 wakeup=8 ticks=59996 lag_ms=4\n"
   })
 }

@@ -1,5 +1,6 @@
 // Decides what becomes of one sensor's request. Nothing here waits, or reads a clock.
 import ./clock { ClockMs, Instant, Millis }
+import ./deadline { Earlier, LengthMs }
 import ./pace { IntervalMs }
 import ./protocol { Answer, Limits, Name, Percent, Refusal, Request, RequestId, Slept }
 import ./radio { Slot, Window }
@@ -11,6 +12,9 @@ const max_sleep_ms = 3_600_000
 
 // In a sleep this long, the radio's delay is too small to matter, whatever the interval.
 const long_sleep_ms = 60_000
+
+// How long a watched sensor may go unheard, counted from when its request was first heard.
+pub data Deadline { start: ClockMs, length_ms: LengthMs }
 
 // What a request said, and when it was first heard.
 pub data Report { id: RequestId, heard: Instant, bench: Name, reading: i32, battery: Percent? }
@@ -80,11 +84,15 @@ pub spec fn Sensor.has_learned_nothing_since(self, before: Sensor) -> Bool {
   }
 }
 
+spec fn at_most(ms: Int, due: Deadline?) -> Int {
+  if due is some(limit) { min(ms, limit.length_ms) } else { ms }
+}
+
 // Whether this plan's interval is within NOTES.md's bounds, given the plan before it.
-pub spec fn Sensor.is_paced_after(self, known: Sensor?, battery: Percent) -> Bool {
+pub spec fn Sensor.is_paced_after(self, known: Sensor?, battery: Percent, due: Deadline?) -> Bool {
   reach_ms = @timer.reach_ms()
   if known is some(before) and before.timer.rating == @timer.rating {
-    limit = min(2 * before.interval_ms, reach_ms)
+    limit = at_most(min(2 * before.interval_ms, reach_ms), due)
     min(pace.floor_ms(battery), limit) <= @interval_ms <= min(pace.ceiling_ms(battery), limit)
   } else {
     @interval_ms == min(8_000, reach_ms)
@@ -124,10 +132,16 @@ pub spec fn is_free(aim: Int, timer: Timer, others: [Sensor], now: Instant) -> B
   is_in_reach(aim, timer, now) and every other in others { is_clear_of(aim, timer, other.slot) }
 }
 
-// Whether no free slot is nearer to `target` than this sensor's is.
-pub spec fn Sensor.is_nearest_to(self, target: Int, others: [Sensor]) -> Bool {
+pub spec fn is_in_time(aim: Int, due: Deadline?) -> Bool {
+  if due is some(limit) { aim <= limit.start + limit.length_ms }
+}
+
+// Whether no free slot that's in time is nearer to `target` than this sensor's is.
+pub spec fn Sensor.is_nearest_to(self, target: Int, others: [Sensor], due: Deadline?) -> Bool {
   every aim: Millis {
-    if is_free(aim, @timer, others, @heard) { (@slot.aim - target).abs() <= (aim - target).abs() }
+    if is_free(aim, @timer, others, @heard) and is_in_time(aim, due) {
+      (@slot.aim - target).abs() <= (aim - target).abs()
+    }
   }
 }
 
@@ -135,6 +149,7 @@ pub spec fn Sensor.is_nearest_to(self, target: Int, others: [Sensor]) -> Bool {
 pub fn plan(request: Request, known: Sensor?, others: [Sensor], now: Instant) -> Sensor
     fails Refusal {
   spec its_timer = timer_for(request, known, now)
+  spec its_deadline = deadline_for(request, known, now)
 
   claim if succeeds {
     every other in others { not result.slot.overlaps(other.slot) }
@@ -164,32 +179,49 @@ pub fn plan(request: Request, known: Sensor?, others: [Sensor], now: Instant) ->
   }
 
   // **Intervals.** The next request is compared with this one's reading.
-  claim if succeeds { result.is_paced_after(known, request.battery) }
+  claim if succeeds { result.is_paced_after(known, request.battery, its_deadline) }
   claim if succeeds {
-    result.interval_ms == min(interval_for(request, known, now), its_timer.reach_ms())
+    result.interval_ms
+        == at_most(min(interval_for(request, known, now), its_timer.reach_ms()), its_deadline)
       and result.reading == request.reading
   }
 
-  // **Staggering.** The slot is the free one nearest to a time that's within a quarter of an
-  // interval of when the sensor is due. With nobody else on its bench, that's just when it's due.
+  // **Deadlines.** A wakeup is only after its deadline if no earlier slot is free.
+  claim every aim: Millis {
+    if succeeds and is_free(aim, its_timer, others, now) and aim < result.slot.aim {
+      is_in_time(result.slot.aim, its_deadline)
+    }
+  }
+
+  // **Staggering.** Of the free slots that are in time, it gets the one nearest to a time that's
+  // within a quarter of an interval of when the sensor is due. With nobody else on its bench,
+  // that's just when it's due.
   claim if succeeds {
     any target: Millis {
       (target - now.ms - result.interval_ms).abs() * 4 <= result.interval_ms
-        and result.is_nearest_to(target, others)
+        and result.is_nearest_to(target, others, its_deadline)
     }
   }
 
   claim if succeeds and every other in others { other.bench != request.bench } {
-    result.is_nearest_to(now.ms + result.interval_ms, others)
+    result.is_nearest_to(now.ms + result.interval_ms, others, its_deadline)
   }
 
   timer = timer_for(request, known, now)
   window = window_for(timer, now) else fail :short_timer
-  interval_ms = min(interval_for(request, known, now), timer.reach_ms())
+  due = deadline_for(request, known, now)
+  usual_ms = min(interval_for(request, known, now), timer.reach_ms())
+  interval_ms = if due is some(limit) { Int(min(limit.length_ms, usual_ms)) } else { usual_ms }
   mates = rhythms_on(request.bench, others, now)
   wanted = now.ms + interval_ms + stagger.shift_ms(now.ms, interval_ms, mates, window.latest)
   taken = others.map(other => other.slot)
-  slot = radio.nearest_free(taken, timer.tick_ms(), window, wanted) else fail :busy
+  free = if due is some(limit) {
+    radio.nearest_free_by(taken, timer.tick_ms(), window, wanted, limit.length_ms + limit.start)
+  } else {
+    radio.nearest_free(taken, timer.tick_ms(), window, wanted)
+  }
+
+  slot = free else fail :busy
   Sensor {
     bench: request.bench,
     id: request.id,
@@ -294,11 +326,54 @@ pub fn interval_for(request: Request, known: Sensor?, now: Instant) -> IntervalM
   sensor = known else return pace.first_interval_ms
   if sensor.timer.rating != request.rating { return pace.first_interval_ms }
 
-  // Across a restart, the planned interval is the best guess at how long it's been. And requests
-  // that arrive together may be planned out of order.
-  over_ms = max(now.ms_since(sensor.heard) else sensor.interval_ms, 0)
+  over_ms = sensor.reading_age_ms(now)
   change = pace.Change { amount: u32((Int(request.reading) - sensor.reading).abs()), over_ms }
   pace.next_interval(sensor.interval_ms, change, request.step, request.battery)
+}
+
+// Across a restart, the planned interval is the best guess at how long it's been. And requests that
+// arrive together may be planned out of order.
+fn Sensor.reading_age_ms(self, now: Instant) -> Size {
+  max(now.ms_since(@heard) else @interval_ms, 0)
+}
+
+pub fn deadline_for(request: Request, known: Sensor?, now: Instant) -> Deadline? {
+  // It goes by the saved limits and the move since the last plan. A changed timer has no rate.
+  claim if known is none { result is none }
+  claim if known is some(before) and before.timer.rating != request.rating {
+    result?.length_ms == deadline.length_ms(before.limits, request.reading, none, request.battery)
+  }
+
+  claim every from: Earlier {
+    if known is some(before)
+        and before.timer.rating == request.rating
+        and before.heard.run == now.run
+        and from.reading == before.reading
+        and from.ago_ms == now.ms - before.heard.ms {
+      result?.length_ms == deadline.length_ms(before.limits, request.reading, from, request.battery)
+    }
+  }
+
+  // It counts from now, unless the request was heard earlier.
+  claim if result is some(due) and known?.latest_report() is some(last) {
+    due.start
+      == if last.id == request.id and last.heard.ms < now.ms { last.heard.ms } else { now.ms }
+  }
+
+  sensor = try known
+  earlier: Earlier? = if sensor.timer.rating == request.rating {
+    Earlier { reading: sensor.reading, ago_ms: sensor.reading_age_ms(now) }
+  } else {
+    none
+  }
+
+  // This may be a retry of a request that found the radio busy. That can only seem to be in the
+  // future if copies were planned out of order, or the server has restarted with an earlier date.
+  report = sensor.latest_report()
+  Deadline {
+    start: if report.id == request.id { min(report.heard.ms, now.ms) } else { now.ms },
+    length_ms: try deadline.length_ms(sensor.limits, request.reading, earlier, request.battery),
+  }
 }
 
 // A sensor that's a whole interval overdue isn't watching its bench any more.

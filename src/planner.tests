@@ -121,3 +121,85 @@ test "the radio's delay in a very short sleep doesn't make a perfect timer miss 
   long = plan(Request { ..request_from("a", 2), slept }, short, others, now)
   expect long.answer(now) is :sleep(ticks, _) and now.ms + ticks == long.slot.aim
 }
+
+// ## Deadlines
+
+// Basil has had this reading until its interval stopped growing, and is then given these limits.
+fn settled_at(reading: i32, limits: Limits, battery: Percent = 87) -> Sensor {
+  var basil = plan(Request { ..request_from("basil"), reading, battery }, none, [], at(0))
+  for _ in 0..9 { basil = basil.reads(reading, battery) }
+  Sensor { ..basil, limits }
+}
+
+fn Sensor.next_request(self, reading: i32, battery: Percent = 87) -> Request {
+  Request { ..request_from("basil", @id.wakeup + 1), reading, battery, step: 50 }
+}
+
+// It wakes when it was told to.
+fn Sensor.reads(self, reading: i32, battery: Percent = 87, others: [Sensor] = []) -> Sensor {
+  plan(@next_request(reading, battery), self, others, at(@slot.aim))
+}
+
+fn Sensor.sleep_ms(self) -> Int { @slot.aim - @heard.ms }
+
+// Another sensor, which wakes this long after this one.
+fn Sensor.neighbor(self, seconds: Int, bench: Name = "south") -> Sensor {
+  Sensor { ..self, bench, slot: Slot { ..@slot, aim: @slot.aim + seconds * 1_000 } }
+}
+
+test "a sensor that's heading for a limit wakes when it would be halfway there" {
+  basil = settled_at(80, Limits { low: 20 })
+  expect basil.sleep_ms() == 600_000
+  expect basil.reads(50).sleep_ms() == 300_000
+  expect basil.reads(50).reads(50).sleep_ms() == 600_000
+  expect basil.reads(21).sleep_ms() == 60_000
+  expect basil.reads(110).sleep_ms() == 600_000
+  expect settled_at(80, Limits { low: 20, high: 130 }).reads(110).sleep_ms() == 200_000
+}
+
+test "within the margin, even a low battery wakes in two minutes, and doubles from there" {
+  limits = Limits { low: 20, margin: 10 }
+  basil = settled_at(30, limits, 15)
+  expect basil.reads(30, 15).sleep_ms() == 120_000
+  expect basil.reads(30, 15).reads(31, 15).sleep_ms() == 240_000
+  expect basil.reads(30, 21).sleep_ms() == 60_000
+  expect settled_at(31, limits, 15).reads(31, 15).sleep_ms() == 1_800_000
+}
+
+test "on a crowded radio, a slot before the deadline beats a nearer one after it" {
+  basil = settled_at(20, Limits { low: 20 })
+  expect basil.reads(20, others: [basil.neighbor(52), basil.neighbor(58)]).sleep_ms() == 46_999
+
+  crowd = List.filled_by(10, i => basil.neighbor(4 + 6 * i))
+  expect basil.reads(20, others: crowd).sleep_ms() == 63_001
+}
+
+test "staggering moves a wakeup as it would, but not past a deadline, even a long one" {
+  basil = settled_at(20, Limits { low: 20 })
+  expect basil.reads(20, others: [basil.neighbor(70, "north")]).sleep_ms() == 45_000
+  expect basil.reads(20, others: [basil.neighbor(54, "north")]).sleep_ms() == 60_000
+
+  falling = settled_at(52, Limits { low: 20 })
+  planned = falling.reads(42, others: [falling.neighbor(500, "north")])
+  expect planned.interval_ms == 600_000 and planned.sleep_ms() == 660_000
+}
+
+test "a rate outlasts a reboot and a restart of the server, but not a change of timer" {
+  basil = settled_at(80, Limits { low: 20 })
+  rebooted = Request { ..basil.next_request(50), id: RequestId { boot: 2, wakeup: 0 } }
+  now = each(at(basil.slot.aim), Instant { run: 2, ms: 0 })
+  expect plan(rebooted, basil, [], now).sleep_ms() == 300_000
+
+  changed = Request { ..rebooted, rating: Rating { tick_ns: 2_000_000, max_ticks: 1_000_000 } }
+  expect deadline_for(changed, basil, now) is none
+  expect deadline_for(Request { ..changed, reading: 20 }, basil, now)?.length_ms == 60_000
+}
+
+test "a deadline counts from the copy that found the radio busy, unless that seems yet to come" {
+  basil = settled_at(20, Limits { low: 20 })
+  request = basil.next_request(20)
+  refused = basil.after_report(request, at(basil.slot.aim))
+  expect plan(request, refused, [], at(basil.slot.aim + 500)).sleep_ms() == 59_500
+  expect plan(request, refused, [], at(basil.slot.aim + 90_000)).sleep_ms() == 3_001
+  expect plan(request, refused, [], Instant { run: 2, ms: 0 }).sleep_ms() == 60_000
+}

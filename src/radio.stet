@@ -91,6 +91,23 @@ pub fn nearest_free(taken: [Slot], tick_ms: TickMs, window: Window, wanted: Mill
   best
 }
 
+// The same, among the slots that are aimed at or before `deadline`. If none of those is free, it
+// returns the earliest that is.
+pub fn nearest_free_by(
+  taken: [Slot],
+  tick_ms: TickMs,
+  window: Window,
+  wanted: Millis,
+  deadline: i128,
+) -> Slot? {
+  if deadline >= window.earliest {
+    in_time = Window { ..window, latest: Int(min(deadline, window.latest)) }
+    if nearest_free(taken, tick_ms, in_time, wanted) is some(slot) { return slot }
+  }
+
+  nearest_free(taken, tick_ms, window, window.earliest)
+}
+
 spec fn has_edges(aims: [Int], taken: [Slot], tick_ms: TickMs) -> Bool {
   every other in taken {
     aims.has(other.end() + lead_ms(tick_ms)) and aims.has(other.start() - tail_ms)

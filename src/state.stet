@@ -122,6 +122,7 @@ fn State.most_abandoned(self, now: Instant) -> Name? {
 pub fn State.wake(edit self, request: Request, now: Instant) -> Sensor fails Refusal {
   spec old_row = old @sensors.row(request.sensor)
   spec its_timer = planner.timer_for(request, old_row, now)
+  spec its_deadline = planner.deadline_for(request, old_row, now)
 
   // Every request from an unknown sensor is new.
   spec is_new = if old_row is some(known) { is_later(request.id, known.id) }
@@ -148,6 +149,16 @@ pub fn State.wake(edit self, request: Request, now: Instant) -> Sensor fails Ref
   claim every aim: Millis {
     if is_new and not is_full and (old self).is_free_for(request.sensor, its_timer, aim, now) {
       succeeds
+    }
+  }
+
+  // **Deadlines.** It's never planned to wake after its deadline while a slot is free by then.
+  claim every aim: Millis {
+    if is_new
+        and succeeds
+        and (old self).is_free_for(request.sensor, its_timer, aim, now)
+        and planner.is_in_time(aim, its_deadline) {
+      planner.is_in_time(result.slot.aim, its_deadline)
     }
   }
 
@@ -215,8 +226,10 @@ pub fn State.wake(edit self, request: Request, now: Instant) -> Sensor fails Ref
       == old_row.map(sensor => Sensor { ..sensor, timer_after: none, report: none })
   }
 
-  // **Intervals.** A new plan's is within the bounds for its battery.
-  claim if succeeds and is_new { result.is_paced_after(old_row, request.battery) }
+  // **Intervals.** A new plan's is within the bounds for its battery, and any deadline.
+  claim if succeeds and is_new {
+    result.is_paced_after(old_row, request.battery, its_deadline)
+  }
 
   // **Drift.** What a clean sleep shows is saved. A missed wakeup or a reboot is never learned.
   claim if succeeds and is_new {
