@@ -3,7 +3,7 @@
 import random
 import ./clock { Instant }
 import ./helpers { request_from }
-import ./protocol { Answer, Name, Percent, Request, RequestId, Slept }
+import ./protocol { Answer, Limits, Name, Percent, Request, RequestId, Slept }
 import ./state { State }
 import ./timer { Rating }
 import ./radio
@@ -240,6 +240,45 @@ test "a sensor wakes once a step while the sun moves its reading, unless its bat
   expect greenhouse.sleeps_between(120, 240) == Set.of([calm])
   expect greenhouse.sleeps_between(310, 360).all(sleep => shortest <= sleep <= longest)
   expect greenhouse.sleeps_between(400, 480) == Set.of([calm])
+}
+
+test "a watched sensor reports frost or overheating within its shortest deadline" {
+  // The reading crosses its limit 40 minutes after it starts to move, which is far under a step.
+  (battery, deadline_ms) = each((90, 60_000), (20, 120_000))
+  var greenhouse = Greenhouse { mishap_percent: 0, rng: random.new(each(1, 2, 3)) }
+  greenhouse.add("bench0", ratings[0], Trends { warming: each(150, -150), battery })
+  greenhouse.devices[0].request.step = 1_000
+  for i in 1..40 { greenhouse.add("bench{i % 7}", ratings[0]) }
+  greenhouse.run_until(hour_ms)
+  expect greenhouse.state.watch("s0", Limits { low: 115, high: 315 })
+  greenhouse.watch()
+
+  crossed_at = 280 * 60_000
+  expect greenhouse.wakeups.any(wakeup => {
+    wakeup.device == 0 and crossed_at <= wakeup.time <= crossed_at + deadline_ms
+  })
+}
+
+test "sensors keep to their slots when all forty pass their limits, which overfills the radio" {
+  set_time_limit(120s)
+  var greenhouse = Greenhouse { mishap_percent: each(0, 5), rng: random.new(each(1, 2)) }
+  for i in 0..40 {
+    greenhouse.add("bench{i % 7}", ratings[i % ratings.size], Trends { warming: -300 })
+  }
+
+  greenhouse.run_until(hour_ms)
+  for i in 0..40 {
+    expect greenhouse.state.watch(name("s{i}"), Limits { low: 100, margin: 20 })
+  }
+
+  greenhouse.watch()
+  greenhouse.expect_orderly()
+
+  // Their slots add up to nearly five minutes, so they take turns, and none is left out.
+  if greenhouse.mishap_percent > 0 { return }
+  in_frost = greenhouse.wakeups.filter(wakeup => (wakeup.time - 5 * hour_ms).abs() < hour_ms / 2)
+  sleeps = List.filled_by(40, i => gaps(in_frost.filter(wakeup => wakeup.device == i))).join([])
+  expect sleeps.max() is some(longest) and longest < 360_000
 }
 
 test "a sensor's sleeps lengthen when its battery runs down to 20%" {

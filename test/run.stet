@@ -1,6 +1,6 @@
 // Checks the built server on real sockets and a real clock: the longest datagram, a slow timer, a
-// full radio, a kill and a clean stop. It runs in an empty folder, with the program's path in
-// PROGRAM and a free port in PORT.
+// full radio, its status, a kill and a clean stop. It runs in an empty folder, with the program's
+// path in PROGRAM and a free port in PORT.
 import exec
 import net
 import settings
@@ -63,14 +63,41 @@ fn check_slow_timer(port: net.Port) {
   }
 }
 
-// An hour has room for about 720 slots, so the rest of 1,000 sensors are turned away.
-fn fill_radio(port: net.Port) {
+// An hour has room for about 720 slots, so the rest of 1,000 sensors are turned away. Returns the
+// names of those that were planned.
+fn fill_radio(port: net.Port) -> List<Text> {
   replies =
     tasks.map_index(1_000, max_tasks: 50, i => ask(port, "sensor=s{i} wakeup=0 max_ticks=4000000"))
   planned = replies.count(reply => reply.starts_with("SLEEP "))
   busy = replies.count(reply => reply.ends_with(" reason=busy\n"))
   if planned < 700 or planned + busy != 1_000 or busy == 0 {
     panic("{planned} planned, and {busy} busy")
+  }
+
+  List.filled_by(1_000, i => i).filter(i => replies[i].starts_with("SLEEP ")).map(i => "s{i}")
+}
+
+fn watch_all(port: net.Port, names: [Text]) {
+  replies = tasks.map(names, max_tasks: 50, name => {
+    exchange(port, "WATCH sensor={name} high=215".pad_end(512))
+  })
+
+  if replies.any(reply => reply != "OK\n") { panic("a WATCH wasn't saved") }
+}
+
+// Pages through STATUS, and returns the sensors that are too hot.
+fn hot_sensors(port: net.Port) -> List<Text> {
+  var names = List<Text>(), after = ""
+  loop {
+    page = exchange(port, "STATUS {after}".pad_end(512)) else panic("no page {after}")
+    if page == "MORE\n" { panic("no line fits {after}") }
+    for line in page.lines() {
+      name = line.cut(' ').0.strip_prefix("sensor=") else continue
+      if line.contains(" alerts=high") { names.push(name) }
+      after = "after={name}"
+    }
+
+    if page.ends_with("END\n") { return names }
   }
 }
 
@@ -84,7 +111,8 @@ fn main() {
   server = start_server(port)
   check_longest_datagram(port)
   check_slow_timer(port)
-  fill_radio(port)
+  planned = fill_radio(port)
+  watch_all(port, planned)
 
   // Slots are 5 s apart, so a second's difference can only be the same one.
   retry = "sensor=s500 wakeup=0 max_ticks=4000000"
@@ -92,6 +120,7 @@ fn main() {
   _ = exec.stop(server, :kill, 10s)
   restarted = start_server(port)
   if (wake_time(port, retry) - before).abs() > 1s { panic("a retry's slot moved") }
+  if hot_sensors(port) != planned.sorted() { panic("STATUS didn't show each alert once") }
 
   if exec.stop(restarted, :term, 10s) is not :exited(0) { panic("the server didn't stop cleanly") }
 }
