@@ -347,9 +347,9 @@ pub fn deadline_for(request: Request, known: Sensor?, now: Instant) -> Deadline?
   claim every from: Earlier {
     if known is some(before)
         and before.timer.rating == request.rating
-        and before.heard.run == now.run
         and from.reading == before.reading
-        and from.ago_ms == now.ms - before.heard.ms {
+        and (if before.heard.run == now.run { from.ago_ms == max(now.ms - before.heard.ms, 0) })
+        and (if before.heard.run != now.run { from.ago_ms == before.interval_ms }) {
       result?.length_ms == deadline.length_ms(before.limits, request.reading, from, request.battery)
     }
   }

@@ -19,7 +19,7 @@ pub type State {
 pub State is store.Tables
 
 pub fn State.new() -> State {
-  claim result.slots_are_apart() and result.slots_are_in_reach()
+  claim result.slots_are_apart() and result.slots_are_in_reach() and result.reports_are_current()
 
   State {}
 }
@@ -40,6 +40,7 @@ pub State is saved_state.Stored {
     if not tx.skips_proof {
       proved require if before.slots_are_apart() { after.slots_are_apart() and slots_are_apart }
       proved require if before.slots_are_in_reach() { after.slots_are_in_reach() }
+      proved require if before.reports_are_current() { after.reports_are_current() }
     }
   }
 }
@@ -62,6 +63,13 @@ spec fn State.slots_are_apart(self) -> Bool {
 spec fn State.slots_are_in_reach(self) -> Bool {
   every name: Name {
     if @sensors.row(name) is some(sensor) { sensor.can_reach_slot() }
+  }
+}
+
+// Whether no sensor has a plan for a later request than its report.
+spec fn State.reports_are_current(self) -> Bool {
+  every name: Name {
+    if @sensors.row(name) is some(sensor) { not is_later(sensor.id, sensor.latest_report().id) }
   }
 }
 
@@ -102,6 +110,14 @@ fn State.others(self, name: Name) -> List<Sensor> {
 
 // The sensors whose names come after that one, or else all of them, in byte order of name.
 pub fn State.sensors_after(self, after: Name?) -> List<(Name, Sensor)> {
+  claim every name: Name {
+    if @sensors.row(name) is some(sensor) and (if after is some(last) { name > last }) {
+      result.has((name, sensor))
+    }
+  }
+
+  claim every row in result { @sensors.row(row.0) == row.1 }
+
   @sensors.all().to_list().filter(row => if after is some(name) { row.0 > name } else { true })
 }
 
@@ -261,7 +277,8 @@ pub fn State.wake(edit self, request: Request, now: Instant) -> Sensor fails Ref
 
   // **Reports.** The latest request that was planned or found the radio busy is the report. Retries
   // and late copies never replace or refresh it.
-  claim if @sensors.row(request.sensor) is some(saved) {
+  claim if old @reports_are_current() { @reports_are_current() }
+  claim if old @reports_are_current() and @sensors.row(request.sensor) is some(saved) {
     if (succeeds or fails :busy) and is_latest {
       saved.latest_report() == Report {
         id: request.id,

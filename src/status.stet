@@ -54,6 +54,9 @@ fn line_for(name: Name, sensor: Sensor, now: Instant) -> Text {
 
 // Lists as many of the sensors as fit in `room` bytes, from the first, and says whether any remain.
 pub fn page(sensors: [(Name, Sensor)], now: Instant, room: Size) -> Text {
+  // The server wouldn't send a longer one. Even a bare STATUS has 6 bytes.
+  claim if room >= 6 { result.size <= room }
+
   var lines = ""
   for index, (name, sensor) in sensors {
     line = line_for(name, sensor, now)
