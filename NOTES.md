@@ -1,8 +1,7 @@
 # Notes
 
 ## Open questions
-- **Should a sensor that has only ever been `busy` be on record?** It has no slot, so it isn't. `STATUS` leaves it out and `WATCH` gets `UNKNOWN` until its first plan.
-- **Should `stale` count a boot that has only been `busy`?** It names the boot of the last plan. So a sensor with no flash that reboots twice on a full radio uses one boot count twice, and its new requests look like late copies. They're planned, with their deadlines, but `STATUS` shows the older report, with its true age, until the counts pass it. The alternative is to refuse them as `stale`, which changes what sensors are told.
+- **May `FORGET` free a slot that's yet to come?** The sensor may still be asleep, or waiting for its reply, so that would break rules 1 and 5. The slot is held until it has passed, and a retry still leads there, by the old timer's speed. That's the one exception to "starts afresh, whatever its `boot` and `wakeup`". Its cost is that a new board which repeats the last plan's boot, wakeup and timer before then is taken for a retry, and starts afresh one wakeup later.
 
 ## Rules that must always hold
 1. No two sensors are planned onto the radio at the same time.
@@ -12,11 +11,15 @@
 5. A retried request keeps its original wakeup slot, even if the server has restarted since. README.md's limits say what a wrong date does to that.
 6. A sensor is never planned to wake after its deadline while a slot that it can reach is free by then.
 7. `STATUS` never hides an alert: paging through shows each sensor once, by its latest report.
-8. Rules 1, 2 and 5 hold whatever limits are set.
+8. Rules 1, 2 and 5 hold whatever limits are set, and whichever sensors are forgotten.
+9. Nothing that was set or learned for a forgotten sensor carries over when its name comes back.
+10. Forgetting one sensor changes nothing that's on record for another.
 
 ## Other rules
 - A slot is 5 s and one tick long: a 1 s turn, 2 s on each side, and the tick that rounding can lose. So ten minutes have room for about 120 sensors, and with more than that, sleeps get longer.
 - A sensor holds one slot, which it gives up when its next request is planned. A refused request leaves the old slot in place.
+- A forgotten sensor's slot is held against other names until it has passed, or a later request from that name is planned. A request that isn't later starts afresh but doesn't free it, since it may be a late copy. A held slot covers no bench, takes none of the 1,000 places, and is dropped if a wrong date puts it over a day ahead.
+- A retry of a forgotten sensor's last planned request is answered from the held slot, and doesn't put it back on record. Once the name is back, that's only so until the slot of its first new plan begins, or it's planned again. After that, the same counts are a new board's.
 - A new sensor, or one that reports a different timer, starts with an interval of 8 s. An interval at most doubles from one wakeup to the next.
 - The interval aims at one wakeup for each `step` that the reading moves, between 1 and 10 minutes. At 20% battery or less, it's between 5 and 30 minutes. It's under those only while it's doubling up to them, if the timer holds no more, or if the deadline is shorter.
 - A watched sensor whose reading is past a limit, or at most `margin` from it, has a deadline of 60 s, or 120 s at 20% battery or less. Otherwise, if the reading has moved toward a limit, the deadline is half the time that it would take to get there, rounded down to milliseconds, and at least that 60 or 120 s. Otherwise there's none.
@@ -30,6 +33,6 @@
 - A measured speed within 2% of the estimate moves it halfway. One that's further off is learned only if the next measurement agrees with it, and one that's over 30% from the timer's rating never is.
 - What's been learned outlasts a reboot of the sensor and a restart of the server. A sleep that spans either isn't measured.
 - Since boots wrap around, one counts as later than another if it's ahead by less than 2,147,483,648.
-- With 1,000 sensors on record, a new one replaces the one whose slot is furthest from now, if that's over a day. Otherwise no sensor is forgotten.
-- A reply is never longer than its request, so a very short bad request gets none. Nor does a datagram that's too long or doesn't begin with `WAKE `, `WATCH ` or the word `STATUS`.
+- With 1,000 sensors on record, a new one replaces the one whose slot is furthest from now, if that's over a day. Otherwise only `FORGET` takes a sensor off the record.
+- A reply is never longer than its request, so a very short bad request gets none. Nor does a datagram that's too long or doesn't begin with `WAKE `, `WATCH `, `FORGET ` or the word `STATUS`.
 - A retry is logged again, with its original sleep. Log lines that aren't read in time are dropped.

@@ -94,6 +94,8 @@ The bench, reading and battery come from the sensor's latest *report*, which is 
 It's meant for a private network and about forty sensors.
 - **It believes every datagram.** Anyone who can reach the port can speak for any sensor, change its limits and read the status.
 - **It keeps no history.** It saves each sensor's latest report, and logs every reading.
+- **A sensor that has only ever been `busy` isn't on record,** since it has no slot. `STATUS` leaves it out, and `WATCH` gets `UNKNOWN` until its first plan.
+- **`stale` names the boot of the last plan,** and not one that has only been `busy`. So a sensor with no flash that reboots twice on a full radio uses one boot count twice, and its new requests look like late copies. They're planned, with their deadlines, but `STATUS` shows the older report, with its true age, until the counts pass it.
 - **It can't tell that the date is wrong when it starts,** as on a machine with no clock battery. The saved slots are then off by that much until each sensor next reports, so real wakeups may collide for one round. The same goes for a date that's set while the server is down, or in the second before a crash. `age_s` and `silent` are off by as much, but drift isn't affected. A retry whose slot then seems over an hour away is refused as `expired`.
 - **Long timers crowd out short ones,** since slots go to whoever asks first. In a simulated mix of timers, those that hold 512 s got a slot on every wakeup among 40 sensors, on 85% among 60, and on 6% among 100. The rest were `busy`, and such a sensor wakes unplanned, on top of others.
 - **A crowded radio can give a sleep of 3 s,** whatever the interval or the battery. That spends a wakeup, and a reading that hasn't moved in 3 s counts as calm. In the same mix, 1% of planned sleeps were under 10 s among 40 sensors, and 12% among 100.
