@@ -571,3 +571,143 @@ test "a limit that's set between a request and its retry shows at once, and move
     expect send("basil", basil_reads(80, 8)) == "SLEEP boot=1 wakeup=8 ticks=59996 lag_ms=4\n"
   })
 }
+
+// ## Forgetting
+
+fn forget_basil() { expect send("owner", "FORGET sensor=basil") == "OK\n" }
+
+fn basil_counts(boot: Int, wakeup: Int) -> Text {
+  basil_reads(215, wakeup).replace("boot=1", "boot={boot}")
+}
+
+test "a retired sensor is off the record, through a restart, and another keeps its limits" {
+  with_server(() => {
+    wait_until(wake_time("basil", basil_reads(215)) + 600_000)
+    _ = send("mint", request("mint"))
+    expect send("owner", "WATCH sensor=mint low=20 high=350 margin=10") == "OK\n"
+    expect status_page().contains(" alerts=silent\nsensor=mint ")
+
+    forget_basil()
+    for _ in 0..2 {
+      page = status_page()
+      expect page
+        == "sensor=mint bench=north reading=215 battery=90 age_s={number_in(page, "age_s")}"
+          + " low=20 high=350 margin=10 alerts=none\nEND\n"
+      expect send("owner", "WATCH sensor=basil low=20") == "UNKNOWN\n"
+      expect send("owner", "FORGET sensor=basil") == "UNKNOWN\n"
+      kill()
+      start([])
+    }
+  })
+}
+
+test "a new board starts afresh under a forgotten name, whatever its boot and wakeup" {
+  with_server(() => {
+    planned = wake_time("basil", basil_counts(7, 40))
+    watch_basil("low=20 high=350 margin=10")
+    wait_until(planned + 600_000)
+    expect send("basil", basil_counts(0, 0)).ends_with(" reason=stale latest_boot=7\n")
+
+    forget_basil()
+    (boot, wakeup) = each((0, 0), (7, 39), (7, 40), (7, 41), (8, 0))
+    expect send("basil", basil_counts(boot, wakeup)).ends_with(" ticks=7996 lag_ms=4\n")
+    expect status_page()
+      == "sensor=basil bench=north reading=215 battery=87 age_s=0"
+        + " low=none high=none margin=0 alerts=none\nEND\n"
+  })
+}
+
+// Basil's ticks really last 1.1 ms. It sleeps on the reply that it has just had, with `halfway` in
+// the middle, and then sends the next request.
+fn slow_basil_wakes(reply: Str, reading: Int, halfway: fn()) -> Text {
+  (ticks, lag_ms) = (number_in(reply, "ticks"), number_in(reply, "lag_ms"))
+  wakes_at = scenarios.now() - 3 + ticks * 11 / 10
+  wait(Duration.from_ms(ticks * 11 / 20))
+  halfway()
+  wait_until(wakes_at)
+  next = basil_reads(reading, number_in(reply, "wakeup") + 1)
+  send("basil", "{next} slept={ticks} lag_ms={lag_ms} awake_ms=0")
+}
+
+test "a sensor that's forgotten in its sleep wakes to a new job, at its timer's rated speed" {
+  with_server(() => {
+    var reply = send("basil", basil_reads(215))
+    for _ in 0..7 {
+      reply = slow_basil_wakes(reply, 215, () => {})
+    }
+
+    expect number_in(reply, "ticks") / 100 == 5_454  // That's 600 s.
+    watch_basil("low=20")
+
+    expect slow_basil_wakes(reply, 15, () => forget_basil())
+      == "SLEEP boot=1 wakeup=8 ticks=7996 lag_ms=4\n"
+    expect status_page()
+      == "sensor=basil bench=north reading=15 battery=87 age_s=0"
+        + " low=none high=none margin=0 alerts=none\nEND\n"
+  })
+}
+
+test "a page doesn't say MORE for a forgotten sensor" {
+  with_server(() => {
+    planned = wake_time("basil", basil_reads(215))
+    wait_until(planned + each(-4_000, 600_000))
+    _ = send("Mint", request("Mint"))
+    mint = "sensor=Mint bench=north reading=215 battery=90 age_s=0 low=none high=none margin=0"
+      + " alerts=none\n"
+    expect status_page(size: mint.size + 5) == "{mint}MORE\n"
+    forget_basil()
+    expect status_page(size: mint.size + 5) == "{mint}END\n"
+    expect status_page(" after=Mint") == "END\n"
+  })
+}
+
+test "a mistaken FORGET is told why, and changes nothing" {
+  with_server(() => {
+    _ = send("basil", basil_reads(215))
+    listed = status_page()
+    for (fields, reply) in [
+      ("sensor=a.b", "BAD sensor\n"),
+      ("sensor=", "BAD sensor\n"),
+      ("low=20", "BAD sensor\n"),
+      ("sensor=basil low=20", "BAD extra\n"),
+      ("sensor=basil sensor=mint", "BAD extra\n"),
+      ("sensor=Basil", "UNKNOWN\n"),
+    ] {
+      expect send("owner", "FORGET {fields}") == reply
+    }
+
+    expect listed.starts_with("sensor=basil ") and status_page() == listed
+  })
+}
+
+test "FORGET gets DOWN while it can't be saved, unless the sensor is unknown" {
+  with_server(() => {
+    _ = send("basil", basil_reads(215))
+    set_disk_fault(each(:full, :error))
+    for _ in 0..2 { expect send("owner", "FORGET sensor=basil") == "DOWN\n" }
+
+    expect send("owner", "FORGET sensor=nobody") == "UNKNOWN\n"
+    expect status_page().starts_with("sensor=basil ")
+  })
+}
+
+test "whatever fails, a sensor whose FORGET got OK stays forgotten" {
+  with_server(() => {
+    _ = send("basil", basil_reads(215))
+    reply = simulate(() => send("forgetter", "FORGET sensor=basil"))
+    power_loss()
+    start([])
+    if reply == "OK\n" or reply == "UNKNOWN\n" { expect status_page() == "END\n" }
+  })
+}
+
+test "of two FORGETs and a WATCH that arrive together, one forgets, and no limit is left" {
+  with_server(() => {
+    _ = send("basil", basil_reads(215))
+    datagrams = ["FORGET sensor=basil", "WATCH sensor=basil low=20", "FORGET sensor=basil"]
+    replies = simulate(only: [], () => tasks.map_index(3, i => send("client {i}", datagrams[i])))
+    expect [replies[0], replies[2]].sorted() == ["OK\n", "UNKNOWN\n"]
+    _ = send("basil", basil_reads(15, 1))
+    expect status_page().ends_with(" low=none high=none margin=0 alerts=none\nEND\n")
+  })
+}

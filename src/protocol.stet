@@ -38,12 +38,17 @@ pub data Request {
 // The readings that a sensor should stay between. With neither, it's unwatched.
 pub data Limits { low: i32? = none, high: i32? = none, margin: Margin = 0 }
 
-pub type Message = wake(Request) | watch(sensor: Name, limits: Limits) | status(after: Name?)
+pub type Message =
+  | wake(Request)
+  | watch(sensor: Name, limits: Limits)
+  | forget(sensor: Name)
+  | status(after: Name?)
 
-pub table WatchOutcome | reply: Str {
-  saved                | "OK\n"
-  unknown              | "UNKNOWN\n"
-  down                 | "DOWN\n"
+// What became of a WATCH or a FORGET.
+pub table Outcome | reply: Str {
+  saved           | "OK\n"
+  unknown         | "UNKNOWN\n"
+  down            | "DOWN\n"
 }
 
 pub type Refusal =
@@ -107,6 +112,7 @@ fn Fields.slept(edit self) -> Slept? fails ParseError {
 
 pub fn parse(datagram: [u8]) -> Message fails ParseError {
   if datagram.strip_prefix("WATCH ") is some(body) { return parse_watch(body) }
+  if datagram.strip_prefix("FORGET ") is some(body) { return parse_forget(body) }
 
   // This one may have no fields, and so no space.
   if datagram.strip_prefix("STATUS") is some(body) and (body.is_empty() or body[0].is_space()) {
@@ -150,6 +156,14 @@ fn parse_watch(body: [u8]) -> Message fails ParseError {
 
   if not fields.values.is_empty() { fail :unknown_field }
   :watch(sensor, Limits { low, high, margin })
+}
+
+fn parse_forget(body: [u8]) -> Message fails ParseError {
+  var fields = Fields(body.utf8_lossy())
+  sensor = fields.field("sensor", value => Name.of(value))
+
+  if not fields.values.is_empty() { fail :unknown_field }
+  :forget(sensor)
 }
 
 fn parse_status(body: [u8]) -> Message fails ParseError {

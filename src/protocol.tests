@@ -255,6 +255,16 @@ test "limits and margins are accepted up to both ends of their ranges, and no fu
   }
 }
 
+test "FORGET reads back any name, and may be padded or end with a newline" (sensor: Name) {
+  for padding in ["", "\n", "\r\n", "   "] {
+    expect parse("FORGET sensor={sensor}{padding}") == :forget(sensor)
+  }
+}
+
+test "FORGET has to be a word of its own, with a space after it" {
+  expect parse(each("FORGET", "FORGETsensor=a", "forget sensor=a")) fails :not_a_request
+}
+
 test "STATUS may be bare, padded or end with a newline, but has to be a word of its own" {
   padding = each("", " ", "\n", "\r\n", "   \n", "\n   ")
   expect parse("STATUS{padding}") == :status(none)

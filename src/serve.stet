@@ -5,7 +5,7 @@ import server/rules
 import server/saved_state
 import ./clock { SteadyClock }
 import ./planner { Sensor }
-import ./protocol { Answer, Limits, Name, Refusal, Request, WatchOutcome }
+import ./protocol { Answer, Limits, Name, Refusal, Request, Outcome }
 import ./state { State, database }
 import ./status
 
@@ -76,12 +76,13 @@ fn reply_to(datagram: [u8], steady: SteadyClock) -> Text? {
   match message {
     :wake(request) => protocol.reply(request.id, answer(request, steady))
     :watch(sensor, limits) => watch(sensor, limits).reply
+    :forget(sensor) => forget(sensor).reply
     :status(after) =>
       status.page(database.state().sensors_after(after), steady.now(), datagram.size)
   }
 }
 
-fn watch(sensor: Name, limits: Limits) -> WatchOutcome {
+fn watch(sensor: Name, limits: Limits) -> Outcome {
   claim if result is :saved {
     saved_state.Database<State>.change<Bool>(_, _, _) returned true
   }
@@ -96,6 +97,22 @@ fn watch(sensor: Name, limits: Limits) -> WatchOutcome {
   }
 
   if is_known { :saved } else { :unknown }
+}
+
+fn forget(sensor: Name) -> Outcome {
+  claim if result is :saved {
+    saved_state.Database<State>.change<Bool>(_, _, _) returned true
+  }
+
+  // This comes first, since a change that fails may still have removed the sensor.
+  if not database.state().sensors.has(sensor) { return :unknown }
+
+  was_known = database.change(rules.no_caller(), (state, _) => state.forget(sensor)) catch failure {
+    Log.line("can't forget {sensor}: {failure}")
+    return :down
+  }
+
+  if was_known { :saved } else { :unknown }
 }
 
 fn answer(request: Request, steady: SteadyClock) -> Answer {

@@ -332,3 +332,20 @@ pub fn State.watch(edit self, name: Name, limits: Limits) -> Bool {
   @sensors.put(name, Sensor { ..sensor, limits })
   true
 }
+
+// Takes a sensor off the record. Returns false if it isn't on it.
+pub fn State.forget(edit self, name: Name) -> Bool {
+  claim result == (old @sensors.row(name) is not none)
+  claim if not result { identical(self, old self) }
+
+  // Its row goes, which makes room for another, and no other row changes.
+  claim @sensors.row(name) is none
+  claim if result { @sensors.size() == old @sensors.size() - 1 }
+  claim every other: Name {
+    if other != name { @sensors.row(other) == (old @sensors).row(other) }
+  }
+
+  if not @sensors.has(name) { return false }
+  @sensors.remove(name)
+  true
+}

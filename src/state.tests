@@ -97,3 +97,38 @@ test "a request that's refused for its timer is no report" {
   expect state.wake(Request { ..reading_from_a(5, 30), rating }, at(5_000)) fails :short_timer
   expect state.report_of_a() == (80, 0)
 }
+
+// ## Forgetting
+
+test "forgetting a sensor makes room in a full table for just one more" {
+  var state = State {}
+  basil = state.wake(request_from("basil"), at(0))
+  for i in 1..max_sensors {
+    state.sensors.put("s{i}", Sensor { ..basil, slot: Slot { aim: 8_000 + i * 6_000, tick_ms: 1 } })
+  }
+
+  now = at(3 * 3_600_000)
+  others = state.sensors_after("basil")
+  expect state.wake(request_from("a"), now) fails :full
+  expect state.forget("basil")
+  expect state.wake(request_from("a"), now).answer(now) == :sleep(8_000, 0)
+  expect others.size == 999 and state.sensors_after("a") == others
+  expect state.wake(request_from("b"), now) fails :full
+}
+
+test "a forgotten sensor doesn't cover its bench" {
+  var state = State {}
+  for (name, aim) in [(Name("basil"), 990_000), (Name("mint"), 1_000_000)] {
+    first = state.wake(request_from(name), at(0))
+    state.sensors.put(name, Sensor {
+      ..first,
+      interval_ms: 600_000,
+      slot: Slot { aim, tick_ms: 1 },
+    })
+  }
+
+  (is_forgotten, ticks) = each((false, 750_000), (true, 600_000))
+  if is_forgotten { expect state.forget("basil") }
+  now = at(1_000_000)
+  expect state.wake(request_from("mint", 1), now).answer(now) == :sleep(ticks, 0)
+}
