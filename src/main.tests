@@ -711,3 +711,28 @@ test "of two FORGETs and a WATCH that arrive together, one forgets, and no limit
     expect status_page().ends_with(" low=none high=none margin=0 alerts=none\nEND\n")
   })
 }
+
+test "a forgotten sensor's slot is held through a power loss" {
+  with_server(() => {
+    basil = wake_time("basil", request("basil"))
+    forget_basil()
+    power_loss()
+    start([])
+    expect wake_time("sage", request("sage")) == basil + 5_001
+  })
+}
+
+test "whatever fails, nobody is given the slot that a forgotten sensor is sleeping toward" {
+  with_server(() => {
+    settle("basil")
+    basil = wake_time("basil", request("basil", 7))
+    _ = simulate(() => send("forgetter", "FORGET sensor=basil"))
+    wait(2s)  // If the date jumped, no server could save that and crash at once.
+    power_loss()
+    start([])
+    wait_until(basil - 8_000)
+
+    // A jump of up to 100 ms isn't saved, since a slot has 2 s to spare.
+    expect are_apart([basil, wake_time("sage", request("sage"))], slack_ms: 100)
+  })
+}

@@ -128,8 +128,10 @@ pub spec fn is_clear_of(aim: Int, timer: Timer, other: Slot) -> Bool {
     or other.aim + 3_000 <= aim - timer.tick_ms() - 2_000
 }
 
-pub spec fn is_free(aim: Int, timer: Timer, others: [Sensor], now: Instant) -> Bool {
-  is_in_reach(aim, timer, now) and every other in others { is_clear_of(aim, timer, other.slot) }
+pub spec fn is_free(aim: Int, timer: Timer, others: [Sensor], held: [Slot], now: Instant) -> Bool {
+  is_in_reach(aim, timer, now)
+    and (every other in others { is_clear_of(aim, timer, other.slot) })
+    and (every slot in held { is_clear_of(aim, timer, slot) })
 }
 
 pub spec fn is_in_time(aim: Int, due: Deadline?) -> Bool {
@@ -137,17 +139,28 @@ pub spec fn is_in_time(aim: Int, due: Deadline?) -> Bool {
 }
 
 // Whether no free slot that's in time is nearer to `target` than this sensor's is.
-pub spec fn Sensor.is_nearest_to(self, target: Int, others: [Sensor], due: Deadline?) -> Bool {
+pub spec fn Sensor.is_nearest_to(
+  self,
+  target: Int,
+  others: [Sensor],
+  held: [Slot],
+  due: Deadline?,
+) -> Bool {
   every aim: Millis {
-    if is_free(aim, @timer, others, @heard) and is_in_time(aim, due) {
+    if is_free(aim, @timer, others, held, @heard) and is_in_time(aim, due) {
       (@slot.aim - target).abs() <= (aim - target).abs()
     }
   }
 }
 
-// Returns the sensor with its next wakeup planned.
-pub fn plan(request: Request, known: Sensor?, others: [Sensor], now: Instant) -> Sensor
-    fails Refusal {
+// Returns the sensor with its next wakeup planned. The `held` slots are taken, but cover no bench.
+pub fn plan(
+  request: Request,
+  known: Sensor?,
+  others: [Sensor],
+  now: Instant,
+  held: [Slot] = [],
+) -> Sensor fails Refusal {
   spec its_timer = timer_for(request, known, now)
   spec its_deadline = deadline_for(request, known, now)
 
@@ -155,13 +168,17 @@ pub fn plan(request: Request, known: Sensor?, others: [Sensor], now: Instant) ->
     every other in others { not result.slot.overlaps(other.slot) }
   }
 
+  claim if succeeds {
+    every slot in held { not result.slot.overlaps(slot) }
+  }
+
   // **Refusals.** A request is planned if, and only if, a slot is free within its timer's reach.
   claim every aim: Millis {
-    if is_free(aim, its_timer, others, now) { succeeds }
+    if is_free(aim, its_timer, others, held, now) { succeeds }
   }
 
   claim if succeeds {
-    result.timer == its_timer and is_free(result.slot.aim, its_timer, others, now)
+    result.timer == its_timer and is_free(result.slot.aim, its_timer, others, held, now)
   }
 
   claim if is_too_short(its_timer) { fails :short_timer } else { succeeds or fails :busy }
@@ -188,7 +205,7 @@ pub fn plan(request: Request, known: Sensor?, others: [Sensor], now: Instant) ->
 
   // **Deadlines.** A wakeup is only after its deadline if no earlier slot is free.
   claim every aim: Millis {
-    if succeeds and is_free(aim, its_timer, others, now) and aim < result.slot.aim {
+    if succeeds and is_free(aim, its_timer, others, held, now) and aim < result.slot.aim {
       is_in_time(result.slot.aim, its_deadline)
     }
   }
@@ -199,12 +216,12 @@ pub fn plan(request: Request, known: Sensor?, others: [Sensor], now: Instant) ->
   claim if succeeds {
     any target: Millis {
       (target - now.ms - result.interval_ms).abs() * 4 <= result.interval_ms
-        and result.is_nearest_to(target, others, its_deadline)
+        and result.is_nearest_to(target, others, held, its_deadline)
     }
   }
 
   claim if succeeds and every other in others { other.bench != request.bench } {
-    result.is_nearest_to(now.ms + result.interval_ms, others, its_deadline)
+    result.is_nearest_to(now.ms + result.interval_ms, others, held, its_deadline)
   }
 
   timer = timer_for(request, known, now)
@@ -214,7 +231,7 @@ pub fn plan(request: Request, known: Sensor?, others: [Sensor], now: Instant) ->
   interval_ms = if due is some(limit) { Int(min(limit.length_ms, usual_ms)) } else { usual_ms }
   mates = rhythms_on(request.bench, others, now)
   wanted = now.ms + interval_ms + stagger.shift_ms(now.ms, interval_ms, mates, window.latest)
-  taken = others.map(other => other.slot)
+  taken = others.map(other => other.slot) + held
   free = if due is some(limit) {
     radio.nearest_free_by(taken, timer.tick_ms(), window, wanted, limit.length_ms + limit.start)
   } else {

@@ -3,7 +3,7 @@ import net
 import tasks
 import server/rules
 import server/saved_state
-import ./clock { SteadyClock }
+import ./clock { Instant, SteadyClock }
 import ./planner { Sensor }
 import ./protocol { Answer, Limits, Name, Refusal, Request, Outcome }
 import ./state { State, database }
@@ -76,7 +76,7 @@ fn reply_to(datagram: [u8], steady: SteadyClock) -> Text? {
   match message {
     :wake(request) => protocol.reply(request.id, answer(request, steady))
     :watch(sensor, limits) => watch(sensor, limits).reply
-    :forget(sensor) => forget(sensor).reply
+    :forget(sensor) => forget(sensor, steady.now()).reply
     :status(after) =>
       status.page(database.state().sensors_after(after), steady.now(), datagram.size)
   }
@@ -99,7 +99,7 @@ fn watch(sensor: Name, limits: Limits) -> Outcome {
   if is_known { :saved } else { :unknown }
 }
 
-fn forget(sensor: Name) -> Outcome {
+fn forget(sensor: Name, now: Instant) -> Outcome {
   claim if result is :saved {
     saved_state.Database<State>.change<Bool>(_, _, _) returned true
   }
@@ -107,7 +107,9 @@ fn forget(sensor: Name) -> Outcome {
   // This comes first, since a change that fails may still have removed the sensor.
   if not database.state().sensors.has(sensor) { return :unknown }
 
-  was_known = database.change(rules.no_caller(), (state, _) => state.forget(sensor)) catch failure {
+  was_known = database.change(rules.no_caller(), (state, _) => {
+    state.forget(sensor, now)
+  }) catch failure {
     Log.line("can't forget {sensor}: {failure}")
     return :down
   }

@@ -4,16 +4,31 @@ import server/store
 import ./clock { Instant, Millis }
 import ./planner { Report, Sensor }
 import ./protocol { Limits, Name, Refusal, Request, RequestId }
+import ./radio { Slot }
 import ./timer { Timer }
 
 const max_sensors = 1_000
 
-// A sensor whose slot is this far from now can be forgotten, if its row is needed.
+// A sensor whose slot is this far from now can be replaced, if its row is needed.
 const abandoned_after_ms = 24 * 3_600_000
+
+// A forgotten sensor's last plan. Nothing tells the sensor, so it may still wake in that slot.
+data Hold { name: Name, plan: Sensor }
+
+// A slot can only be far in the future if the date was wrong when it was planned.
+fn Hold.is_needed(self, now: Instant) -> Bool {
+  now.ms < @plan.slot.end() and @plan.slot.aim - now.ms <= abandoned_after_ms
+}
+
+// Only a later request shows that the sensor has woken. Any other may be a late copy.
+fn Hold.is_given_up_by(self, request: Request) -> Bool {
+  request.sensor == @name and request.id.is_after(@plan.id)
+}
 
 pub type State {
   pub readonly sensors: store.Table<Name, Sensor> = store.Table(max_rows: max_sensors),
   pub readonly clock_offset: Duration = 0s,  // The slots' times are this far ahead of the date.
+  holds: List<Hold> = [],  // The oldest is first. Each new plan drops those that have passed.
 }
 
 pub State is store.Tables
@@ -32,6 +47,7 @@ pub State is saved_state.Stored {
     slots_are_apart = after.sensors.all_changes(before.sensors, (name, _, row) => {
       sensor = row else return true
       after.others(name).all(other => not other.slot.overlaps(sensor.slot))
+        and after.held_against(name).all(slot => not slot.overlaps(sensor.slot))
     })
 
     tx.guard_rule("planned radio slots never overlap", slots_are_apart)
@@ -75,7 +91,11 @@ spec fn State.reports_are_current(self) -> Bool {
 
 // Whether the named sensor could wake at `aim`. Its own slot doesn't count against it.
 spec fn State.is_free_for(self, name: Name, timer: Timer, aim: Int, now: Instant) -> Bool {
-  planner.is_in_reach(aim, timer, now) and every other: Name {
+  is_clear_of_holds = every hold in @holds {
+    if hold.name != name { planner.is_clear_of(aim, timer, hold.plan.slot) }
+  }
+
+  planner.is_in_reach(aim, timer, now) and is_clear_of_holds and every other: Name {
     if other != name and @sensors.row(other) is some(sensor) {
       planner.is_clear_of(aim, timer, sensor.slot)
     }
@@ -106,6 +126,11 @@ fn State.others(self, name: Name) -> List<Sensor> {
   }
 
   @sensors.all().to_list().filter(row => row.0 != name).map(row => row.1)
+}
+
+// The slots that are held for every name but this one.
+fn State.held_against(self, name: Name) -> List<Slot> {
+  @holds.filter(hold => hold.name != name).map(hold => hold.plan.slot)
 }
 
 // The sensors whose names come after that one, or else all of them, in byte order of name.
@@ -198,7 +223,7 @@ pub fn State.wake(edit self, request: Request, now: Instant) -> Sensor fails Ref
     never fails :stale(_)
   }
 
-  // **Room.** The table stays within its limit, and forgets a sensor only to stay there.
+  // **Room.** The table stays within its limit, and replaces a sensor only to stay there.
   claim if old @sensors.size() <= 1_000 { @sensors.size() <= 1_000 }
   claim @sensors.size() >= old @sensors.size()
   claim every name: Name {
@@ -300,7 +325,8 @@ pub fn State.wake(edit self, request: Request, now: Instant) -> Sensor fails Ref
     if not request.id.is_after(known.id) { fail :stale(known.id.boot) }
   }
 
-  sensor = planner.plan(request, row, @others(request.sensor), now) catch refusal {
+  held = @held_against(request.sensor)
+  sensor = planner.plan(request, row, @others(request.sensor), now, held) catch refusal {
     // A timer that overshoots its slot tends to find the radio busy, and has the most to learn.
     if refusal is :busy and row is some(known) {
       reported = known.after_report(request, now)
@@ -314,6 +340,7 @@ pub fn State.wake(edit self, request: Request, now: Instant) -> Sensor fails Ref
     @sensors.remove(@most_abandoned(now) else fail :full)
   }
 
+  @holds.retain(hold => hold.is_needed(now) and not hold.is_given_up_by(request))
   @sensors.put(request.sensor, sensor)
   sensor
 }
@@ -333,8 +360,9 @@ pub fn State.watch(edit self, name: Name, limits: Limits) -> Bool {
   true
 }
 
-// Takes a sensor off the record. Returns false if it isn't on it.
-pub fn State.forget(edit self, name: Name) -> Bool {
+// Takes a sensor off the record, and holds its slot if that's yet to pass. Returns false if it
+// isn't on record.
+pub fn State.forget(edit self, name: Name, now: Instant) -> Bool {
   claim result == (old @sensors.row(name) is not none)
   claim if not result { identical(self, old self) }
 
@@ -345,7 +373,13 @@ pub fn State.forget(edit self, name: Name) -> Bool {
     if other != name { @sensors.row(other) == (old @sensors).row(other) }
   }
 
-  if not @sensors.has(name) { return false }
+  sensor = @sensors.get(name) else return false
+  hold = Hold {
+    name,
+    plan: Sensor { ..sensor, timer_after: none, limits: Limits {}, report: none },
+  }
+
+  if hold.is_needed(now) { @holds.push(hold) }
   @sensors.remove(name)
   true
 }

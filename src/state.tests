@@ -1,5 +1,4 @@
 import ./helpers { at, request_from }
-import ./radio { Slot }
 import ./timer { Rating }
 
 test "the store refuses a slot that overlaps another, whatever planned it" {
@@ -9,6 +8,7 @@ test "the store refuses a slot that overlaps another, whatever planned it" {
   gap = each(5_000, 5_001)
   var after = copy before, tx = saved_state.fake_tx("", Moment.epoch())
   after.sensors.put("b", Sensor { ..first, slot: Slot { ..first.slot, aim: first.slot.aim + gap } })
+  if each(false, true) { expect after.forget("a", at(0)) }
   saved_state.run_rules(before, after, edit tx)
   expect (tx.broken_rule is none) == (gap == 5_001)
 }
@@ -110,7 +110,7 @@ test "forgetting a sensor makes room in a full table for just one more" {
   now = at(3 * 3_600_000)
   others = state.sensors_after("basil")
   expect state.wake(request_from("a"), now) fails :full
-  expect state.forget("basil")
+  expect state.forget("basil", each(now, at(0)))
   expect state.wake(request_from("a"), now).answer(now) == :sleep(8_000, 0)
   expect others.size == 999 and state.sensors_after("a") == others
   expect state.wake(request_from("b"), now) fails :full
@@ -127,8 +127,53 @@ test "a forgotten sensor doesn't cover its bench" {
     })
   }
 
-  (is_forgotten, ticks) = each((false, 750_000), (true, 600_000))
-  if is_forgotten { expect state.forget("basil") }
   now = at(1_000_000)
+  (is_forgotten, ticks) = each((false, 750_000), (true, 600_000))
+  if is_forgotten { expect state.forget("basil", each(now, at(900_000))) }
   expect state.wake(request_from("mint", 1), now).answer(now) == :sleep(ticks, 0)
+}
+
+// Basil was told to wake at 8 s, and forgotten at once.
+fn state_without_basil() -> State {
+  var state = State {}
+  expect state.wake(request_from("basil", 4), at(0)).slot.aim == 8_000
+  expect state.forget("basil", at(0))
+  state
+}
+
+test "a forgotten sensor's slot stands in another sensor's way, but not in its own name's" {
+  (name, aim) = each((Name("mint"), 13_001), (Name("basil"), 8_001))
+  var state = state_without_basil()
+  expect state.wake(request_from(name), at(1)).slot.aim == aim
+}
+
+test "a later request gives up the held slot, and one that may be a late copy doesn't" {
+  var state = state_without_basil()
+  wakeup = each(u32(5), u32(3))
+  rating = Rating { ..narrow, max_ticks: 3_001 }
+  expect state.wake(Request { ..request_from("basil", wakeup), rating }, at(0)).slot.aim == 3_001
+  expect state.wake(request_from("mint"), at(2)).slot.aim
+    == if wakeup == 5 { 8_002 } else { 13_001 }
+}
+
+test "a refused request leaves the held slot in place" {
+  var state = state_without_basil()
+  rating = Rating { ..narrow, max_ticks: 1 }
+  expect state.wake(Request { ..request_from("basil", 5), rating }, at(0)) fails :short_timer
+  expect state.wake(request_from("mint"), at(1)).slot.aim == 13_001
+}
+
+test "a name that's forgotten twice has both its slots held" {
+  var state = state_without_basil()
+  expect state.wake(request_from("basil", 3), at(1_000)).slot.aim == 9_000
+  expect state.forget("basil", at(1_000))
+  expect state.wake(request_from("mint"), at(1_000)).slot.aim == 14_001
+  expect state.wake(Request { ..request_from("sage"), rating: narrow }, at(1_000)) fails :busy
+}
+
+test "a slot is held until it has passed, unless a wrong date puts it over a day ahead" {
+  (ms, count) = each((10_999, 1), (11_000, 0), (8_000 - 86_400_000, 1), (7_999 - 86_400_000, 0))
+  var state = state_without_basil()
+  _ = state.wake(request_from("mint"), at(ms))
+  expect state.holds.size == count
 }
