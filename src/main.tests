@@ -647,6 +647,28 @@ test "a sensor that's forgotten in its sleep wakes to a new job, at its timer's 
   })
 }
 
+test "a sensor that's forgotten before its retry still wakes in its slot, and then starts afresh" {
+  with_server(() => {
+    var reply = send("basil", basil_reads(215))
+    for _ in 0..7 {
+      reply = slow_basil_wakes(reply, 215, () => {})
+    }
+
+    planned = scenarios.now() - 3 + number_in(reply, "ticks") * 11 / 10
+    forget_basil()
+    if each(false, true) {
+      power_loss()
+      start([])
+    }
+
+    wait_until(planned - 550_000)
+    again = send("basil", basil_reads(215, 7))
+    expect (number_in(again, "ticks") - 500_000).abs() <= 2  // Both counts were rounded.
+    expect status_page() == "END\n"
+    expect slow_basil_wakes(again, 215, () => {}) == "SLEEP boot=1 wakeup=8 ticks=7996 lag_ms=4\n"
+  })
+}
+
 test "a page doesn't say MORE for a forgotten sensor" {
   with_server(() => {
     planned = wake_time("basil", basil_reads(215))
@@ -734,5 +756,22 @@ test "whatever fails, nobody is given the slot that a forgotten sensor is sleepi
 
     // A jump of up to 100 ms isn't saved, since a slot has 2 s to spare.
     expect are_apart([basil, wake_time("sage", request("sage"))], slack_ms: 100)
+  })
+}
+
+test "a FORGET, a retry and another sensor's request that arrive together leave the slots apart" {
+  with_server(() => {
+    basil = wake_time("basil", request("basil"))
+    (_, again, sage) = simulate(only: [], () => {
+      sim.set_max_delay(0ms)
+      tasks.all(
+        () => forget_basil(),
+        () => wake_time("basil", request("basil")),
+        () => wake_time("sage", request("sage")),
+      )
+    })
+
+    expect again == basil and are_apart([basil, sage])
+    expect not status_page().contains("basil")
   })
 }

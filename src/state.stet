@@ -13,7 +13,11 @@ const max_sensors = 1_000
 const abandoned_after_ms = 24 * 3_600_000
 
 // A forgotten sensor's last plan. Nothing tells the sensor, so it may still wake in that slot.
-data Hold { name: Name, plan: Sensor }
+data Hold {
+  name: Name,
+  plan: Sensor,
+  retries_end: Int,  // From then on, a request with the plan's counts is a new board's.
+}
 
 // A slot can only be far in the future if the date was wrong when it was planned.
 fn Hold.is_needed(self, now: Instant) -> Bool {
@@ -102,6 +106,14 @@ spec fn State.is_free_for(self, name: Name, timer: Timer, aim: Int, now: Instant
   }
 }
 
+// Whether the request repeats this forgotten sensor's last planned one, in time to be a retry.
+spec fn Hold.is_retried_by(self, request: Request, now: Instant) -> Bool {
+  request.sensor == @name
+    and request.id == @plan.id
+    and request.rating == @plan.timer.rating
+    and now.ms < @retries_end
+}
+
 // Whether every sensor's slot is within a day of now.
 spec fn State.are_all_recent(self, now: Instant) -> Bool {
   every name: Name {
@@ -133,6 +145,15 @@ fn State.held_against(self, name: Name) -> List<Slot> {
   @holds.filter(hold => hold.name != name).map(hold => hold.plan.slot)
 }
 
+// If this is a retry from a sensor that's since been forgotten, returns the plan that it was given.
+fn State.held_plan(self, request: Request, now: Instant) -> Sensor? {
+  retried = try @holds.last_where(hold => {
+    hold.name == request.sensor and hold.plan.is_retried_by(request) and now.ms < hold.retries_end
+  })
+
+  retried.plan
+}
+
 // The sensors whose names come after that one, or else all of them, in byte order of name.
 pub fn State.sensors_after(self, after: Name?) -> List<(Name, Sensor)> {
   claim every name: Name {
@@ -158,16 +179,18 @@ fn State.most_abandoned(self, now: Instant) -> Name? {
   if (sensor.slot.aim - now.ms).abs() > abandoned_after_ms { name } else { none }
 }
 
-// Plans a sensor's next wakeup in place of its last one, and returns its row. The state has to be
+// Plans a sensor's next wakeup in place of its last one, and returns the plan. The state has to be
 // saved even if the request is refused, since a busy radio loses neither its report nor its sleep.
 pub fn State.wake(edit self, request: Request, now: Instant) -> Sensor fails Refusal {
   spec old_row = old @sensors.row(request.sensor)
   spec its_timer = planner.timer_for(request, old_row, now)
   spec its_deadline = planner.deadline_for(request, old_row, now)
 
-  // Every request from an unknown sensor is new.
-  spec is_new = if old_row is some(known) { is_later(request.id, known.id) }
-  spec is_latest = if old_row is some(known) { is_later(request.id, known.latest_report().id) }
+  // Every request from an unknown sensor is new, unless it's a retry whose slot is being held.
+  spec is_held = any hold in old @holds { hold.is_retried_by(request, now) }
+  spec is_new = not is_held and if old_row is some(known) { is_later(request.id, known.id) }
+  spec is_latest = not is_held
+    and if old_row is some(known) { is_later(request.id, known.latest_report().id) }
 
   spec is_full = old_row is none and old @sensors.size() >= 1_000 and old @are_all_recent(now)
 
@@ -233,10 +256,9 @@ pub fn State.wake(edit self, request: Request, now: Instant) -> Sensor fails Ref
   }
 
   // What's returned is what's saved, and is for the timer and the bench that the request describes.
+  claim if succeeds and not is_held { @sensors.row(request.sensor) == result }
   claim if succeeds {
-    @sensors.row(request.sensor) == result
-      and result.id == request.id
-      and result.timer.rating == request.rating
+    result.id == request.id and result.timer.rating == request.rating
   }
 
   claim if succeeds and is_new { result.bench == request.bench }
@@ -247,6 +269,12 @@ pub fn State.wake(edit self, request: Request, now: Instant) -> Sensor fails Ref
       and known.id == request.id
       and known.timer.rating == request.rating {
     succeeds and result == known and identical(self, old self)
+  }
+
+  // That's so even if its sensor has been forgotten, and it doesn't put that back on record.
+  claim if is_held { identical(self, old self) }
+  claim if is_held and (if old_row is some(known) { is_later(request.id, known.id) }) {
+    succeeds and any hold in @holds { hold.is_retried_by(request, now) and result == hold.plan }
   }
 
   // And it's given a count to that slot for as long as a whole tick is left.
@@ -325,6 +353,8 @@ pub fn State.wake(edit self, request: Request, now: Instant) -> Sensor fails Ref
     if not request.id.is_after(known.id) { fail :stale(known.id.boot) }
   }
 
+  if @held_plan(request, now) is some(plan) { return plan }
+
   held = @held_against(request.sensor)
   sensor = planner.plan(request, row, @others(request.sensor), now, held) catch refusal {
     // A timer that overshoots its slot tends to find the radio busy, and has the most to learn.
@@ -341,6 +371,14 @@ pub fn State.wake(edit self, request: Request, now: Instant) -> Sensor fails Ref
   }
 
   @holds.retain(hold => hold.is_needed(now) and not hold.is_given_up_by(request))
+
+  // A late copy may have brought the name back, with a retry close behind. But a new board could
+  // count its way up to the held plan, and mustn't then be given the old timer's speed.
+  retries_end = if row is none { sensor.slot.start() } else { now.ms }
+  for edit hold in @holds {
+    if hold.name == request.sensor { hold.retries_end = min(hold.retries_end, retries_end) }
+  }
+
   @sensors.put(request.sensor, sensor)
   sensor
 }
@@ -377,6 +415,7 @@ pub fn State.forget(edit self, name: Name, now: Instant) -> Bool {
   hold = Hold {
     name,
     plan: Sensor { ..sensor, timer_after: none, limits: Limits {}, report: none },
+    retries_end: sensor.slot.end(),
   }
 
   if hold.is_needed(now) { @holds.push(hold) }

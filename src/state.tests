@@ -177,3 +177,32 @@ test "a slot is held until it has passed, unless a wrong date puts it over a day
   _ = state.wake(request_from("mint"), at(ms))
   expect state.holds.size == count
 }
+
+test "a forgotten sensor's retry keeps its slot and stays off the record, until that has passed" {
+  (ms, aim) = each((250, 8_000), (10_999, 8_000), (11_000, 19_000))
+  var state = state_without_basil()
+  expect state.wake(request_from("basil", 4), at(ms)).slot.aim == aim
+  expect state.sensors.has("basil") == (ms == 11_000)
+}
+
+test "the same counts from another name or another timer aren't a forgotten sensor's retry" {
+  var state = state_without_basil()
+  expect state.wake(request_from("mint", 4), at(1)).slot.aim == 13_001
+  expect state.wake(Request { ..request_from("basil", 4), rating: narrow }, at(1)).slot.aim == 5_001
+}
+
+test "a retry keeps its slot when a late copy has just brought the name back" {
+  var state = state_without_basil()
+  expect state.wake(request_from("basil", 3), at(100)).slot.aim == 8_100
+  if each(false, true) { expect state.forget("basil", at(200)) }
+  expect state.wake(request_from("basil", 4), at(250)).slot.aim == 8_000
+}
+
+test "a new board that counts its way up to the held plan gets one of its own" {
+  (first, ms) = each((u32(3), 5_999), (u32(2), 0))
+  var state = state_without_basil()
+  for wakeup in first..4 { _ = state.wake(request_from("basil", wakeup), at(0)) }
+  planned = state.wake(request_from("basil", 4), at(ms))
+  expect planned.slot.aim == ms + if first == 3 { 16_000 } else { 32_000 }
+  expect state.sensors.get("basil") == planned
+}
