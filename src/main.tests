@@ -213,6 +213,7 @@ type Event =
   | retry(Plant)
   | late_copy(Plant)
   | watch(Plant, low: i16)
+  | forget(Plant)
   | pause(seconds: Pause)
   | set_date(seconds: i16)
   | crash
@@ -222,7 +223,16 @@ type Event =
 type Events = List<Event> where it.size <= 20
 
 // A sensor's latest request, and when it was told to wake.
-data Told { wakeup: Int, time: Int }
+data Told { wakeup: Int, time: Int, is_forgotten: Bool = false }
+
+fn Told.reply_to_owner(self) -> Text {
+  if @is_forgotten { "UNKNOWN\n" } else { "OK\n" }
+}
+
+fn next_wakeup(plant: Plant, told: Told) -> Told {
+  wakeup = told.wakeup + 1
+  Told { wakeup, time: wake_time(plant.name, request(plant.name, wakeup)) }
+}
 
 test "through drawn wakeups, retries, dates and restarts, a sensor keeps the slot it was told of" (
   events: Events,
@@ -238,20 +248,27 @@ test "through drawn wakeups, retries, dates and restarts, a sensor keeps the slo
     var slack_ms = 0
     for done, event in events {
       match event {
-        :wake(plant) => {
-          wakeup = told[Int(plant)].wakeup + 1
-          told[Int(plant)] = Told {
-            wakeup,
-            time: wake_time(plant.name, request(plant.name, wakeup)),
-          }
-        }
+        :wake(plant) => told[Int(plant)] = next_wakeup(plant, told[Int(plant)])
         :retry(plant) => expect_same_slot(plant, told[Int(plant)], slack_ms)
         :late_copy(plant) => {
           earlier = request(plant.name, told[Int(plant)].wakeup - 1)
-          expect send(plant.name, earlier).ends_with(" reason=stale latest_boot=1\n")
+          reply = send(plant.name, earlier)
+          if told[Int(plant)].is_forgotten {
+            // The copy has brought the name back. The sensor retries at once, and then goes on.
+            expect reply.starts_with("SLEEP ")
+            expect_same_slot(plant, told[Int(plant)], slack_ms)
+            told[Int(plant)] = next_wakeup(plant, told[Int(plant)])
+          } else {
+            expect reply.ends_with(" reason=stale latest_boot=1\n")
+          }
         }
         :watch(plant, low) => {
-          expect send("owner", "WATCH sensor={plant.name} low={low} margin=215") == "OK\n"
+          expect send("owner", "WATCH sensor={plant.name} low={low} margin=215")
+            == told[Int(plant)].reply_to_owner()
+        }
+        :forget(plant) => {
+          expect send("owner", "FORGET sensor={plant.name}") == told[Int(plant)].reply_to_owner()
+          told[Int(plant)].is_forgotten = true
         }
         :pause(seconds) => wait(Duration.from_seconds(seconds))
         :set_date(seconds) => {
@@ -281,6 +298,9 @@ test "through drawn wakeups, retries, dates and restarts, a sensor keeps the slo
 }
 
 fn expect_same_slot(plant: Plant, told: Told, slack_ms: Int) {
+  // Once a forgotten sensor's slot has passed, the same counts would start afresh.
+  if told.is_forgotten and scenarios.now() >= told.time + 3_000 - slack_ms { return }
+
   reply = send(plant.name, request(plant.name, told.wakeup))
   left_ms = told.time - (scenarios.now() - 3)
   if reply.ends_with(" reason=expired\n") {

@@ -1,6 +1,6 @@
 // Checks the built server on real sockets and a real clock: the longest datagram, a slow timer, a
-// full radio, its status, a kill and a clean stop. It runs in an empty folder, with the program's
-// path in PROGRAM and a free port in PORT.
+// full radio, its status, forgetting it all, kills and a clean stop. It runs in an empty folder,
+// with the program's path in PROGRAM and a free port in PORT.
 import exec
 import net
 import settings
@@ -85,6 +85,13 @@ fn watch_all(port: net.Port, names: [Text]) {
   if replies.any(reply => reply != "OK\n") { panic("a WATCH wasn't saved") }
 }
 
+fn forget_all(port: net.Port, names: [Text]) {
+  replies =
+    tasks.map(names, max_tasks: 50, name => { exchange(port, "FORGET sensor={name}".pad_end(512)) })
+
+  if replies.any(reply => reply != "OK\n") { panic("a FORGET wasn't saved") }
+}
+
 // Pages through STATUS, and returns the sensors that are too hot.
 fn hot_sensors(port: net.Port) -> List<Text> {
   var names = List<Text>(), after = ""
@@ -122,5 +129,11 @@ fn main() {
   if (wake_time(port, retry) - before).abs() > 1s { panic("a retry's slot moved") }
   if hot_sensors(port) != planned.sorted() { panic("STATUS didn't show each alert once") }
 
-  if exec.stop(restarted, :term, 10s) is not :exited(0) { panic("the server didn't stop cleanly") }
+  forget_all(port, planned + ["slow"])
+  _ = exec.stop(restarted, :kill, 10s)
+  emptied = start_server(port)
+  if (wake_time(port, retry) - before).abs() > 1s { panic("a forgotten sensor's slot moved") }
+  if exchange(port, "STATUS".pad_end(512)) != "END\n" { panic("a forgotten sensor is listed") }
+
+  if exec.stop(emptied, :term, 10s) is not :exited(0) { panic("the server didn't stop cleanly") }
 }
