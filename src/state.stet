@@ -70,8 +70,23 @@ pub fn State.note_clock_offset(edit self, offset: Duration) {
   if (offset - @clock_offset).abs() > 100ms { @clock_offset = offset }
 }
 
+// Whether no held slot overlaps another name's, be that on record or held too.
+spec fn State.holds_are_apart(self) -> Bool {
+  every hold in @holds {
+    is_clear_of_holds = every other in @holds {
+      if other.name != hold.name { not hold.plan.slot.overlaps(other.plan.slot) }
+    }
+
+    is_clear_of_holds and every name: Name {
+      if name != hold.name and @sensors.row(name) is some(sensor) {
+        not hold.plan.slot.overlaps(sensor.slot)
+      }
+    }
+  }
+}
+
 spec fn State.slots_are_apart(self) -> Bool {
-  every a: Name {
+  @holds_are_apart() and every a: Name {
     every b: Name {
       if a != b and @sensors.row(a) is some(first) and @sensors.row(b) is some(second) {
         not first.slot.overlaps(second.slot)
@@ -81,7 +96,7 @@ spec fn State.slots_are_apart(self) -> Bool {
 }
 
 spec fn State.slots_are_in_reach(self) -> Bool {
-  every name: Name {
+  (every hold in @holds { hold.plan.can_reach_slot() }) and every name: Name {
     if @sensors.row(name) is some(sensor) { sensor.can_reach_slot() }
   }
 }
@@ -113,6 +128,9 @@ spec fn Hold.is_retried_by(self, request: Request, now: Instant) -> Bool {
     and request.rating == @plan.timer.rating
     and now.ms < @retries_end
 }
+
+// Whether a slot has yet to end, and is within a day of now.
+spec fn is_to_come(slot: Slot, now: Instant) -> Bool { -3_000 < slot.aim - now.ms <= 86_400_000 }
 
 // Whether every sensor's slot is within a day of now.
 spec fn State.are_all_recent(self, now: Instant) -> Bool {
@@ -206,6 +224,17 @@ pub fn State.wake(edit self, request: Request, now: Instant) -> Sensor fails Ref
   claim every name: Name {
     if (old @sensors).row(name) is some(other) and (other.slot.aim - now.ms).abs() <= 86_400_000 {
       @sensors.row(name) is not none
+    }
+  }
+
+  // A forgotten sensor keeps its slot too, until that passes or it's heard to have woken.
+  claim every hold in old @holds {
+    if is_to_come(hold.plan.slot, now) and hold.name != request.sensor { @holds.has(hold) }
+  }
+
+  claim every hold in old @holds {
+    if is_to_come(hold.plan.slot, now) and not (succeeds and is_later(request.id, hold.plan.id)) {
+      any kept in @holds { kept.name == hold.name and kept.plan == hold.plan }
     }
   }
 
@@ -328,6 +357,14 @@ pub fn State.wake(edit self, request: Request, now: Instant) -> Sensor fails Ref
     saved.limits == (old_row?.limits else Limits { low: none, high: none, margin: 0 })
   }
 
+  // **Fresh starts.** A name that's not on record inherits nothing, whatever is held for it.
+  claim if old_row is none and @sensors.row(request.sensor) is some(saved) {
+    saved.timer == Timer(request.rating)
+      and saved.timer.tick_ps == request.rating.tick_ns * 1_000
+      and saved.timer_after is none
+      and saved.interval_ms == min(8_000, saved.timer.reach_ms())
+  }
+
   // **Reports.** The latest request that was planned or found the radio busy is the report. Retries
   // and late copies never replace or refresh it.
   claim if old @reports_are_current() { @reports_are_current() }
@@ -366,6 +403,8 @@ pub fn State.wake(edit self, request: Request, now: Instant) -> Sensor fails Ref
     fail refusal
   }
 
+  prove not is_later(sensor.id, sensor.latest_report().id)
+
   if row is none and @sensors.size() >= max_sensors {
     @sensors.remove(@most_abandoned(now) else fail :full)
   }
@@ -393,6 +432,8 @@ pub fn State.watch(edit self, name: Name, limits: Limits) -> Bool {
     if other != name { @sensors.row(other) == (old @sensors).row(other) }
   }
 
+  claim @holds == old @holds
+
   sensor = @sensors.get(name) else return false
   @sensors.put(name, Sensor { ..sensor, limits })
   true
@@ -410,6 +451,18 @@ pub fn State.forget(edit self, name: Name, now: Instant) -> Bool {
   claim every other: Name {
     if other != name { @sensors.row(other) == (old @sensors).row(other) }
   }
+
+  // No slot that's yet to come is freed, and a retry leads to this one until it ends.
+  claim every hold in old @holds { @holds.has(hold) }
+  claim if old @sensors.row(name) is some(sensor) and is_to_come(sensor.slot, now) {
+    any hold in @holds {
+      hold.name == name
+        and hold.plan == Sensor { ..sensor, timer_after: none, limits: Limits {}, report: none }
+        and hold.retries_end == sensor.slot.aim + 3_000
+    }
+  }
+
+  claim if old @slots_are_apart() { @slots_are_apart() }
 
   sensor = @sensors.get(name) else return false
   hold = Hold {
