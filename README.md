@@ -29,6 +29,11 @@ And to print every page of the status, which is whole if it finishes with `END`:
       after="after=${last%% *}"
     done
 
+To forget the sensor, when it's retired, or has a new job or a new board:
+
+    echo "FORGET sensor=basil" >&3
+    head -n 1 <&3
+
 ## The protocol
 A request is one datagram of up to 512 bytes: `WAKE`, and then these fields as `key=value`, in any order. Numbers are decimal integers, and fit in 32 unsigned bits unless the table says otherwise.
 
@@ -67,7 +72,7 @@ A sensor ignores a reply whose `boot` and `wakeup` aren't its current ones.
 ### Watching a sensor
 `WATCH sensor=S low=L high=H margin=M` is read like `WAKE`, and replaces that sensor's limits. Only `sensor` is required, and with neither limit the sensor is unwatched. Limits have `reading`'s range. `margin` is 0 to 2,147,483,647, and 0 if it's left out.
 
-The reply is `BAD FIELD` (`BAD high` if that isn't above `low`), else `UNKNOWN` for a sensor that's not on record, else `OK` once it's saved, or `DOWN` if it may not have been. A sensor is on record from its first plan. Its limits outlast restarts, reboots and changes of timer or bench, and go when it's forgotten. `WATCH` moves no slot, so deadlines begin with the sensor's next request:
+The reply is `BAD FIELD` (`BAD high` if that isn't above `low`), else `UNKNOWN` for a sensor that's not on record, else `OK` once it's saved, or `DOWN` if it may not have been. A sensor is on record from its first plan. Its limits outlast restarts, reboots and changes of timer or bench, and go when it leaves the record. `WATCH` moves no slot, so deadlines begin with the sensor's next request:
 
 | The reading | Deadline, from when the request is first heard |
 |-|-|
@@ -76,6 +81,11 @@ The reply is `BAD FIELD` (`BAD high` if that isn't above `low`), else `UNKNOWN` 
 | Neither | None |
 
 The interval is never longer than the deadline. The sensor gets the nearest free slot whose wakeup is at or before the deadline, or if there's none, the earliest free one.
+
+### Forgetting a sensor
+`FORGET sensor=S` is read and answered like `WATCH`, and takes that sensor off the record, with its limits, its report and its learned speed. It no longer covers its bench, or counts toward the 1,000 sensors. When a sensor of that name next wakes, it starts afresh, whatever its `boot` and `wakeup`: an 8 s interval, its timer's rated speed and no limits.
+
+Nothing tells a sensor that it's been forgotten, so it may still wake in its last slot. That's *held* against other names until it has passed, or a later request from that name is planned. Meanwhile, a retry of the request that got the slot still leads there, and doesn't put the sensor back on record.
 
 ### Status
 `STATUS`, or `STATUS after=NAME`, lists the sensors on record in byte order of name, starting after NAME, which needn't be on record. It changes nothing. Bad fields get `BAD after` or `BAD extra`. A reply is never longer than its request, so pad this one with spaces, up to 512 bytes. It gets as many whole lines as fit, and then `MORE` if sensors remain, or else `END`.
@@ -92,10 +102,11 @@ The bench, reading and battery come from the sensor's latest *report*, which is 
 
 ## Limits of this server
 It's meant for a private network and about forty sensors.
-- **It believes every datagram.** Anyone who can reach the port can speak for any sensor, change its limits and read the status.
+- **It believes every datagram.** Anyone who can reach the port can speak for any sensor, change its limits, forget it and read the status. They can also slow the server, since held slots have no limit: forgetting one name thousands of times, with a falling `wakeup` in between, holds each slot until it has passed.
 - **It keeps no history.** It saves each sensor's latest report, and logs every reading.
 - **A sensor that has only ever been `busy` isn't on record,** since it has no slot. `STATUS` leaves it out, and `WATCH` gets `UNKNOWN` until its first plan.
 - **`stale` names the boot of the last plan,** and not one that has only been `busy`. So a sensor with no flash that reboots twice on a full radio uses one boot count twice, and its new requests look like late copies. They're planned, with their deadlines, but `STATUS` shows the older report, with its true age, until the counts pass it.
+- **A new board can pass for the old one,** if it sends a forgotten sensor's last `boot` and `wakeup`, with the same timer, before that slot has passed. It's answered as a retry, by the old speed, and starts afresh one wakeup later. And two boards with one name are one sensor, so switch the old one off.
 - **It can't tell that the date is wrong when it starts,** as on a machine with no clock battery. The saved slots are then off by that much until each sensor next reports, so real wakeups may collide for one round. The same goes for a date that's set while the server is down, or in the second before a crash. `age_s` and `silent` are off by as much, but drift isn't affected. A retry whose slot then seems over an hour away is refused as `expired`.
 - **Long timers crowd out short ones,** since slots go to whoever asks first. In a simulated mix of timers, those that hold 512 s got a slot on every wakeup among 40 sensors, on 85% among 60, and on 6% among 100. The rest were `busy`, and such a sensor wakes unplanned, on top of others.
 - **A crowded radio can give a sleep of 3 s,** whatever the interval or the battery. That spends a wakeup, and a reading that hasn't moved in 3 s counts as calm. In the same mix, 1% of planned sleeps were under 10 s among 40 sensors, and 12% among 100.
@@ -105,10 +116,10 @@ It's meant for a private network and about forty sensors.
 
 ## What's proved
 These are about the code from a parsed request to the numbers in its reply. They go by the server's clock and each timer's learned speed. They take the store's word for its tables and for what it saves, and assume that the saved plan was made by this program.
-- **Planned slots never overlap,** after any change to the store, and whatever limits are set. Planning for one sensor never moves another's slot, or drops one that's within a day of now. The store also checks for overlaps at run time, at every save.
+- **Planned slots never overlap,** after any change to the store, whatever limits are set and whichever sensors are forgotten. Only a name's own held slot isn't kept apart from it. Planning for one sensor never moves another's slot, or drops one that's within a day of now, apart from a held one that has passed. The store also checks for overlaps at run time, at every save.
 - **No count is more than the timer holds, or lasts over an hour.** It ends inside the sensor's slot, with 2 s to spare on each side of a 1 s turn. A count is only given for a plan that the store has saved.
 - **A new request gets a slot whenever one is free** within its timer's reach and an hour, unless the table is full. The sensor's own old slot is never in its way. `stale`, `busy`, `full` and `short_timer` are only given for the reasons above, and change no plan. The boot after the one that `stale` names is never stale. The table is only full if it has 1,000 other sensors, all with slots within a day of now. Saving can still fail, which is `down`.
-- **A retry gets the plan that its request already has,** if it describes the same timer, until the sensor sends a later request or is forgotten. It's given a count to that slot, and not `expired`, for exactly as long as a whole tick is left, provided that the server's clock hasn't gone back to before the request. A late copy of an earlier request changes no plan.
+- **A retry gets the plan that its request already has,** if it describes the same timer, until the sensor sends a later request or is replaced in a full table. If it's forgotten, that lasts until its slot has passed or its name comes back. It's given a count to that slot, and not `expired`, for exactly as long as a whole tick is left, provided that the server's clock hasn't gone back to before the request. A late copy of an earlier request changes no plan.
 - **A missed wakeup or a reboot is never learned as drift.** That covers a new `boot`, a skipped `wakeup`, a request with no `slept`, a `slept` and `lag_ms` that the sensor's plan couldn't have given, and a restart of the server. It also covers a sleep that lasts twice its count or more with no such sign, on any timer within 30% of its rating. One that overruns by less, with no such sign, may pass for drift.
 - **A clean sleep is learned,** if it lasted half the interval or a minute, and the request that reports it gets a slot or is refused as `busy`. A retry doesn't count it twice. The estimate only moves toward what the sleep showed. Take a steady timer within 29% of its rating, whose sleeps are timed to within 0.25%. Two in a row bring any estimate within 1.5% of its real speed, and each one after that halves the error, apart from the error in timing it.
 - **A radio delay of up to 50 ms can't spoil a learned speed,** however short the sleep, once the interval has reached a minute. The estimate gets no worse, or stays within 0.2% of the real speed, and 0.1% from an interval of two minutes. That's 1.2 s and 0.6 s in a sleep of ten minutes.
@@ -116,6 +127,8 @@ These are about the code from a parsed request to the numbers in its reply. They
 - **Staggering moves the wanted time by a quarter of the interval at most,** and not at all for a sensor that's alone on its bench. The slot is the free one nearest to that time, of those that meet any deadline, so a crowded radio can move it further. Given a list of bench mates, the chosen move is never nearer to them than staying put, and no other move, in 128ths of the interval, is better. Finding those mates and applying the move are only tested.
 - **A sensor is never planned to wake after its deadline while a slot that it can reach is free by then.** If none is, it gets the earliest free one. The deadline is the one in the table above, to the millisecond, and never causes a refusal.
 - **`WATCH` changes that sensor's limits and no other part of the table,** and no `WAKE` changes the limits of a sensor that stays on record. One that's new to the table has none.
+- **`FORGET` takes that sensor off the record, frees its place in the table and changes nothing that's on record for another.** A slot that's yet to pass, and within a day, stays held until it has passed or a later request from that name is planned.
+- **A name that comes back on record inherits nothing.** It has its timer's rated speed, no limits, its own report and an interval of 8 s, or what its timer holds if that's less.
 - **A sensor's report is its latest request that was planned or refused as `busy`.** No retry, late copy or other refusal replaces or refreshes it.
 - **A sensor has just the alerts that its report and its planned wakeup call for.** A page is made from every sensor whose name is after the given one, and is never too long to send. Their order, cutting them into pages and writing the lines are only tested.
 - **A datagram gets one reply at most,** which goes to its sender and is no longer than it was.
@@ -125,8 +138,9 @@ These are about the code from a parsed request to the numbers in its reply. They
 - **That a bench ends up spread out,** with equal intervals and with mixed ones. Also the interval that's chosen just after the server restarts.
 - **That frost and overheating are heard in time.** Among forty simulated sensors, one whose reading moves steadily past its limit reports within 60 s, or 120 s on a low battery. They all keep to their slots when all forty pass their limits.
 - **That paging shows each sensor once, in order, on full pages.** Drawn tables and page sizes are compared with a plain pager, and about 700 sensors are paged on a real socket.
+- **That a forgotten sensor stops covering its bench,** and how its retry is told from a new board's request once the name has come back.
 - **Reading requests and writing replies.** Drawn and damaged `WAKE` datagrams are compared with a plain reader of its table, and drawn limits are read back. Each field is tried at both ends of its range, and 512 and 513 bytes are tried on a real socket.
-- **The running server:** that a valid request is answered, that its clock is steady and tells one run from the next, that requests which arrive together get separate slots, that what a `busy` request taught is saved, and that slots, learned speeds, limits and reports outlast a restart. Slots and limits are also tried through crashes, power losses, a bad disk and changes of the machine's date.
+- **The running server:** that a valid request is answered, that its clock is steady and tells one run from the next, that requests which arrive together get separate slots, that what a `busy` request taught is saved, and that slots, learned speeds, limits, reports and forgetting outlast a restart. Slots, limits and forgetting are also tried through crashes, power losses, a bad disk and changes of the machine's date.
 
 ## The code
 In src/, **main** starts the server, **serve** handles datagrams and **protocol** reads and writes them. **state** has the saved table and recognizes retries. **planner** makes each plan from **timer** (drift and counts), **pace** (the interval), **deadline** (limits), **stagger** (the bench) and **radio** (free slots), by the time in **clock**. **status** finds the alerts and writes the pages. NOTES.md has the numbers that they go by.
