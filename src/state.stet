@@ -318,6 +318,7 @@ pub fn State.wake(edit self, request: Request, now: Instant) -> Sensor fails Ref
 
   claim if old_row is some(known) and is_later(known.id, request.id) { fails :stale(_) }
 
+  claim if fails { @holds == old @holds }
   claim if fails and not fails :busy { identical(self, old self) }
   claim if fails :busy {
     @sensors.row(request.sensor).map(sensor => Sensor { ..sensor, timer_after: none, report: none })
