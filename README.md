@@ -115,11 +115,14 @@ It's meant for a private network and about forty sensors.
 - **A minute has room for about twelve slots.** If more sensors than that are at their limits, they take turns and some miss their deadlines. In a simulated frost on all forty, each was still heard within six minutes.
 
 ## What's proved
-These are about the code from a parsed request to the numbers in its reply. They go by the server's clock and each timer's learned speed. They take the store's word for its tables and for what it saves, and assume that the saved plan was made by this program.
-- **Planned slots never overlap,** after any change to the store, whatever limits are set and whichever sensors are forgotten. Only a name's own held slot isn't kept apart from it. Planning for one sensor never moves another's slot, or drops one that's within a day of now, apart from a held one that has passed. The store also checks for overlaps at run time, at every save.
+These are proved of the code that makes plans, changes the table and works out counts. Reading a datagram and handing it to that code, with the right time, is only tested. So is writing the reply.
+
+The proofs go by the server's clock and each timer's learned speed. They assume that the store works, and that its data was saved by this program. If the disk fails, any `WAKE` can get `down`, even a retry, and its reading then raises no alert.
+- **Planned slots never overlap,** whatever limits are set and whichever sensors are forgotten. The one exception is that a name that comes back may overlap its own held slot. Planning for one sensor never moves another's slot. It only drops one that's over a day from now, or a held one that has passed. Overlaps are also checked at every save.
 - **No count is more than the timer holds, or lasts over an hour.** It ends inside the sensor's slot, with 2 s to spare on each side of a 1 s turn. A count is only given for a plan that the store has saved.
-- **A new request gets a slot whenever one is free** within its timer's reach and an hour, unless the table is full. The sensor's own old slot is never in its way. `stale`, `busy`, `full` and `short_timer` are only given for the reasons above, and change no plan. The boot after the one that `stale` names is never stale. The table is only full if it has 1,000 other sensors, all with slots within a day of now. Saving can still fail, which is `down`.
-- **A retry gets the plan that its request already has,** if it describes the same timer, until the sensor sends a later request or is replaced in a full table. If it's forgotten, that lasts until its slot has passed or its name comes back. It's given a count to that slot, and not `expired`, for exactly as long as a whole tick is left, provided that the server's clock hasn't gone back to before the request. A late copy of an earlier request changes no plan.
+- **A new request gets a slot whenever one is free** within its timer's reach and an hour, unless the table is full. The sensor's own old slot is never in its way. `stale`, `busy`, `full` and `short_timer` are only given for the reasons above, and change no plan. The boot after the one that `stale` names is never stale. The table is only full if it has 1,000 other sensors, all with slots within a day of now.
+- **A retry gets the plan that its request already has,** if it describes the same timer, until the sensor sends a later request or is replaced in a full table. It gets a count to that slot while a whole tick is left, and `expired` after that, unless the server's clock has gone back to before the request. For a forgotten sensor, this lasts until its slot has passed or its name comes back.
+- **A late copy changes no plan,** if its `boot` and `wakeup` are earlier than those of the plan that's on record. A forgotten sensor has none on record, so a late copy counts as a new request, and can bring the name back.
 - **A missed wakeup or a reboot is never learned as drift.** That covers a new `boot`, a skipped `wakeup`, a request with no `slept`, a `slept` and `lag_ms` that the sensor's plan couldn't have given, and a restart of the server. It also covers a sleep that lasts twice its count or more with no such sign, on any timer within 30% of its rating. One that overruns by less, with no such sign, may pass for drift.
 - **A clean sleep is learned,** if it lasted half the interval or a minute, and the request that reports it gets a slot or is refused as `busy`. A retry doesn't count it twice. The estimate only moves toward what the sleep showed. Take a steady timer within 29% of its rating, whose sleeps are timed to within 0.25%. Two in a row bring any estimate within 1.5% of its real speed, and each one after that halves the error, apart from the error in timing it.
 - **A radio delay of up to 50 ms can't spoil a learned speed,** however short the sleep, once the interval has reached a minute. The estimate gets no worse, or stays within 0.2% of the real speed, and 0.1% from an interval of two minutes. That's 1.2 s and 0.6 s in a sleep of ten minutes.
@@ -128,9 +131,9 @@ These are about the code from a parsed request to the numbers in its reply. They
 - **A sensor is never planned to wake after its deadline while a slot that it can reach is free by then.** If none is, it gets the earliest free one. The deadline is the one in the table above, to the millisecond, and never causes a refusal.
 - **`WATCH` changes that sensor's limits and no other part of the table,** and no `WAKE` changes the limits of a sensor that stays on record. One that's new to the table has none.
 - **`FORGET` takes that sensor off the record, frees its place in the table and changes nothing that's on record for another.** A slot that's yet to pass, and within a day, stays held until it has passed or a later request from that name is planned.
-- **A name that comes back on record inherits nothing.** It has its timer's rated speed, no limits, its own report and an interval of 8 s, or what its timer holds if that's less.
-- **A sensor's report is its latest request that was planned or refused as `busy`.** No retry, late copy or other refusal replaces or refreshes it.
-- **A sensor has just the alerts that its report and its planned wakeup call for.** A page is made from every sensor whose name is after the given one, and is never too long to send. Their order, cutting them into pages and writing the lines are only tested.
+- **A name that comes back gets a fresh record.** It has its timer's rated speed, no limits, its own report and an interval of 8 s, or what its timer holds if that's less. But a request that's taken for a retry of the held slot is still answered by the old speed, as the limits above say.
+- **A sensor's report is its latest request that was planned or refused as `busy`,** once it's on record. Latest means by `boot` and `wakeup`, and not by when it arrived. No retry, late copy or other refusal replaces or refreshes it.
+- **A sensor has just the alerts that its report and its planned wakeup call for.** `STATUS` finds every sensor whose name is after the given one, and a page is never too long to send. That the pages then show them all, in order and with those alerts, is only tested.
 - **A datagram gets one reply at most,** which goes to its sender and is no longer than it was.
 
 ## What's only tested
