@@ -521,6 +521,61 @@ test "a sensor that finds the radio busy shows its latest reading, and then goes
   })
 }
 
+// A request from a board with basil's name, whose timer holds 9 s.
+fn narrow_basil(boot: Int, wakeup: Int, reading: Int) -> Text {
+  basil_reads(reading, wakeup, 9_000).replace("boot=1", "boot={boot}")
+}
+
+// Takes all of the radio that such a board can reach, for the next few seconds.
+fn fill_radio() {
+  wait(1m)
+  expect send("a", request("a", max_ticks: 6_000)).starts_with("SLEEP ")
+}
+
+test "a board that's behind a spare one's busy request is told so, and its frost then shows" {
+  with_server(() => {
+    expect send("basil", narrow_basil(7, 0, 215)).starts_with("SLEEP ")
+    watch_basil("low=20")
+    fill_radio()
+    spare = each(50, 2_147_483_654)
+    expect send("spare", narrow_basil(spare, 0, 200)).ends_with(" reason=busy\n")
+
+    wait(1m)
+    for _ in 0..2 {
+      expect send("basil", narrow_basil(8, 0, 5))
+        == "REFUSED boot=8 wakeup=0 reason=stale latest_boot={spare}\n"
+      power_loss()
+      start([])
+    }
+
+    expect send("basil", narrow_basil(spare + 1, 0, 5)).starts_with("SLEEP ")
+    expect status_page(" after=a")
+      == "sensor=basil bench=north reading=5 battery=87 age_s=0"
+        + " low=20 high=none margin=0 alerts=low\nEND\n"
+  })
+}
+
+test "after busy requests, only a retry of the latest is planned, and it keeps its age" {
+  with_server(() => {
+    expect send("basil", narrow_basil(0, 4, 215)).starts_with("SLEEP ")
+    fill_radio()
+    for wakeup in 0..=2 {
+      expect send("basil", narrow_basil(1, wakeup, 100 + wakeup)).ends_with(" reason=busy\n")
+    }
+
+    wait(1m)
+    other_timer = narrow_basil(1, 2, 5).replace("=9000", "=9001")
+    for datagram in [narrow_basil(0, 0, 5), narrow_basil(1, 1, 101), other_timer] {
+      expect send("basil", datagram).ends_with(" reason=stale latest_boot=1\n")
+    }
+
+    expect send("basil", narrow_basil(0, 4, 215)).ends_with(" reason=expired\n")
+    expect status_page(" after=a").contains(" reading=102 battery=87 age_s=60 ")
+    expect send("basil", narrow_basil(1, 2, 102)).starts_with("SLEEP ")
+    expect status_page(" after=a").contains(" reading=102 battery=87 age_s=60 ")
+  })
+}
+
 test "limits last until they're replaced" {
   with_server(() => {
     _ = send("basil", basil_reads(215))
