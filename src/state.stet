@@ -258,7 +258,7 @@ pub fn State.wake(edit self, request: Request, now: Instant) -> Sensor fails Ref
   // **Refusals.** Each has the reason that README.md gives.
   claim succeeds or fails :stale(_) or fails :short_timer or fails :busy or fails :full
   claim if fails :stale(boot) {
-    not is_new and old_row is some(known) and boot == known.id.boot
+    not is_new and old_row is some(known) and boot == known.latest_report().id.boot
   }
 
   claim if fails and not is_new { fails :stale(_) }
@@ -271,7 +271,7 @@ pub fn State.wake(edit self, request: Request, now: Instant) -> Sensor fails Ref
   }
 
   // No sensor is locked out, since the boot after the one that `stale` names is never stale.
-  claim if old_row is some(known) and request.id.boot == known.id.boot +% 1 {
+  claim if old_row is some(known) and request.id.boot == known.latest_report().id.boot +% 1 {
     never fails :stale(_)
   }
 
@@ -364,6 +364,12 @@ pub fn State.wake(edit self, request: Request, now: Instant) -> Sensor fails Ref
       and saved.timer.tick_ps == request.rating.tick_ns * 1_000
       and saved.timer_after is none
       and saved.interval_ms == min(8_000, saved.timer.reach_ms())
+  }
+
+  // **No hidden readings.** Whatever came before, a request that gets a new plan is then the
+  // report.
+  claim if @sensors.row(request.sensor) is some(saved) and succeeds and old_row != saved {
+    saved.latest_report().id == request.id
   }
 
   // **Reports.** The latest request that was planned or found the radio busy is the report. Retries
