@@ -14,9 +14,11 @@
 8. Rules 1, 2 and 5 hold whatever limits are set, and whichever sensors are forgotten.
 9. Nothing that was set or learned for a forgotten sensor carries over when its name comes back.
 10. Forgetting one sensor changes nothing that's on record for another.
+11. A request that gets a new plan is the one that `STATUS` then shows, and the boot after the one that `stale` names is never stale.
 
 ## Other rules
 - A slot is 5 s and one tick long: a 1 s turn, 2 s on each side, and the tick that rounding can lose. So ten minutes have room for about 120 sensors, and with more than that, sleeps get longer.
+- A retry is a request with the same `boot`, `wakeup` and timer, whatever its reading. A sensor on record can retry its planned request and its latest `busy` one. Anything else that isn't later than its report is `stale`.
 - A sensor holds one slot, which it gives up when its next request is planned. A refused request leaves the old slot in place.
 - A forgotten sensor's slot is held against other names until it has passed, or a later request from that name is planned. A request that isn't later starts afresh but doesn't free it, since it may be a late copy. A held slot covers no bench, takes none of the 1,000 places, and is dropped if a wrong date puts it over a day ahead.
 - A retry of a forgotten sensor's last planned request is answered from the held slot, and doesn't put it back on record. Once the name is back, that's only so until the slot of its first new plan begins, or it's planned again. After that, the same counts are a new board's.
@@ -24,7 +26,7 @@
 - The interval aims at one wakeup for each `step` that the reading moves, between 1 and 10 minutes. At 20% battery or less, it's between 5 and 30 minutes. It's under those only while it's doubling up to them, if the timer holds no more, or if the deadline is shorter.
 - A watched sensor whose reading is past a limit, or at most `margin` from it, has a deadline of 60 s, or 120 s at 20% battery or less. Otherwise, if the reading has moved toward a limit, the deadline is half the time that it would take to get there, rounded down to milliseconds, and at least that 60 or 120 s. Otherwise there's none.
 - The interval and the deadline go by the same rate: the reading's move since the last planned request, over the time since then, or over one interval if the server has restarted. A changed timer has no rate.
-- A deadline counts from when its request was first heard, even if that copy was refused as `busy` and a retry is planned. Only the latest report's time is kept, so a late copy of an earlier `busy` request counts from when it's planned.
+- A deadline counts from when its request was first heard, even if that copy was refused as `busy` and a retry is planned.
 - Staggering moves a wakeup by up to a quarter of its interval. A sensor that's a whole interval overdue no longer counts as covering its bench.
 - If the wanted time is taken, the sensor gets the nearest free slot, earlier or later, and never sleeps for more than an hour.
 - With a deadline, the wanted time is staggered in the same way, and the slot is the nearest free one whose wakeup is at or before the deadline, or else the earliest free one. A deadline never causes a refusal or moves another sensor.

@@ -64,7 +64,7 @@ A sensor ignores a reply whose `boot` and `wakeup` aren't its current ones.
 | Reason | Meaning | What the sensor does |
 |-|-|-|
 | `expired` | Less than a tick is left before this request's wakeup. Or the server has restarted with an earlier date, which puts that wakeup beyond the timer's reach or over an hour away | Asks again with the next `wakeup` |
-| `stale latest_boot=N` | It has used these counts or later ones before | Asks again with `boot` at N + 1, or 0 after the largest. So a sensor with no flash can start from 0 each time |
+| `stale latest_boot=N` | It has used these counts or later ones before, in a request that was planned or `busy`. N is the boot of the latest | Asks again with `boot` at N + 1, or 0 after the largest. So a sensor with no flash can start from 0 each time |
 | `busy` | No slot is free within its timer's reach, or within an hour | Sleeps by itself |
 | `full`, `down` | The server has 1,000 other sensors, or can't save | Sleeps by itself |
 | `short_timer` | Its timer can't count 3 s and one more tick | Needs a slower tick, or a wider count in software |
@@ -105,7 +105,6 @@ It's meant for a private network and about forty sensors.
 - **It believes every datagram.** Anyone who can reach the port can speak for any sensor, change its limits, forget it and read the status. They can also slow the server, since held slots have no limit: forgetting one name thousands of times, with a falling `wakeup` in between, holds each slot until it has passed.
 - **It keeps no history.** It saves each sensor's latest report, and logs every reading.
 - **A sensor that has only ever been `busy` isn't on record,** since it has no slot. `STATUS` leaves it out, and `WATCH` gets `UNKNOWN` until its first plan.
-- **`stale` names the boot of the last plan,** and not one that has only been `busy`. So a sensor with no flash that reboots twice on a full radio uses one boot count twice, and its new requests look like late copies. They're planned, with their deadlines, but `STATUS` shows the older report, with its true age, until the counts pass it.
 - **A new board can pass for the old one,** if it sends a forgotten sensor's last `boot` and `wakeup`, with the same timer, before that slot has passed. It's answered as a retry, by the old speed, and starts afresh one wakeup later. And two boards with one name are one sensor, so switch the old one off.
 - **It can't tell that the date is wrong when it starts,** as on a machine with no clock battery. The saved slots are then off by that much until each sensor next reports, so real wakeups may collide for one round. The same goes for a date that's set while the server is down, or in the second before a crash. `age_s` and `silent` are off by as much, but drift isn't affected. A retry whose slot then seems over an hour away is refused as `expired`.
 - **Long timers crowd out short ones,** since slots go to whoever asks first. In a simulated mix of timers, those that hold 512 s got a slot on every wakeup among 40 sensors, on 85% among 60, and on 6% among 100. The rest were `busy`, and such a sensor wakes unplanned, on top of others.
@@ -122,7 +121,7 @@ The proofs go by the server's clock and each timer's learned speed. They assume 
 - **No count is more than the timer holds, or lasts over an hour.** It ends inside the sensor's slot, with 2 s to spare on each side of a 1 s turn. A count is only given for a plan that the store has saved.
 - **A new request gets a slot whenever one is free** within its timer's reach and an hour, unless the table is full. The sensor's own old slot is never in its way. `stale`, `busy`, `full` and `short_timer` are only given for the reasons above, and change no plan. The boot after the one that `stale` names is never stale. The table is only full if it has 1,000 other sensors, all with slots within a day of now.
 - **A retry gets the plan that its request already has,** if it describes the same timer, until the sensor sends a later request or is replaced in a full table. It gets a count to that slot while a whole tick is left, and `expired` after that, unless the server's clock has gone back to before the request. For a forgotten sensor, this lasts until its slot has passed or its name comes back.
-- **A late copy changes no plan,** if its `boot` and `wakeup` are earlier than those of the plan that's on record. A forgotten sensor has none on record, so a late copy counts as a new request, and can bring the name back.
+- **A late copy changes no plan,** if its `boot` and `wakeup` are earlier than those of the report that's on record. A forgotten sensor has none on record, so a late copy counts as a new request, and can bring the name back.
 - **A missed wakeup or a reboot is never learned as drift.** That covers a new `boot`, a skipped `wakeup`, a request with no `slept`, a `slept` and `lag_ms` that the sensor's plan couldn't have given, and a restart of the server. It also covers a sleep that lasts twice its count or more with no such sign, on any timer within 30% of its rating. One that overruns by less, with no such sign, may pass for drift.
 - **A clean sleep is learned,** if it lasted half the interval or a minute, and the request that reports it gets a slot or is refused as `busy`. A retry doesn't count it twice. The estimate only moves toward what the sleep showed. Take a steady timer within 29% of its rating, whose sleeps are timed to within 0.25%. Two in a row bring any estimate within 1.5% of its real speed, and each one after that halves the error, apart from the error in timing it.
 - **A radio delay of up to 50 ms can't spoil a learned speed,** however short the sleep, once the interval has reached a minute. The estimate gets no worse, or stays within 0.2% of the real speed, and 0.1% from an interval of two minutes. That's 1.2 s and 0.6 s in a sleep of ten minutes.
@@ -132,7 +131,7 @@ The proofs go by the server's clock and each timer's learned speed. They assume 
 - **`WATCH` changes that sensor's limits and no other part of the table,** and no `WAKE` changes the limits of a sensor that stays on record. One that's new to the table has none.
 - **`FORGET` takes that sensor off the record, frees its place in the table and changes nothing that's on record for another.** A slot that's yet to pass, and within a day, stays held until it has passed or a later request from that name is planned.
 - **A name that comes back gets a fresh record.** It has its timer's rated speed, no limits, its own report and an interval of 8 s, or what its timer holds if that's less. But a request that's taken for a retry of the held slot is still answered by the old speed, as the limits above say.
-- **A sensor's report is its latest request that was planned or refused as `busy`,** once it's on record. Latest means by `boot` and `wakeup`, and not by when it arrived. No retry, late copy or other refusal replaces or refreshes it.
+- **A sensor's report is its latest request that was planned or refused as `busy`,** once it's on record. Latest means by `boot` and `wakeup`, and not by when it arrived. No retry, late copy or other refusal replaces or refreshes it, and a request that gets a new plan is always the report.
 - **A sensor has just the alerts that its report and its planned wakeup call for.** `STATUS` finds every sensor whose name is after the given one, and a page is never too long to send. That the pages then show them all, in order and with those alerts, is only tested.
 - **A datagram gets one reply at most,** which goes to its sender and is no longer than it was.
 

@@ -508,7 +508,7 @@ test "a sensor that finds the radio busy shows its latest reading, and then goes
     expect send("basil", basil_reads(15, 6, 5_000)).ends_with(" reason=busy\n")
     wait(2s)
     expect send("basil", basil_reads(15, 6, 5_000)).ends_with(" reason=busy\n")
-    expect send("basil", basil_reads(30, 5, 5_000)).ends_with(" reason=busy\n")
+    expect send("basil", basil_reads(30, 5, 5_000)).ends_with(" reason=stale latest_boot=1\n")
 
     for (age_s, alerts) in [(3, "low"), (119, "low"), (121, "low,silent")] {
       wait_until(heard_at + age_s * 1_000 + 10)

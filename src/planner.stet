@@ -5,7 +5,7 @@ import ./pace { IntervalMs }
 import ./protocol { Answer, Limits, Name, Percent, Refusal, Request, RequestId, Slept }
 import ./radio { Slot, Window }
 import ./stagger { Rhythm }
-import ./timer { Ticks, Timer, long_sleeps_dilute_a_delay }
+import ./timer { Rating, Ticks, Timer, long_sleeps_dilute_a_delay }
 
 // However crowded the radio is, every sensor is heard from this often.
 const max_sleep_ms = 3_600_000
@@ -17,7 +17,14 @@ const long_sleep_ms = 60_000
 pub data Deadline { start: ClockMs, length_ms: LengthMs }
 
 // What a request said, and when it was first heard.
-pub data Report { id: RequestId, heard: Instant, bench: Name, reading: i32, battery: Percent? }
+pub data Report {
+  id: RequestId,
+  heard: Instant,
+  bench: Name,
+  reading: i32,
+  battery: Percent?,
+  rating: Rating? = none,  // Only old data has none, and it's taken to be the plan's.
+}
 
 // A sensor's latest planned request, and the plan that was made for it.
 pub data Sensor {
@@ -45,6 +52,12 @@ pub fn Sensor.latest_report(self) -> Report {
 // With a different timer it can't be the same request, and the slot may be out of that one's reach.
 pub fn Sensor.is_retried_by(self, request: Request) -> Bool {
   request.id == @id and request.rating == @timer.rating
+}
+
+// The report may have found the radio busy, so that its retry has yet to be planned.
+pub fn Sensor.is_report_repeated_by(self, request: Request) -> Bool {
+  report = @latest_report()
+  request.id == report.id and request.rating == (report.rating else @timer.rating)
 }
 
 // A sleep runs from the reply until the sensor wakes, so it leaves out the retries at both ends.
@@ -253,11 +266,11 @@ pub fn plan(
   }
 }
 
-// Returns the sensor's latest report, which a retry or a late copy leaves as it was.
+// Returns the request's report, which a retry leaves as it was.
 fn report_for(request: Request, known: Sensor?, now: Instant) -> Report {
-  if known?.latest_report() is some(latest) and not request.id.is_after(latest.id) { return latest }
-  Request { id, bench, reading, battery, .. } = request
-  Report { id, heard: now, bench, reading, battery }
+  if known?.latest_report() is some(latest) and request.id == latest.id { return latest }
+  Request { id, bench, reading, battery, rating, .. } = request
+  Report { id, heard: now, bench, reading, battery, rating }
 }
 
 // Returns the sensor's timer, with whatever this request shows about its speed.

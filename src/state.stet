@@ -38,7 +38,7 @@ pub type State {
 pub State is store.Tables
 
 pub fn State.new() -> State {
-  claim result.slots_are_apart() and result.slots_are_in_reach() and result.reports_are_current()
+  claim result.slots_are_apart() and result.slots_are_in_reach()
 
   State {}
 }
@@ -60,7 +60,6 @@ pub State is saved_state.Stored {
     if not tx.skips_proof {
       proved require if before.slots_are_apart() { after.slots_are_apart() and slots_are_apart }
       proved require if before.slots_are_in_reach() { after.slots_are_in_reach() }
-      proved require if before.reports_are_current() { after.reports_are_current() }
     }
   }
 }
@@ -101,13 +100,6 @@ spec fn State.slots_are_in_reach(self) -> Bool {
   }
 }
 
-// Whether no sensor has a plan for a later request than its report.
-spec fn State.reports_are_current(self) -> Bool {
-  every name: Name {
-    if @sensors.row(name) is some(sensor) { not is_later(sensor.id, sensor.latest_report().id) }
-  }
-}
-
 // Whether the named sensor could wake at `aim`. Its own slot doesn't count against it.
 spec fn State.is_free_for(self, name: Name, timer: Timer, aim: Int, now: Instant) -> Bool {
   is_clear_of_holds = every hold in @holds {
@@ -143,6 +135,14 @@ spec fn State.are_all_recent(self, now: Instant) -> Bool {
 spec fn is_later(id: RequestId, other: RequestId) -> Bool {
   boots_ahead = (Int(id.boot) - Int(other.boot)).floor_mod(4_294_967_296)
   0 < boots_ahead < 2_147_483_648 or (boots_ahead == 0 and id.wakeup > other.wakeup)
+}
+
+// Whether the request is later than this sensor's report, or is a retry of one that was busy.
+spec fn is_new_for(known: Sensor, request: Request) -> Bool {
+  report = known.latest_report()
+  is_planned = request.id == known.id and request.rating == known.timer.rating
+  is_report = request.id == report.id and request.rating == (report.rating else known.timer.rating)
+  not is_planned and (is_report or is_later(request.id, report.id))
 }
 
 // Every sensor but the named one.
@@ -206,10 +206,8 @@ pub fn State.wake(edit self, request: Request, now: Instant) -> Sensor fails Ref
 
   // Every request from an unknown sensor is new, unless it's a retry whose slot is being held.
   spec is_held = any hold in old @holds { hold.is_retried_by(request, now) }
-  spec is_new = not is_held and if old_row is some(known) { is_later(request.id, known.id) }
-  spec is_latest = not is_held
-    and if old_row is some(known) { is_later(request.id, known.latest_report().id) }
-
+  spec is_new = not is_held and if old_row is some(known) { is_new_for(known, request) }
+  spec is_latest = is_new and if old_row is some(known) { request.id != known.latest_report().id }
   spec is_full = old_row is none and old @sensors.size() >= 1_000 and old @are_all_recent(now)
 
   // **Slots.** No two overlap, and no other sensor's is moved.
@@ -302,7 +300,7 @@ pub fn State.wake(edit self, request: Request, now: Instant) -> Sensor fails Ref
 
   // That's so even if its sensor has been forgotten, and it doesn't put that back on record.
   claim if is_held { identical(self, old self) }
-  claim if is_held and (if old_row is some(known) { is_later(request.id, known.id) }) {
+  claim if is_held and (if old_row is some(known) { is_new_for(known, request) }) {
     succeeds and any hold in @holds { hold.is_retried_by(request, now) and result == hold.plan }
   }
 
@@ -316,7 +314,11 @@ pub fn State.wake(edit self, request: Request, now: Instant) -> Sensor fails Ref
     }
   }
 
-  claim if old_row is some(known) and is_later(known.id, request.id) { fails :stale(_) }
+  claim if old_row is some(known)
+      and request.id != known.id
+      and is_later(known.latest_report().id, request.id) {
+    fails :stale(_)
+  }
 
   claim if fails { @holds == old @holds }
   claim if fails and not fails :busy { identical(self, old self) }
@@ -366,16 +368,14 @@ pub fn State.wake(edit self, request: Request, now: Instant) -> Sensor fails Ref
       and saved.interval_ms == min(8_000, saved.timer.reach_ms())
   }
 
-  // **No hidden readings.** Whatever came before, a request that gets a new plan is then the
-  // report.
+  // **No hidden readings.** Whatever came before, a request with a new plan is the report.
   claim if @sensors.row(request.sensor) is some(saved) and succeeds and old_row != saved {
     saved.latest_report().id == request.id
   }
 
   // **Reports.** The latest request that was planned or found the radio busy is the report. Retries
   // and late copies never replace or refresh it.
-  claim if old @reports_are_current() { @reports_are_current() }
-  claim if old @reports_are_current() and @sensors.row(request.sensor) is some(saved) {
+  claim if @sensors.row(request.sensor) is some(saved) {
     if (succeeds or fails :busy) and is_latest {
       saved.latest_report() == Report {
         id: request.id,
@@ -383,6 +383,7 @@ pub fn State.wake(edit self, request: Request, now: Instant) -> Sensor fails Ref
         bench: request.bench,
         reading: request.reading,
         battery: request.battery,
+        rating: request.rating,
       }
     } else {
       saved.latest_report() == old_row?.latest_report()
@@ -394,7 +395,11 @@ pub fn State.wake(edit self, request: Request, now: Instant) -> Sensor fails Ref
     if known.is_retried_by(request) { return known }
 
     // A late copy of an earlier request mustn't take the slot that the sensor is sleeping toward.
-    if not request.id.is_after(known.id) { fail :stale(known.id.boot) }
+    // Nor may a request be planned behind the report, where STATUS would never show it.
+    latest = known.latest_report().id
+    if not request.id.is_after(latest) and not known.is_report_repeated_by(request) {
+      fail :stale(latest.boot)
+    }
   }
 
   if @held_plan(request, now) is some(plan) { return plan }
@@ -409,8 +414,6 @@ pub fn State.wake(edit self, request: Request, now: Instant) -> Sensor fails Ref
 
     fail refusal
   }
-
-  prove not is_later(sensor.id, sensor.latest_report().id)
 
   if row is none and @sensors.size() >= max_sensors {
     @sensors.remove(@most_abandoned(now) else fail :full)

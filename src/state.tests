@@ -73,7 +73,7 @@ fn State.report_of_a(self) -> (i32, Int)? {
   (report.reading, report.heard.ms)
 }
 
-test "a busy request is the report, whether a retry or a late copy is then refused or planned" {
+test "a busy request is the report, whether its retry is then refused or planned" {
   var state = State {}
   _ = state.wake(reading_from_a(4, 80), at(0))
   _ = state.wake(Request { ..request_from("b"), rating: narrow }, at(10_000))
@@ -81,13 +81,23 @@ test "a busy request is the report, whether a retry or a late copy is then refus
   expect state.report_of_a() == (30, 10_001)
   expect state.wake(reading_from_a(6, 15), at(10_002)) fails :busy
 
-  again = each(reading_from_a(5, 30), reading_from_a(6, 15), reading_from_a(6, 99))
+  expect state.wake(reading_from_a(5, 30), at(10_003)) fails :stale(1)
+  again = each(reading_from_a(6, 15), reading_from_a(6, 99))
   expect state.wake(again, at(10_003)) fails :busy
   _ = state.wake(again, at(60_000))
   expect state.report_of_a() == (15, 10_002)
 
   _ = state.wake(reading_from_a(7, 40), at(65_000))
   expect state.report_of_a() == (40, 65_000)
+}
+
+test "a busy request with a new timer is retried with that one, and not with the plan's" {
+  var state = State {}
+  _ = state.wake(request_from("a", 4), at(0))
+  _ = state.wake(Request { ..request_from("b"), rating: narrow }, at(10_000))
+  expect state.wake(reading_from_a(5, 30), at(10_001)) fails :busy
+  expect state.wake(request_from("a", 5), at(60_000)) fails :stale(1)
+  expect state.wake(reading_from_a(5, 30), at(60_000)).slot.aim == 65_000
 }
 
 test "a request that's refused for its timer is no report" {
