@@ -647,6 +647,70 @@ test "a limit that's set between a request and its retry shows at once, and move
   })
 }
 
+// ## Starting with an early date
+
+fn start_a_day_behind() {
+  move_clock(-24h)
+  start([])
+}
+
+fn text_in(line: Str, key: Str) -> Text {
+  line.words().filter_map(word => word.strip_prefix("{key}=")).first() else panic("no {key}")
+}
+
+// Each listed sensor's age and alerts.
+fn ages_and_alerts() -> List<(Int, Text)> {
+  lines = status_page().lines().filter(line => line.starts_with("sensor="))
+  lines.map(line => (number_in(line, "age_s"), text_in(line, "alerts")))
+}
+
+test "after a start with an early date, ages count on from the newest report" {
+  with_server(() => {
+    first_at = scenarios.now()
+    _ = send("mint", request("mint"))
+    wait_until(first_at + 50_000)
+    _ = send("basil", basil_reads(215))
+    wait(1m)
+    power_loss()
+    start_a_day_behind()
+    started = scenarios.now()
+    expect ages_and_alerts() == [(0, "none"), (50, "none")]
+
+    wait_until(started + 30_000)
+    if each(true, false) { move_clock(24h) }
+    wait_until(started + 127_000)
+    expect ages_and_alerts() == [(127, "none"), (177, "silent")]
+    wait_until(started + 129_000)
+    expect ages_and_alerts() == [(129, "silent"), (179, "silent")]
+
+    wait(1h)
+    send_sigterm()
+    start([])
+    wait_until(started + 14_400_100)
+    expect ages_and_alerts() == [(14_400, "silent"), (14_450, "silent")]
+  })
+}
+
+test "the time that the server is stopped counts, if the date is right" {
+  with_server(() => {
+    _ = send("basil", basil_reads(215))
+    send_sigterm()
+    wait(10m)
+    start([])
+    expect ages_and_alerts() == [(600, "silent")]
+  })
+}
+
+test "after a start with an early date, a retry counts on from the newest report" {
+  with_server(() => {
+    _ = send("basil", basil_reads(215))
+    send_sigterm()
+    start_a_day_behind()
+    wait(2s)
+    expect (number_in(send("basil", basil_reads(215)), "ticks") - 6_000).abs() <= 100
+  })
+}
+
 // ## Forgetting
 
 fn forget_basil() { expect send("owner", "FORGET sensor=basil") == "OK\n" }
