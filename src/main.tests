@@ -711,6 +711,67 @@ test "after a start with an early date, a retry counts on from the newest report
   })
 }
 
+// How far the machine's date is moved.
+table Jump    | by: Duration {
+  none_at_all | 0s
+  back_a_bit  | -20s
+  back_a_day  | -24h
+  back_years  | -57 * 365 * 24h
+  on_a_bit    | 20s
+  on_a_day    | 24h
+}
+
+type DateEvent =
+  | wake(Plant)
+  | pause(seconds: u8)
+  | set_date(Jump)
+  | restart(is_clean: Bool, down_seconds: u8, jump: Jump)
+
+type DateEvents = List<DateEvent> where it.size <= 12
+
+test "through drawn dates and restarts, ages count on, and dead sensors become silent" (
+  events: DateEvents,
+) {
+  with_server(() => {
+    // When each was heard by the server's time, which is `ahead_ms` ahead of the scene's.
+    var heard = List<Int>(), ahead_ms = 0
+    for plant in Plant.all {
+      heard.push(scenarios.now())
+      _ = send(plant.name, request(plant.name))
+    }
+
+    for done, event in events {
+      match event {
+        :wake(plant) => {
+          heard[Int(plant)] = scenarios.now() + ahead_ms
+          expect send(plant.name, request(plant.name, done + 1)).starts_with("SLEEP ")
+        }
+        :pause(seconds) => wait(Duration.from_seconds(seconds), jumps: 5)
+        :set_date(jump) => {
+          move_clock(jump.by)
+          wait(2s)  // No server could save the change if it crashed at once.
+        }
+        :restart(is_clean, down_seconds, jump) => {
+          if is_clean { send_sigterm() } else { power_loss() }
+          wait(Duration.from_seconds(down_seconds))
+          move_clock(jump.by)
+          start([])
+          newest = heard.max() else panic("they were heard")
+          ahead_ms = max(ahead_ms + jump.by.ms(), newest - scenarios.now())
+        }
+      }
+
+      // An age is rounded down, and the steps above take a few milliseconds.
+      for index, (age_s, _) in ages_and_alerts() {
+        expect -100 <= scenarios.now() + ahead_ms - heard[index] - age_s * 1_000 < 1_100
+      }
+    }
+
+    wait(20m, jumps: 5)
+    expect ages_and_alerts().count(line => line.1 == "silent") == 3
+  })
+}
+
 // ## Forgetting
 
 fn forget_basil() { expect send("owner", "FORGET sensor=basil") == "OK\n" }
