@@ -15,6 +15,7 @@
 9. Nothing that was set or learned for a forgotten sensor carries over when its name comes back.
 10. Forgetting one sensor changes nothing that's on record for another.
 11. A request that gets a new plan is the one that `STATUS` then shows, and the boot after the one that `stale` names is never stale.
+12. A sensor that has stopped reporting becomes `silent`, however early the date was when the server started.
 
 ## Other rules
 - A slot is 5 s and one tick long: a 1 s turn, 2 s on each side, and the tick that rounding can lose. So ten minutes have room for about 120 sensors, and with more than that, sleeps get longer.

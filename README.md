@@ -106,7 +106,8 @@ It's meant for a private network and about forty sensors.
 - **It keeps no history.** It saves each sensor's latest report, and logs every reading.
 - **A sensor that has only ever been `busy` isn't on record,** since it has no slot. `STATUS` leaves it out, and `WATCH` gets `UNKNOWN` until its first plan.
 - **A new board can pass for the old one,** if it sends a forgotten sensor's last `boot` and `wakeup`, with the same timer, before that slot has passed. It's answered as a retry, by the old speed, and starts afresh one wakeup later. And two boards with one name are one sensor, so switch the old one off.
-- **It can't tell that the date is wrong when it starts,** as on a machine with no clock battery. The saved slots are then off by that much until each sensor next reports, so real wakeups may collide for one round. The same goes for a date that's set while the server is down, or in the second before a crash. `age_s` and `silent` are off by as much, but drift isn't affected. A retry whose slot then seems over an hour away is refused as `expired`.
+- **It can't know the true time when it starts,** as on a machine with no clock battery. If it would start before the newest report on record, it takes it that no time has passed since that report. Ages, slots and retries count on from there, through later restarts and changes of date. So the time from that report to the start is lost: ages are short by that much, and `silent` is that late. Each such start loses it again, so a server that keeps starting early, and hears nobody, starts its count over each time.
+- **Any other wrong date at a start is believed.** So is a date that's set, or put right, while the server is down or can't save, or in the second before a crash. `age_s` and `silent` are then off by as much. After any wrong start, the saved slots are off too until each sensor next reports, so one may be given away, and real wakeups may collide for one round. Drift isn't affected. A retry whose slot seems over an hour away, or beyond its timer's reach, is refused as `expired`.
 - **Long timers crowd out short ones,** since slots go to whoever asks first. In a simulated mix of timers, those that hold 512 s got a slot on every wakeup among 40 sensors, on 85% among 60, and on 6% among 100. The rest were `busy`, and such a sensor wakes unplanned, on top of others.
 - **A crowded radio can give a sleep of 3 s,** whatever the interval or the battery. That spends a wakeup, and a reading that hasn't moved in 3 s counts as calm. In the same mix, 1% of planned sleeps were under 10 s among 40 sensors, and 12% among 100.
 - **A late wakeup looks like drift,** if a hang stretched the sleep or its report waited on a stalled server. So 8 s too long in ten minutes is learned as 0.7%, and the next wakeup is 4 s early. Up to 30% is learned if it happens twice in a row. A sensor that can tell should leave out `slept`.
@@ -140,6 +141,7 @@ The proofs go by the server's clock and each timer's learned speed. They assume 
 - **That a bench ends up spread out,** with equal intervals and with mixed ones. Also the interval that's chosen just after the server restarts.
 - **That frost and overheating are heard in time.** Among forty simulated sensors, one whose reading moves steadily past its limit reports within 60 s, or 120 s on a low battery. They all keep to their slots when all forty pass their limits.
 - **That paging shows each sensor once, in order, on full pages.** Drawn tables and page sizes are compared with a plain pager, and about 700 sensors are paged on a real socket.
+- **That a dead sensor becomes `silent`, however early the date was at a start.** Ages are compared with a plain model, through drawn dates, downtimes and restarts.
 - **That a forgotten sensor stops covering its bench,** and how its retry is told from a new board's request once the name has come back.
 - **Reading requests and writing replies.** Drawn and damaged `WAKE` datagrams are compared with a plain reader of its table, and drawn limits are read back. Each field is tried at both ends of its range, and 512 and 513 bytes are tried on a real socket.
 - **The running server:** that a valid request is answered, that its clock is steady and tells one run from the next, that requests which arrive together get separate slots, that what a `busy` request taught is saved, and that slots, learned speeds, limits, reports and forgetting outlast a restart. Slots, limits and forgetting are also tried through crashes, power losses, a bad disk and changes of the machine's date.

@@ -14,24 +14,30 @@ pub fn Instant.ms_since(self, earlier: Instant) -> Millis? {
 
 // Reads the date once, and goes on by the monotonic clock. If the machine's date is set while the
 // server runs, the slots that sensors are already sleeping toward stay where they are.
-pub type SteadyClock { run: Int, started: Moment, started_monotonic: MonotonicTime }
+pub type SteadyClock { run: Int, started_micros: Micros, started_monotonic: MonotonicTime }
 
-// Carries on from an earlier clock, whose `offset` is given.
-pub fn SteadyClock.new(offset: Duration) -> SteadyClock {
+// A Moment would stop at the end of its range, and offsets can add up to that.
+type Micros = Int where -(1 << 60) <= it <= 1 << 60
+
+// Carries on from an earlier clock, whose `offset` is given. If that would be before a time that
+// it's known to have `reached`, the date is wrong, and it takes it that no time has passed since.
+pub fn SteadyClock.new(offset: Duration, reached: ClockMs? = none) -> SteadyClock {
+  by_date = (Clock.now() + offset).micros()
   SteadyClock {
     run: Random.below(1 << 52),
-    started: Clock.now() + offset,
+    started_micros: if reached is some(ms) { max(by_date, ms * 1_000) } else { by_date },
     started_monotonic: Clock.monotonic(),
   }
 }
 
 fn SteadyClock.uptime(self) -> Duration { Clock.monotonic() - @started_monotonic }
 
-// A Moment would stop at the end of its range, and offsets can add up to that.
 pub fn SteadyClock.now(self) -> Instant {
-  ms = (@started.micros() + @uptime().micros()).floor_div(1_000)
+  ms = (@started_micros + @uptime().micros()).floor_div(1_000)
   Instant { run: @run, ms: ClockMs.of(ms) else panic("a run lasts under 17,000 years") }
 }
 
 // How far this clock is ahead of the machine's date.
-pub fn SteadyClock.offset(self) -> Duration { (@started - Clock.now()) + @uptime() }
+pub fn SteadyClock.offset(self) -> Duration {
+  (@started_micros - Clock.now().micros()) * 1us + @uptime()
+}

@@ -167,12 +167,23 @@ test "a retry isn't sent to sleep for a day by a server that came up with yester
   with_server(() => {
     expect send("a", request("a", max_ticks: 100_000_000)).starts_with("SLEEP ")
     power_loss()
-    move_clock(-24h)
-    start([])
-    expect send("a", request("a", max_ticks: 100_000_000))
-      == "REFUSED boot=1 wakeup=0 reason=expired\n"
+    start_a_day_behind()
+
+    // Starting takes some of the 8 s.
+    expect 7_900 <= number_in(send("a", request("a", max_ticks: 100_000_000)), "ticks") <= 8_000
     expect send("a", request("a", 1, max_ticks: 100_000_000))
       == "SLEEP boot=1 wakeup=1 ticks=15996 lag_ms=4\n"
+  })
+}
+
+test "nor is a forgotten sensor's, though there's then no report on record to count on from" {
+  with_server(() => {
+    expect send("basil", request("basil", max_ticks: 100_000_000)).starts_with("SLEEP ")
+    forget_basil()
+    power_loss()
+    start_a_day_behind()
+    expect send("basil", request("basil", max_ticks: 100_000_000))
+      == "REFUSED boot=1 wakeup=0 reason=expired\n"
   })
 }
 

@@ -398,7 +398,7 @@ pub fn deadline_for(request: Request, known: Sensor?, now: Instant) -> Deadline?
   }
 
   // This may be a retry of a request that found the radio busy. That can only seem to be in the
-  // future if copies were planned out of order, or the server has restarted with an earlier date.
+  // future if copies were planned out of order.
   report = sensor.latest_report()
   Deadline {
     start: if report.id == request.id { min(report.heard.ms, now.ms) } else { now.ms },

@@ -18,7 +18,10 @@ type Decision = planned(Sensor) | refused(Refusal)
 
 // Returns when it's canceled, or if the socket fails.
 pub fn run(socket: net.Socket) {
-  steady = SteadyClock(database.state().clock_offset)
+  steady = SteadyClock(database.state().clock_offset, database.state().newest_report_ms())
+
+  // If the date was too early, the next run has to count on from here, even after a crash.
+  save_clock_offset(steady)
   tasks.cancel_when(
     () => answer_requests(socket, steady),
     () => {

@@ -1,7 +1,7 @@
 // The saved table of sensors, and the changes that are made to it.
 import server/saved_state
 import server/store
-import ./clock { Instant, Millis }
+import ./clock { ClockMs, Instant, Millis }
 import ./planner { Report, Sensor }
 import ./protocol { Limits, Name, Refusal, Request, RequestId }
 import ./radio { Slot }
@@ -67,6 +67,18 @@ pub State is saved_state.Stored {
 // Two readings of the offset always differ a little, which isn't worth a write.
 pub fn State.note_clock_offset(edit self, offset: Duration) {
   if (offset - @clock_offset).abs() > 100ms { @clock_offset = offset }
+}
+
+// When the newest report on record was first heard.
+pub fn State.newest_report_ms(self) -> ClockMs? {
+  claim every name: Name {
+    if @sensors.row(name) is some(sensor) {
+      result is some(ms) and sensor.latest_report().heard.ms <= ms
+    }
+  }
+
+  (_, newest) = try @sensors.all().to_list().max_by(row => row.1.latest_report().heard.ms)
+  newest.latest_report().heard.ms
 }
 
 // Whether no held slot overlaps another name's, be that on record or held too.

@@ -44,7 +44,6 @@ fn line_for(name: Name, sensor: Sensor, now: Instant) -> Text {
   report = sensor.latest_report()
   limits = sensor.limits
 
-  // A report seems to be in the future if the server has restarted with an earlier date.
   age_s = max(now.ms - report.heard.ms, 0) / 1_000
   alerts = alerts_for(sensor, now).map(alert => alert.name).join(",")
   "sensor={name} bench={report.bench} reading={report.reading} battery={or_none(report.battery)}"
