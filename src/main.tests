@@ -986,3 +986,64 @@ test "a FORGET, a retry and another sensor's request that arrive together leave 
     expect not status_page().contains("basil")
   })
 }
+
+// ## Readings that can't be saved
+
+fn basil_line(reading: Int, age_s: Int, alerts: Str) -> Text {
+  "sensor=basil bench=north reading={reading} battery=87 age_s={age_s}"
+    + " low=20 high=none margin=0 alerts={alerts}\nEND\n"
+}
+
+// Basil is watched, and planned at 215. Returns when its next wakeup, a frost, was first refused.
+fn frost_on_a_bad_disk(is_full: Bool = true) -> Int {
+  planned = wake_time("basil", basil_reads(215))
+  watch_basil("low=20")
+  set_disk_fault(if is_full { :full } else { :error })
+  for ms in [0, 1_000] {
+    wait_until(planned + ms)
+    expect send("basil", basil_reads(15, 1)) == "REFUSED boot=1 wakeup=1 reason=down\n"
+  }
+
+  wait(1s)
+  planned
+}
+
+test "a frost that can't be saved is shown, with an alert for the disk" {
+  with_server(() => {
+    heard_at = frost_on_a_bad_disk(is_full: each(true, false))
+    expect status_page() == basil_line(15, 2, "low,down")
+
+    _ = send("basil", basil_reads(215))
+    expect send("mint", request("mint")).ends_with(" reason=down\n")
+    expect status_page() == basil_line(15, 2, "low,down")
+
+    wait_until(heard_at + 119_010)
+    expect status_page() == basil_line(15, 119, "low,down")
+    wait_until(heard_at + 121_010)
+    expect status_page() == basil_line(15, 121, "low,silent,down")
+  })
+}
+
+test "it's shown until the sensor's next report is saved" {
+  with_server(() => {
+    _ = frost_on_a_bad_disk()
+    set_disk_fault(:ok)
+    expect send("basil", basil_reads(215)).ends_with(" reason=expired\n")
+    watch_basil("low=20")
+    expect status_page() == basil_line(15, 2, "low,down")
+
+    expect send("basil", basil_reads(30, 2)).starts_with("SLEEP ")
+    expect status_page() == basil_line(30, 0, "none")
+  })
+}
+
+test "it's forgotten with its sensor" {
+  with_server(() => {
+    wait_until(frost_on_a_bad_disk() + 121_000)
+    set_disk_fault(:ok)
+    forget_basil()
+    expect status_page() == "END\n"
+    expect send("basil", basil_counts(0, 0)).ends_with(" ticks=7996 lag_ms=4\n")
+    expect status_page() == basil_line(215, 0, "none").replace("low=20", "low=none")
+  })
+}
