@@ -1047,3 +1047,81 @@ test "it's forgotten with its sensor" {
     expect status_page() == basil_line(215, 0, "none").replace("low=20", "low=none")
   })
 }
+
+type FewWakeups = Int where 0 <= it <= 4
+
+type DiskEvent =
+  | wake(FewWakeups, is_disk_full: Bool)
+  | crowd_the_radio
+  | watch
+  | forget
+  | pause(Pause)
+  | restart
+
+type DiskEvents = List<DiskEvent> where it.size <= 20
+
+data Heard { wakeup: Int, reading: Int, at: Int }
+
+// What STATUS should go by, worked out from the replies alone.
+type Expected { planned: Int? = none, saved: Heard? = none, unsaved: Heard? = none }
+
+fn Expected.shown(self) -> Heard? { @unsaved else @saved }
+
+fn Expected.note(edit self, heard: Heard, reply: Str) {
+  is_new_plan = reply.starts_with("SLEEP ") and @planned != heard.wakeup
+  is_new_busy = reply.ends_with("=busy\n") and @saved is some(last) and heard.wakeup > last.wakeup
+  if is_new_plan { @planned = heard.wakeup }
+  if is_new_plan or is_new_busy {
+    if @saved?.wakeup != heard.wakeup { @saved = heard }
+    @unsaved = none
+  } else if reply.ends_with("=down\n") and @shown() is some(last) and heard.wakeup > last.wakeup {
+    @unsaved = heard
+  }
+}
+
+test "through drawn requests on a disk that fills and empties, STATUS shows the latest reading" (
+  events: DiskEvents,
+) {
+  with_server(() => {
+    var expected = Expected {}
+    expected.note(
+      Heard { wakeup: 0, reading: 215, at: scenarios.now() },
+      send("basil", narrow_basil(1, 0, 215)),
+    )
+
+    for done, event in events {
+      match event {
+        :wake(wakeup, is_disk_full) => {
+          if is_disk_full { set_disk_fault(:full) }
+          heard = Heard { wakeup, reading: done, at: scenarios.now() }
+          expected.note(heard, send("basil", narrow_basil(1, wakeup, heard.reading)))
+          set_disk_fault(:ok)
+        }
+        :crowd_the_radio => {
+          wait(12s)
+          _ = send("a", request("a", done, max_ticks: 6_000))
+        }
+        :watch => _ = send("owner", "WATCH sensor=basil low={done}")
+        :forget => {
+          if send("owner", "FORGET sensor=basil") == "OK\n" { expected = Expected {} }
+          wait(12s)  // Its slot passes.
+        }
+        :pause(seconds) => wait(Duration.from_seconds(seconds))
+        :restart => {
+          kill()
+          start([])
+          expected.unsaved = none
+        }
+      }
+
+      page = status_page(" after=a")
+      if expected.shown() is some(shown) {
+        expect number_in(page, "reading") == shown.reading
+        expect 0 <= scenarios.now() - shown.at - number_in(page, "age_s") * 1_000 < 1_100
+        expect text_in(page, "alerts").ends_with("down") == (expected.unsaved is not none)
+      } else {
+        expect page == "END\n"
+      }
+    }
+  })
+}
