@@ -31,6 +31,7 @@
 - Staggering moves a wakeup by up to a quarter of its interval. A sensor that's a whole interval overdue no longer counts as covering its bench.
 - If the wanted time is taken, the sensor gets the nearest free slot, earlier or later, and never sleeps for more than an hour.
 - With a deadline, the wanted time is staggered in the same way, and the slot is the nearest free one whose wakeup is at or before the deadline, or else the earliest free one. A deadline never causes a refusal or moves another sensor.
+- Only `STATUS` goes by a request that got `down`. So if its retry is planned, the age and the deadline count from the retry. A copy of an earlier request that's planned takes its place in `STATUS` too.
 - A `margin` with neither limit is saved and shown, and has no effect.
 - A sleep is only measured if it lasted half the sensor's interval, or a minute.
 - A measured speed within 2% of the estimate moves it halfway. One that's further off is learned only if the next measurement agrees with it, and one that's over 30% from the timer's rating never is.

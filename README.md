@@ -99,6 +99,9 @@ The bench, reading and battery come from the sensor's latest *report*, which is 
 | `low`, `high` | The reading is at or past that limit |
 | `battery` | 20% or less |
 | `silent` | Its planned wakeup and its latest report are both over 120 s ago |
+| `down` | The report that's shown couldn't be saved, so the disk needs mending |
+
+If a sensor on record gets `down` for a request that's later than the one shown, `STATUS` shows that request as its report. That lasts until it gets a new plan or its next report is saved, it's forgotten, or the server restarts. Nothing else goes by such a request.
 
 ## Limits of this server
 It's meant for a private network and about forty sensors.
@@ -117,7 +120,7 @@ It's meant for a private network and about forty sensors.
 ## What's proved
 These are proved of the code that makes plans, changes the table and works out counts. Reading a datagram and handing it to that code, with the right time, is only tested. So is writing the reply.
 
-The proofs go by the server's clock and each timer's learned speed. They assume that the store works, and that its data was saved by this program. If the disk fails, any `WAKE` can get `down`, even a retry, and its reading then raises no alert.
+The proofs go by the server's clock and each timer's learned speed. They assume that the store works, and that its data was saved by this program. If the disk fails, any `WAKE` can get `down`, even a retry.
 - **Planned slots never overlap,** whatever limits are set and whichever sensors are forgotten. The one exception is that a name that comes back may overlap its own held slot. Planning for one sensor never moves another's slot. It only drops one that's over a day from now, or a held one that has passed. Overlaps are also checked at every save.
 - **No count is more than the timer holds, or lasts over an hour.** It ends inside the sensor's slot, with 2 s to spare on each side of a 1 s turn. A count is only given for a plan that the store has saved.
 - **A new request gets a slot whenever one is free** within its timer's reach and an hour, unless the table is full. The sensor's own old slot is never in its way. `stale`, `busy`, `full` and `short_timer` are only given for the reasons above, and change no plan. The boot after the one that `stale` names is never stale. The table is only full if it has 1,000 other sensors, all with slots within a day of now.
@@ -133,7 +136,7 @@ The proofs go by the server's clock and each timer's learned speed. They assume 
 - **`FORGET` takes that sensor off the record, frees its place in the table and changes nothing that's on record for another.** A slot that's yet to pass, and within a day, stays held until it has passed or a later request from that name is planned.
 - **A name that comes back gets a fresh record.** It has its timer's rated speed, no limits, its own report and an interval of 8 s, or what its timer holds if that's less. But a request that's taken for a retry of the held slot is still answered by the old speed, as the limits above say.
 - **A sensor's report is its latest request that was planned or refused as `busy`,** once it's on record. Latest means by `boot` and `wakeup`, and not by when it arrived. No retry, late copy or other refusal replaces or refreshes it, and a request that gets a new plan is always the report.
-- **A sensor has just the alerts that its report and its planned wakeup call for.** `STATUS` finds every sensor whose name is after the given one, and a page is never too long to send. That the pages then show them all, in order and with those alerts, is only tested.
+- **A sensor has just the alerts that its report and its planned wakeup call for.** Choosing an unsaved report in place of the saved one is only tested. `STATUS` finds every sensor whose name is after the given one, and a page is never too long to send. That the pages then show them all, in order and with those alerts, is only tested.
 - **A datagram gets one reply at most,** which goes to its sender and is no longer than it was.
 
 ## What's only tested
@@ -142,9 +145,10 @@ The proofs go by the server's clock and each timer's learned speed. They assume 
 - **That frost and overheating are heard in time.** Among forty simulated sensors, one whose reading moves steadily past its limit reports within 60 s, or 120 s on a low battery. They all keep to their slots when all forty pass their limits.
 - **That paging shows each sensor once, in order, on full pages.** Drawn tables and page sizes are compared with a plain pager, and about 700 sensors are paged on a real socket.
 - **That a dead sensor becomes `silent`, however early the date was at a start.** Ages are compared with a plain model, through drawn dates, downtimes and restarts.
+- **That a reading which gets `down` is shown, and for how long.** `STATUS` is compared with a plain model, through drawn requests on a disk that fills and empties.
 - **That a forgotten sensor stops covering its bench,** and how its retry is told from a new board's request once the name has come back.
 - **Reading requests and writing replies.** Drawn and damaged `WAKE` datagrams are compared with a plain reader of its table, and drawn limits are read back. Each field is tried at both ends of its range, and 512 and 513 bytes are tried on a real socket.
 - **The running server:** that a valid request is answered, that its clock is steady and tells one run from the next, that requests which arrive together get separate slots, that what a `busy` request taught is saved, and that slots, learned speeds, limits, reports and forgetting outlast a restart. Slots, limits and forgetting are also tried through crashes, power losses, a bad disk and changes of the machine's date.
 
 ## The code
-In src/, **main** starts the server, **serve** handles datagrams and **protocol** reads and writes them. **state** has the saved table and recognizes retries. **planner** makes each plan from **timer** (drift and counts), **pace** (the interval), **deadline** (limits), **stagger** (the bench) and **radio** (free slots), by the time in **clock**. **status** finds the alerts and writes the pages. NOTES.md has the numbers that they go by.
+In src/, **main** starts the server, **serve** handles datagrams and **protocol** reads and writes them. **state** has the saved table and recognizes retries. **planner** makes each plan from **timer** (drift and counts), **pace** (the interval), **deadline** (limits), **stagger** (the bench) and **radio** (free slots), by the time in **clock**. **status** finds the alerts and writes the pages, and **unsaved** keeps for it the reports that got `down`. NOTES.md has the numbers that they go by.

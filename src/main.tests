@@ -1125,3 +1125,28 @@ test "through drawn requests on a disk that fills and empties, STATUS shows the 
     }
   })
 }
+
+test "only STATUS goes by it, so its retry is planned and timed like a first copy" {
+  with_server(() => {
+    _ = frost_on_a_bad_disk()
+    expect send("basil", basil_reads(10, 2)).ends_with(" reason=down\n")
+    set_disk_fault(:ok)
+    wait(5s)
+    wakeup = each(1, 2)
+    expect send("basil", basil_reads(15, wakeup))
+      == "SLEEP boot=1 wakeup={wakeup} ticks=15996 lag_ms=4\n"
+    expect status_page() == basil_line(15, 0, "low")
+  })
+}
+
+test "of requests that arrive together on a bad disk, each sensor's latest is shown" {
+  with_server(() => {
+    _ = send("basil", basil_reads(215))
+    _ = send("mint", request("mint"))
+    watch_basil("low=20")
+    set_disk_fault(each(:full, :error))
+    datagrams = [basil_reads(30, 1), basil_reads(15, 2), request("mint", 1), basil_reads(30, 1)]
+    _ = simulate(only: [], () => tasks.map_index(4, i => send("client {i}", datagrams[i])))
+    expect ages_and_alerts().map(line => line.1) == ["low,down", "down"]
+  })
+}

@@ -26,6 +26,11 @@ pub data Report {
   rating: Rating? = none,  // Only old data has none, and it's taken to be the plan's.
 }
 
+pub fn Report.new(request: Request, heard: Instant) -> Report {
+  Request { id, bench, reading, battery, rating, .. } = request
+  Report { id, heard, bench, reading, battery, rating }
+}
+
 // A sensor's latest planned request, and the plan that was made for it.
 pub data Sensor {
   bench: Name,
@@ -269,8 +274,7 @@ pub fn plan(
 // Returns the request's report, which a retry leaves as it was.
 fn report_for(request: Request, known: Sensor?, now: Instant) -> Report {
   if known?.latest_report() is some(latest) and request.id == latest.id { return latest }
-  Request { id, bench, reading, battery, rating, .. } = request
-  Report { id, heard: now, bench, reading, battery, rating }
+  Report(request, now)
 }
 
 // Returns the sensor's timer, with whatever this request shows about its speed.

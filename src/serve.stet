@@ -8,6 +8,7 @@ import ./planner { Sensor }
 import ./protocol { Answer, Limits, Name, Refusal, Request, Outcome }
 import ./state { State, database }
 import ./status
+import ./unsaved
 
 // Past this many requests at once, the rest wait in the socket's buffer or are dropped.
 const max_open_requests = 256
@@ -15,6 +16,8 @@ const max_open_requests = 256
 data Datagram { sender: net.Peer, bytes: List<u8> }
 
 type Decision = planned(Sensor) | refused(Refusal)
+
+shared port Unsaved = unsaved.Reports { note, current }
 
 // Returns when it's canceled, or if the socket fails.
 pub fn run(socket: net.Socket) {
@@ -42,12 +45,14 @@ fn save_clock_offset(steady: SteadyClock) {
 }
 
 fn answer_requests(socket: net.Socket, steady: SteadyClock) {
-  tasks.workers<Datagram>(
-    max_tasks: max_open_requests,
-    limits: tasks.request_limits,
-    () => receive(socket),
-    datagram => respond(socket, datagram, steady),
-  )
+  with Unsaved = unsaved.Reports() {
+    tasks.workers<Datagram>(
+      max_tasks: max_open_requests,
+      limits: tasks.request_limits,
+      () => receive(socket),
+      datagram => respond(socket, datagram, steady),
+    )
+  }
 }
 
 fn receive(socket: net.Socket) -> tasks.Next<Datagram> {
@@ -80,8 +85,10 @@ fn reply_to(datagram: [u8], steady: SteadyClock) -> Text? {
     :wake(request) => protocol.reply(request.id, answer(request, steady))
     :watch(sensor, limits) => watch(sensor, limits).reply
     :forget(sensor) => forget(sensor, steady.now()).reply
-    :status(after) =>
-      status.page(database.state().sensors_after(after), steady.now(), datagram.size)
+    :status(after) => {
+      state = database.state()
+      status.page(state.sensors_after(after), steady.now(), datagram.size, Unsaved.current(state))
+    }
   }
 }
 
@@ -142,6 +149,7 @@ fn answer(request: Request, steady: SteadyClock) -> Answer {
     Decision.planned(state.wake(request, arrived)) catch refusal { Decision.refused(refusal) }
   }) catch failure {
     Log.line("can't save the plan for {request.sensor}: {failure}")
+    Unsaved.note(request, arrived, database.state())
     Decision.refused(:down)
   }
 

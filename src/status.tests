@@ -43,7 +43,7 @@ test "old data shows no battery until the next report, and a retry isn't one" {
   expect shown("battery", line_for("a", reported, at(8_000))) == battery
 }
 
-// The longest line and MORE fit in this.
+// The longest line for a saved report, and MORE, fit in this.
 type Room = Int where 220 <= it <= 512
 
 test "the longest line fits in a page" {
@@ -53,6 +53,9 @@ test "the longest line fits in a page" {
   limits = Limits { low: least, high: least + 1, margin: 2_147_483_647 }
   row = (name, Sensor { ..planner.plan(request, none, [], at(-(1 << 50))), limits })
   expect page([row, row], at(1 << 50), 220).ends_with(" alerts=high,battery,silent\nMORE\n")
+
+  unsaved = Map.of_pairs([(name, row.1.latest_report())])
+  expect page([row, row], at(1 << 50), 225, unsaved).ends_with(",battery,silent,down\nMORE\n")
 }
 
 test "paging shows each drawn sensor once, in byte order, on pages that are as full as can be" (

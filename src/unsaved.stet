@@ -1,0 +1,38 @@
+// The reports that couldn't be saved. They're kept in memory, and only STATUS goes by them.
+import ./clock { Instant }
+import ./planner { Report, Sensor }
+import ./protocol { Name, Request }
+import ./state { State }
+
+// A report, and the row that was on record for its sensor at the time.
+data Entry { report: Report, row: Sensor }
+
+// An entry lapses once its sensor has another plan or report. So no change that's saved has to
+// remember to remove it, and it can't hide one that was saved at the same time.
+fn Entry.stands_over(self, sensor: Sensor) -> Bool {
+  Sensor { ..sensor, limits: @row.limits, timer_after: @row.timer_after } == @row
+}
+
+pub type Reports { entries: Map<Name, Entry> = Map() }
+
+pub fn Reports.new() -> Reports { Reports {} }
+
+fn Reports.report_of(self, name: Name, state: State) -> Report? {
+  entry = try @entries.get(name)
+  if entry.stands_over(try state.sensors.get(name)) { entry.report } else { none }
+}
+
+// Keeps a request that got `down`, if its sensor is on record and it's later than the one shown.
+pub fn Reports.note(edit self, request: Request, now: Instant, state: Frozen<State>) {
+  row = state.sensors.get(request.sensor) else return
+  shown = @report_of(request.sensor, state) else row.latest_report()
+  if not request.id.is_after(shown.id) { return }
+
+  @entries.retain((name, _) => state.sensors.has(name))  // So there are no more than the table has.
+  @entries[request.sensor] = Entry { report: Report(request, now), row }
+}
+
+// The reports that STATUS shows in place of the saved ones.
+pub fn Reports.current(self, state: Frozen<State>) -> Map<Name, Report> {
+  Map.of_pairs(@entries.filter_map((name, _) => (name, try @report_of(name, state))))
+}
