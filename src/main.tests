@@ -880,6 +880,48 @@ test "a sensor that's forgotten before its retry still wakes in its slot, and th
   })
 }
 
+// Basil is told to sleep for ten minutes, and forgotten at once. Returns when it asked.
+fn forget_settled_basil() -> Int {
+  settle("basil")
+  watch_basil("low=20")
+  asked_at = scenarios.now()
+  expect wake_time("basil", basil_reads(215, 7)) == asked_at + 600_000
+  forget_basil()
+  asked_at
+}
+
+test "a late copy doesn't undo FORGET or move a retry, while the slot is held" {
+  with_server(() => {
+    asked_at = forget_settled_basil()
+    for _ in 0..2 {
+      for late in [basil_reads(215, 6), basil_reads(215, 7, 99_999)] {
+        expect send("basil", late).ends_with(" reason=stale latest_boot=1\n")
+      }
+
+      expect status_page() == "END\n"
+      power_loss()
+      start([])
+    }
+
+    wait_until(asked_at + 20_000)
+    expect number_in(send("basil", basil_reads(215, 7)), "ticks") == 580_000
+    expect status_page() == "END\n"
+
+    wait_until(asked_at + 603_000)
+    expect send("basil", basil_reads(215, 6)).ends_with(" ticks=7996 lag_ms=4\n")
+    expect status_page().starts_with("sensor=basil ")
+  })
+}
+
+test "a new board is told which boot to use while the slot is held, and then starts afresh" {
+  with_server(() => {
+    _ = forget_settled_basil()
+    expect send("basil", basil_counts(0, 0)).ends_with(" reason=stale latest_boot=1\n")
+    expect send("basil", basil_counts(2, 0)).ends_with(" ticks=7996 lag_ms=4\n")
+    expect status_page().contains(" low=none ")
+  })
+}
+
 test "a page doesn't say MORE for a forgotten sensor" {
   with_server(() => {
     planned = wake_time("basil", basil_reads(215))
