@@ -316,6 +316,17 @@ pub fn State.wake(edit self, request: Request, now: Instant) -> Sensor fails Ref
     succeeds and any hold in @holds { hold.is_retried_by(request, now) and result == hold.plan }
   }
 
+  // While a forgotten name has a slot to come, nothing but a later request changes anything.
+  claim if old_row is none
+      and (any hold in old @holds {
+        hold.name == request.sensor and is_to_come(hold.plan.slot, now)
+      })
+      and (every hold in old @holds {
+        if hold.name == request.sensor { not is_later(request.id, hold.plan.id) }
+      }) {
+    identical(self, old self)
+  }
+
   // And it's given a count to that slot for as long as a whole tick is left.
   claim if old @slots_are_in_reach() { @slots_are_in_reach() }
   claim if old @slots_are_in_reach() and succeeds {
