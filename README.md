@@ -83,9 +83,9 @@ The reply is `BAD FIELD` (`BAD high` if that isn't above `low`), else `UNKNOWN` 
 The interval is never longer than the deadline. The sensor gets the nearest free slot whose wakeup is at or before the deadline, or if there's none, the earliest free one.
 
 ### Forgetting a sensor
-`FORGET sensor=S` is read and answered like `WATCH`, and takes that sensor off the record, with its limits, its report and its learned speed. It no longer covers its bench, or counts toward the 1,000 sensors. When a sensor of that name next wakes, it starts afresh, whatever its `boot` and `wakeup`: an 8 s interval, its timer's rated speed and no limits.
+`FORGET sensor=S` is read and answered like `WATCH`, and takes that sensor off the record, with its limits, its report and its learned speed. It no longer covers its bench, or counts toward the 1,000 sensors. When a sensor of that name is next planned, it starts afresh: an 8 s interval, its timer's rated speed and no limits.
 
-Nothing tells a sensor that it's been forgotten, so it may still wake in its last slot. That's *held* against other names until it has passed, or a later request from that name is planned. Meanwhile, a retry of the request that got the slot still leads there, and doesn't put the sensor back on record.
+Nothing tells a sensor that it's been forgotten, so it may still wake in its last slot. That's *held* against other names until it has passed, or a later request from that name is planned. While a forgotten name has a slot held, it goes by its newest held plan. A retry of that still leads to the slot, and doesn't put the sensor back on record. A later request starts afresh. Any other gets `stale`, with that plan's boot, so a new board asks again with the next one. Once no slot is held, any `boot` and `wakeup` start afresh.
 
 ### Status
 `STATUS`, or `STATUS after=NAME`, lists the sensors on record in byte order of name, starting after NAME, which needn't be on record. It changes nothing. Bad fields get `BAD after` or `BAD extra`. A reply is never longer than its request, so pad this one with spaces, up to 512 bytes. It gets as many whole lines as fit, and then `MORE` if sensors remain, or else `END`.
@@ -124,8 +124,8 @@ The proofs go by the server's clock and each timer's learned speed. They assume 
 - **Planned slots never overlap,** whatever limits are set and whichever sensors are forgotten. The one exception is that a name that comes back may overlap its own held slot. Planning for one sensor never moves another's slot. It only drops one that's over a day from now, or a held one that has passed. Overlaps are also checked at every save.
 - **No count is more than the timer holds, or lasts over an hour.** It ends inside the sensor's slot, with 2 s to spare on each side of a 1 s turn. A count is only given for a plan that the store has saved.
 - **A new request gets a slot whenever one is free** within its timer's reach and an hour, unless the table is full. The sensor's own old slot is never in its way. `stale`, `busy`, `full` and `short_timer` are only given for the reasons above, and change no plan. The boot after the one that `stale` names is never stale. The table is only full if it has 1,000 other sensors, all with slots within a day of now.
-- **A retry gets the plan that its request already has,** if it describes the same timer, until the sensor sends a later request or is replaced in a full table. It gets a count to that slot while a whole tick is left, and `expired` after that, unless the server's clock has gone back to before the request. For a forgotten sensor, this lasts until its slot has passed or its name comes back.
-- **A late copy changes no plan,** if its `boot` and `wakeup` are earlier than those of the report that's on record. A forgotten sensor has none on record, so a late copy counts as a new request, and can bring the name back.
+- **A retry gets the plan that its request already has,** if it describes the same timer, until the sensor sends a later request or is replaced in a full table. It gets a count to that slot while a whole tick is left, and `expired` after that, unless the server's clock has gone back to before the request. For a forgotten sensor, this lasts until its slot has passed or a later request from its name is planned.
+- **A late copy changes no plan,** if its `boot` and `wakeup` are earlier than those of the report that's on record. While a forgotten name has a slot held, a request that's neither a retry of its newest held plan nor later than that gets `stale`, and changes nothing.
 - **A missed wakeup or a reboot is never learned as drift.** That covers a new `boot`, a skipped `wakeup`, a request with no `slept`, a `slept` and `lag_ms` that the sensor's plan couldn't have given, and a restart of the server. It also covers a sleep that lasts twice its count or more with no such sign, on any timer within 30% of its rating. One that overruns by less, with no such sign, may pass for drift.
 - **A clean sleep is learned,** if it lasted half the interval or a minute, and the request that reports it gets a slot or is refused as `busy`. A retry doesn't count it twice. The estimate only moves toward what the sleep showed. Take a steady timer within 29% of its rating, whose sleeps are timed to within 0.25%. Two in a row bring any estimate within 1.5% of its real speed, and each one after that halves the error, apart from the error in timing it.
 - **A radio delay of up to 50 ms can't spoil a learned speed,** however short the sleep, once the interval has reached a minute. The estimate gets no worse, or stays within 0.2% of the real speed, and 0.1% from an interval of two minutes. That's 1.2 s and 0.6 s in a sleep of ten minutes.
@@ -146,7 +146,7 @@ The proofs go by the server's clock and each timer's learned speed. They assume 
 - **That paging shows each sensor once, in order, on full pages.** Drawn tables and page sizes are compared with a plain pager, and about 700 sensors are paged on a real socket.
 - **That a dead sensor becomes `silent`, however early the date was at a start.** Ages are compared with a plain model, through drawn dates, downtimes and restarts.
 - **That a reading which gets `down` is shown, and for how long.** `STATUS` is compared with a plain model, through drawn requests on a disk that fills and empties.
-- **That a forgotten sensor stops covering its bench,** and how its retry is told from a new board's request once the name has come back.
+- **That a forgotten sensor stops covering its bench.**
 - **Reading requests and writing replies.** Drawn and damaged `WAKE` datagrams are compared with a plain reader of its table, and drawn limits are read back. Each field is tried at both ends of its range, and 512 and 513 bytes are tried on a real socket.
 - **The running server:** that a valid request is answered, that its clock is steady and tells one run from the next, that requests which arrive together get separate slots, that what a `busy` request taught is saved, and that slots, learned speeds, limits, reports and forgetting outlast a restart. Slots, limits and forgetting are also tried through crashes, power losses, a bad disk and changes of the machine's date.
 

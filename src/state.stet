@@ -13,11 +13,9 @@ const max_sensors = 1_000
 const abandoned_after_ms = 24 * 3_600_000
 
 // A forgotten sensor's last plan. Nothing tells the sensor, so it may still wake in that slot.
-data Hold {
-  name: Name,
-  plan: Sensor,
-  retries_end: Int,  // From then on, a request with the plan's counts is a new board's.
-}
+data Hold { name: Name, plan: Sensor }
+
+Hold is store.Row { removed = ["retries_end"] }
 
 // A slot can only be far in the future if the date was wrong when it was planned.
 fn Hold.is_needed(self, now: Instant) -> Bool {
@@ -125,12 +123,9 @@ spec fn State.is_free_for(self, name: Name, timer: Timer, aim: Int, now: Instant
   }
 }
 
-// Whether the request repeats this forgotten sensor's last planned one, in time to be a retry.
-spec fn Hold.is_retried_by(self, request: Request, now: Instant) -> Bool {
-  request.sensor == @name
-    and request.id == @plan.id
-    and request.rating == @plan.timer.rating
-    and now.ms < @retries_end
+// Whether this is held for that name, and has yet to end.
+spec fn Hold.is_for(self, name: Name, now: Instant) -> Bool {
+  @name == name and now.ms < @plan.slot.aim + 3_000
 }
 
 // Whether a slot has yet to end, and is within a day of now.
@@ -175,13 +170,22 @@ fn State.held_against(self, name: Name) -> List<Slot> {
   @holds.filter(hold => hold.name != name).map(hold => hold.plan.slot)
 }
 
-// If this is a retry from a sensor that's since been forgotten, returns the plan that it was given.
-fn State.held_plan(self, request: Request, now: Instant) -> Sensor? {
-  retried = try @holds.last_where(hold => {
-    hold.name == request.sensor and hold.plan.is_retried_by(request) and now.ms < hold.retries_end
-  })
+// The newest of the plans whose slots are still held for this name.
+fn State.held_plan(self, name: Name, now: Instant) -> Sensor? {
+  claim if result is none {
+    every hold in @holds { not hold.is_for(name, now) }
+  }
 
-  retried.plan
+  claim if result is some(plan) {
+    any at in 0..@holds.size {
+      @holds[at].is_for(name, now)
+        and @holds[at].plan == plan
+        and every newer in at + 1..@holds.size { not @holds[newer].is_for(name, now) }
+    }
+  }
+
+  newest = try @holds.last_where(hold => hold.name == name and now.ms < hold.plan.slot.end())
+  newest.plan
 }
 
 // The sensors whose names come after that one, or else all of them, in byte order of name.
@@ -216,9 +220,13 @@ pub fn State.wake(edit self, request: Request, now: Instant) -> Sensor fails Ref
   spec its_timer = planner.timer_for(request, old_row, now)
   spec its_deadline = planner.deadline_for(request, old_row, now)
 
-  // Every request from an unknown sensor is new, unless it's a retry whose slot is being held.
-  spec is_held = any hold in old @holds { hold.is_retried_by(request, now) }
-  spec is_new = not is_held and if old_row is some(known) { is_new_for(known, request) }
+  // A name that's not on record goes by its newest held plan. With none, every request is new.
+  spec old_hold = if old_row is none { (old self).held_plan(request.sensor, now) } else { none }
+  spec latest_id = old_row?.latest_report().id else old_hold?.id
+  spec is_held =
+    old_hold is some(plan) and request.id == plan.id and request.rating == plan.timer.rating
+  spec is_new = (if old_row is some(known) { is_new_for(known, request) })
+    and (if old_hold is some(plan) { is_later(request.id, plan.id) })
   spec is_latest = is_new and if old_row is some(known) { request.id != known.latest_report().id }
   spec is_full = old_row is none and old @sensors.size() >= 1_000 and old @are_all_recent(now)
 
@@ -268,7 +276,7 @@ pub fn State.wake(edit self, request: Request, now: Instant) -> Sensor fails Ref
   // **Refusals.** Each has the reason that README.md gives.
   claim succeeds or fails :stale(_) or fails :short_timer or fails :busy or fails :full
   claim if fails :stale(boot) {
-    not is_new and old_row is some(known) and boot == known.latest_report().id.boot
+    not is_new and latest_id is some(latest) and boot == latest.boot
   }
 
   claim if fails and not is_new { fails :stale(_) }
@@ -281,7 +289,7 @@ pub fn State.wake(edit self, request: Request, now: Instant) -> Sensor fails Ref
   }
 
   // No sensor is locked out, since the boot after the one that `stale` names is never stale.
-  claim if old_row is some(known) and request.id.boot == known.latest_report().id.boot +% 1 {
+  claim if latest_id is some(latest) and request.id.boot == latest.boot +% 1 {
     never fails :stale(_)
   }
 
@@ -311,10 +319,11 @@ pub fn State.wake(edit self, request: Request, now: Instant) -> Sensor fails Ref
   }
 
   // That's so even if its sensor has been forgotten, and it doesn't put that back on record.
-  claim if is_held { identical(self, old self) }
-  claim if is_held and (if old_row is some(known) { is_new_for(known, request) }) {
-    succeeds and any hold in @holds { hold.is_retried_by(request, now) and result == hold.plan }
+  claim if is_held {
+    succeeds and result == old_hold and identical(self, old self)
   }
+
+  claim if old_hold is not none and not is_held and not is_new { fails :stale(_) }
 
   // While a forgotten name has a slot to come, nothing but a later request changes anything.
   claim if old_row is none
@@ -423,9 +432,12 @@ pub fn State.wake(edit self, request: Request, now: Instant) -> Sensor fails Ref
     if not request.id.is_after(latest) and not known.is_report_repeated_by(request) {
       fail :stale(latest.boot)
     }
-  }
+  } else if @held_plan(request.sensor, now) is some(plan) {
+    if plan.is_retried_by(request) { return plan }
 
-  if @held_plan(request, now) is some(plan) { return plan }
+    // Nor may a late copy bring back a name that's been forgotten.
+    if not request.id.is_after(plan.id) { fail :stale(plan.id.boot) }
+  }
 
   held = @held_against(request.sensor)
   sensor = planner.plan(request, row, @others(request.sensor), now, held) catch refusal {
@@ -443,14 +455,6 @@ pub fn State.wake(edit self, request: Request, now: Instant) -> Sensor fails Ref
   }
 
   @holds.retain(hold => hold.is_needed(now) and not hold.is_given_up_by(request))
-
-  // A late copy may have brought the name back, with a retry close behind. But a new board could
-  // count its way up to the held plan, and mustn't then be given the old timer's speed.
-  retries_end = if row is none { sensor.slot.start() } else { now.ms }
-  for edit hold in @holds {
-    if hold.name == request.sensor { hold.retries_end = min(hold.retries_end, retries_end) }
-  }
-
   @sensors.put(request.sensor, sensor)
   sensor
 }
@@ -488,11 +492,7 @@ pub fn State.forget(edit self, name: Name, now: Instant) -> Bool {
   // No slot that's yet to come is freed, and a retry leads to this one until it ends.
   claim every hold in old @holds { @holds.has(hold) }
   claim if old @sensors.row(name) is some(sensor) and is_to_come(sensor.slot, now) {
-    any hold in @holds {
-      hold.name == name
-        and hold.plan == Sensor { ..sensor, timer_after: none, limits: Limits {}, report: none }
-        and hold.retries_end == sensor.slot.aim + 3_000
-    }
+    @held_plan(name, now) == Sensor { ..sensor, timer_after: none, limits: Limits {}, report: none }
   }
 
   claim if old @slots_are_apart() { @slots_are_apart() }
@@ -501,7 +501,6 @@ pub fn State.forget(edit self, name: Name, now: Instant) -> Bool {
   hold = Hold {
     name,
     plan: Sensor { ..sensor, timer_after: none, limits: Limits {}, report: none },
-    retries_end: sensor.slot.end(),
   }
 
   if hold.is_needed(now) { @holds.push(hold) }

@@ -154,16 +154,14 @@ fn state_without_basil() -> State {
 test "a forgotten sensor's slot stands in another sensor's way, but not in its own name's" {
   (name, aim) = each((Name("mint"), 13_001), (Name("basil"), 8_001))
   var state = state_without_basil()
-  expect state.wake(request_from(name), at(1)).slot.aim == aim
+  expect state.wake(request_from(name, 5), at(1)).slot.aim == aim
 }
 
-test "a later request gives up the held slot, and one that may be a late copy doesn't" {
+test "a later request gives up the held slot" {
   var state = state_without_basil()
-  wakeup = each(u32(5), u32(3))
   rating = Rating { ..narrow, max_ticks: 3_001 }
-  expect state.wake(Request { ..request_from("basil", wakeup), rating }, at(0)).slot.aim == 3_001
-  expect state.wake(request_from("mint"), at(2)).slot.aim
-    == if wakeup == 5 { 8_002 } else { 13_001 }
+  expect state.wake(Request { ..request_from("basil", 5), rating }, at(0)).slot.aim == 3_001
+  expect state.wake(request_from("mint"), at(2)).slot.aim == 8_002
 }
 
 test "a refused request leaves the held slot in place" {
@@ -173,12 +171,13 @@ test "a refused request leaves the held slot in place" {
   expect state.wake(request_from("mint"), at(1)).slot.aim == 13_001
 }
 
-test "a name that's forgotten twice has both its slots held" {
+test "a name that's forgotten twice goes by its newest plan" {
   var state = state_without_basil()
-  expect state.wake(request_from("basil", 3), at(1_000)).slot.aim == 9_000
+  expect state.wake(request_from("basil", 5), at(1_000)).slot.aim == 9_000
   expect state.forget("basil", at(1_000))
+  expect state.wake(request_from("basil", 4), at(1_000)) fails :stale(1)
+  expect state.wake(request_from("basil", 5), at(1_000)).slot.aim == 9_000
   expect state.wake(request_from("mint"), at(1_000)).slot.aim == 14_001
-  expect state.wake(Request { ..request_from("sage"), rating: narrow }, at(1_000)) fails :busy
 }
 
 test "a slot is held until it has passed, unless a wrong date puts it over a day ahead" {
@@ -198,21 +197,23 @@ test "a forgotten sensor's retry keeps its slot and stays off the record, until 
 test "the same counts from another name or another timer aren't a forgotten sensor's retry" {
   var state = state_without_basil()
   expect state.wake(request_from("mint", 4), at(1)).slot.aim == 13_001
-  expect state.wake(Request { ..request_from("basil", 4), rating: narrow }, at(1)).slot.aim == 5_001
+  expect state.wake(Request { ..request_from("basil", 4), rating: narrow }, at(1)) fails :stale(1)
 }
 
-test "a retry keeps its slot when a late copy has just brought the name back" {
+test "a late copy doesn't bring the name back until the held slot has passed" {
   var state = state_without_basil()
-  expect state.wake(request_from("basil", 3), at(100)).slot.aim == 8_100
-  if each(false, true) { expect state.forget("basil", at(200)) }
+  expect state.wake(request_from("basil", 3), at(each(100, 10_999))) fails :stale(1)
+  expect not state.sensors.has("basil")
   expect state.wake(request_from("basil", 4), at(250)).slot.aim == 8_000
+  expect state.wake(request_from("basil", 3), at(11_000)).slot.aim == 19_000
 }
 
-test "a new board that counts its way up to the held plan gets one of its own" {
-  (first, ms) = each((u32(3), 5_999), (u32(2), 0))
+test "a new board that takes the next boot gets its own plan for the held plan's wakeup" {
   var state = state_without_basil()
-  for wakeup in first..4 { _ = state.wake(request_from("basil", wakeup), at(0)) }
-  planned = state.wake(request_from("basil", 4), at(ms))
-  expect planned.slot.aim == ms + if first == 3 { 16_000 } else { 32_000 }
-  expect state.sensors.get("basil") == planned
+  for wakeup in u32(3)..=4 {
+    id = RequestId { boot: 2, wakeup }
+    planned = state.wake(Request { ..request_from("basil"), id }, at(0))
+    expect planned.slot.aim == if wakeup == 3 { 8_000 } else { 16_000 }
+    expect state.sensors.get("basil") == planned
+  }
 }
