@@ -922,6 +922,20 @@ test "a new board is told which boot to use while the slot is held, and then sta
   })
 }
 
+fn sage_request(wakeup: Int) -> Text { request("sage", wakeup).replace("north", "south") }
+
+test "the old board's slot stays held once a new board has taken its name" {
+  with_server(() => {
+    for wakeup in 0..=6 { _ = send("sage", sage_request(wakeup)) }
+    wait(20m)  // Its slot is now out of basil's way.
+    asked_at = forget_settled_basil()
+    expect send("basil", basil_counts(2, 0)).ends_with(" ticks=7996 lag_ms=4\n")
+
+    wait_until(asked_at + 1_000)
+    expect wake_time("sage", sage_request(7)) == asked_at + 1_000 + 604_001
+  })
+}
+
 test "a page doesn't say MORE for a forgotten sensor" {
   with_server(() => {
     planned = wake_time("basil", basil_reads(215))
