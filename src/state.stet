@@ -245,15 +245,9 @@ pub fn State.wake(edit self, request: Request, now: Instant) -> Sensor fails Ref
     }
   }
 
-  // A forgotten sensor keeps its slot too, until that passes or it's heard to have woken.
+  // A forgotten sensor keeps its slot too, until that passes, whoever sends what.
   claim every hold in old @holds {
-    if is_to_come(hold.plan.slot, now) and hold.name != request.sensor { @holds.has(hold) }
-  }
-
-  claim every hold in old @holds {
-    if is_to_come(hold.plan.slot, now) and not (succeeds and is_later(request.id, hold.plan.id)) {
-      any kept in @holds { kept.name == hold.name and kept.plan == hold.plan }
-    }
+    if is_to_come(hold.plan.slot, now) { @holds.has(hold) }
   }
 
   // **Service.** A new request gets a slot whenever one is free, and the table has room.
