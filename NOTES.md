@@ -16,12 +16,13 @@
 10. Forgetting one sensor changes nothing that's on record for another.
 11. A request that gets a new plan is the one that `STATUS` then shows, and the boot after the one that `stale` names is never stale.
 12. A sensor that has stopped reporting becomes `silent`, however early the date was when the server started.
+13. Forgetting a sensor never lets another name take its slot, or a late copy move it.
 
 ## Other rules
 - A slot is 5 s and one tick long: a 1 s turn, 2 s on each side, and the tick that rounding can lose. So ten minutes have room for about 120 sensors, and with more than that, sleeps get longer.
 - A retry is a request with the same `boot`, `wakeup` and timer, whatever its reading. A sensor on record can retry its planned request and its latest `busy` one. Anything else that isn't later than its report is `stale`.
 - A sensor holds one slot, which it gives up when its next request is planned. A refused request leaves the old slot in place.
-- A forgotten sensor's slot is held against other names until it has passed, or a later request from that name is planned. A held slot covers no bench, takes none of the 1,000 places, and is dropped if a wrong date puts it over a day ahead.
+- A forgotten sensor's slot is held against other names until it has passed, so a name that's forgotten again can have several. A held slot covers no bench, takes none of the 1,000 places, and is dropped at the next new plan if a wrong date puts it over a day ahead.
 - A new sensor, or one that reports a different timer, starts with an interval of 8 s. An interval at most doubles from one wakeup to the next.
 - The interval aims at one wakeup for each `step` that the reading moves, between 1 and 10 minutes. At 20% battery or less, it's between 5 and 30 minutes. It's under those only while it's doubling up to them, if the timer holds no more, or if the deadline is shorter.
 - A watched sensor whose reading is past a limit, or at most `margin` from it, has a deadline of 60 s, or 120 s at 20% battery or less. Otherwise, if the reading has moved toward a limit, the deadline is half the time that it would take to get there, rounded down to milliseconds, and at least that 60 or 120 s. Otherwise there's none.

@@ -85,7 +85,7 @@ The interval is never longer than the deadline. The sensor gets the nearest free
 ### Forgetting a sensor
 `FORGET sensor=S` is read and answered like `WATCH`, and takes that sensor off the record, with its limits, its report and its learned speed. It no longer covers its bench, or counts toward the 1,000 sensors. When a sensor of that name is next planned, it starts afresh: an 8 s interval, its timer's rated speed and no limits.
 
-Nothing tells a sensor that it's been forgotten, so it may still wake in its last slot. That's *held* against other names until it has passed, or a later request from that name is planned. While a forgotten name has a slot held, it goes by its newest held plan. A retry of that still leads to the slot, and doesn't put the sensor back on record. A later request starts afresh. Any other gets `stale`, with that plan's boot, so a new board asks again with the next one. Once no slot is held, any `boot` and `wakeup` start afresh.
+Nothing tells a sensor that it's been forgotten, so it may still wake in its last slot. That's *held* against other names until it has passed, whatever its own name sends. While a forgotten name has a slot held, it goes by its newest held plan. A retry of that still leads to the slot, and doesn't put the sensor back on record. A later request starts afresh. Any other gets `stale`, with that plan's boot, so a new board asks again with the next one. Once no slot is held, any `boot` and `wakeup` start afresh.
 
 ### Status
 `STATUS`, or `STATUS after=NAME`, lists the sensors on record in byte order of name, starting after NAME, which needn't be on record. It changes nothing. Bad fields get `BAD after` or `BAD extra`. A reply is never longer than its request, so pad this one with spaces, up to 512 bytes. It gets as many whole lines as fit, and then `MORE` if sensors remain, or else `END`.
@@ -105,7 +105,7 @@ If a sensor on record gets `down` for a request that's later than the one shown,
 
 ## Limits of this server
 It's meant for a private network and about forty sensors.
-- **It believes every datagram.** Anyone who can reach the port can speak for any sensor, change its limits, forget it and read the status. They can also slow the server, since held slots have no limit: forgetting one name thousands of times, with a falling `wakeup` in between, holds each slot until it has passed.
+- **It believes every datagram.** Anyone who can reach the port can speak for any sensor, change its limits, forget it and read the status. They can also slow the server, since held slots have no limit: forgetting one name thousands of times, with a request in between, holds each slot until it has passed.
 - **It keeps no history.** It saves each sensor's latest report, and logs every reading.
 - **A sensor that has only ever been `busy` isn't on record,** since it has no slot. `STATUS` leaves it out, and `WATCH` gets `UNKNOWN` until its first plan.
 - **A new board can pass for the old one,** if it sends a forgotten sensor's last `boot` and `wakeup`, with the same timer, before that slot has passed. It's answered as a retry, by the old speed, and starts afresh one wakeup later. And two boards with one name are one sensor, so switch the old one off.
@@ -133,7 +133,7 @@ The proofs go by the server's clock and each timer's learned speed. They assume 
 - **Staggering moves the wanted time by a quarter of the interval at most,** and not at all for a sensor that's alone on its bench. The slot is the free one nearest to that time, of those that meet any deadline, so a crowded radio can move it further. Given a list of bench mates, the chosen move is never nearer to them than staying put, and no other move, in 128ths of the interval, is better. Finding those mates and applying the move are only tested.
 - **A sensor is never planned to wake after its deadline while a slot that it can reach is free by then.** If none is, it gets the earliest free one. The deadline is the one in the table above, to the millisecond, and never causes a refusal.
 - **`WATCH` changes that sensor's limits and no other part of the table,** and no `WAKE` changes the limits of a sensor that stays on record. One that's new to the table has none.
-- **`FORGET` takes that sensor off the record, frees its place in the table and changes nothing that's on record for another.** A slot that's yet to pass, and within a day, stays held until it has passed or a later request from that name is planned.
+- **`FORGET` takes that sensor off the record, frees its place in the table and changes nothing that's on record for another.** A slot that's yet to pass, and within a day, stays held until it has passed, whatever its own name sends.
 - **A name that comes back gets a fresh record.** It has its timer's rated speed, no limits, its own report and an interval of 8 s, or what its timer holds if that's less. But a request that's taken for a retry of the held slot is still answered by the old speed, as the limits above say.
 - **A sensor's report is its latest request that was planned or refused as `busy`,** once it's on record. Latest means by `boot` and `wakeup`, and not by when it arrived. No retry, late copy or other refusal replaces or refreshes it, and a request that gets a new plan is always the report.
 - **A sensor has just the alerts that its report and its planned wakeup call for.** Choosing an unsaved report in place of the saved one is only tested. `STATUS` finds every sensor whose name is after the given one, and a page is never too long to send. That the pages then show them all, in order and with those alerts, is only tested.

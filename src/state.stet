@@ -22,11 +22,6 @@ fn Hold.is_needed(self, now: Instant) -> Bool {
   now.ms < @plan.slot.end() and @plan.slot.aim - now.ms <= abandoned_after_ms
 }
 
-// Only a later request shows that the sensor has woken. Any other may be a late copy.
-fn Hold.is_given_up_by(self, request: Request) -> Bool {
-  request.sensor == @name and request.id.is_after(@plan.id)
-}
-
 pub type State {
   pub readonly sensors: store.Table<Name, Sensor> = store.Table(max_rows: max_sensors),
   pub readonly clock_offset: Duration = 0s,  // The slots' times are this far ahead of the date.
@@ -448,7 +443,7 @@ pub fn State.wake(edit self, request: Request, now: Instant) -> Sensor fails Ref
     @sensors.remove(@most_abandoned(now) else fail :full)
   }
 
-  @holds.retain(hold => hold.is_needed(now) and not hold.is_given_up_by(request))
+  @holds.retain(hold => hold.is_needed(now))
   @sensors.put(request.sensor, sensor)
   sensor
 }

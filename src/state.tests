@@ -157,11 +157,11 @@ test "a forgotten sensor's slot stands in another sensor's way, but not in its o
   expect state.wake(request_from(name, 5), at(1)).slot.aim == aim
 }
 
-test "a later request gives up the held slot" {
+test "a later request from its own name doesn't free the held slot" {
   var state = state_without_basil()
   rating = Rating { ..narrow, max_ticks: 3_001 }
   expect state.wake(Request { ..request_from("basil", 5), rating }, at(0)).slot.aim == 3_001
-  expect state.wake(request_from("mint"), at(2)).slot.aim == 8_002
+  expect state.wake(request_from("mint"), at(2)).slot.aim == 13_001
 }
 
 test "a refused request leaves the held slot in place" {
@@ -171,13 +171,24 @@ test "a refused request leaves the held slot in place" {
   expect state.wake(request_from("mint"), at(1)).slot.aim == 13_001
 }
 
-test "a name that's forgotten twice goes by its newest plan" {
+test "a name that's forgotten twice has both its slots held, and goes by the newer plan" {
   var state = state_without_basil()
   expect state.wake(request_from("basil", 5), at(1_000)).slot.aim == 9_000
   expect state.forget("basil", at(1_000))
   expect state.wake(request_from("basil", 4), at(1_000)) fails :stale(1)
   expect state.wake(request_from("basil", 5), at(1_000)).slot.aim == 9_000
   expect state.wake(request_from("mint"), at(1_000)).slot.aim == 14_001
+  expect state.wake(Request { ..request_from("sage"), rating: narrow }, at(1_000)) fails :busy
+}
+
+test "once the newer of two held slots has passed, the name goes by the older" {
+  var state = state_without_basil()
+  rating = Rating { ..narrow, max_ticks: 3_001 }
+  expect state.wake(Request { ..request_from("basil", 5), rating }, at(0)).slot.end() == 6_001
+  expect state.forget("basil", at(0))
+  expect state.wake(request_from("basil", 4), at(6_000)) fails :stale(1)
+  expect state.wake(request_from("basil", 3), at(6_001)) fails :stale(1)
+  expect state.wake(request_from("basil", 4), at(6_001)).slot.aim == 8_000
 }
 
 test "a slot is held until it has passed, unless a wrong date puts it over a day ahead" {
