@@ -1,16 +1,15 @@
 // The reports that couldn't be saved. They're kept in memory, and only STATUS goes by them.
 import ./clock { Instant }
 import ./planner { Report, Sensor }
-import ./protocol { Name, Request }
+import ./protocol { Limits, Name, Request }
 import ./state { State }
 
-// A report, and the row that was on record for its sensor at the time.
-data Entry { report: Report, row: Sensor }
+// A report lapses once its sensor has another plan or report than the one that it was `noted_over`.
+// So no change has to remember to remove it, and it can't hide one that's saved at the same time.
+data Entry { report: Report, noted_over: Sensor }
 
-// An entry lapses once its sensor has another plan or report. So no change that's saved has to
-// remember to remove it, and it can't hide one that was saved at the same time.
-fn Entry.stands_over(self, sensor: Sensor) -> Bool {
-  Sensor { ..sensor, limits: @row.limits, timer_after: @row.timer_after } == @row
+fn plan_and_report(sensor: Sensor) -> Sensor {
+  Sensor { ..sensor, timer_after: none, limits: Limits {} }
 }
 
 pub type Reports { entries: Map<Name, Entry> = Map() }
@@ -19,7 +18,8 @@ pub fn Reports.new() -> Reports { Reports {} }
 
 fn Reports.report_of(self, name: Name, state: State) -> Report? {
   entry = try @entries.get(name)
-  if entry.stands_over(try state.sensors.get(name)) { entry.report } else { none }
+  row = try state.sensors.get(name)
+  if plan_and_report(row) == entry.noted_over { entry.report } else { none }
 }
 
 // Keeps a request that got `down`, if its sensor is on record and it's later than the one shown.
@@ -29,7 +29,10 @@ pub fn Reports.note(edit self, request: Request, now: Instant, state: Frozen<Sta
   if not request.id.is_after(shown.id) { return }
 
   @entries.retain((name, _) => state.sensors.has(name))  // So there are no more than the table has.
-  @entries[request.sensor] = Entry { report: Report(request, now), row }
+  @entries[request.sensor] = Entry {
+    report: Report(request, now),
+    noted_over: plan_and_report(row),
+  }
 }
 
 // The reports that STATUS shows in place of the saved ones.
