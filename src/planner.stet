@@ -213,6 +213,21 @@ pub fn plan(
     result.has_learned_nothing_since(sensor)
   }
 
+  claim if succeeds {
+    result.bench == request.bench
+      and result.timer_after is none
+      and result.limits == (known?.limits else Limits {})
+  }
+
+  // **Reports.** The request is the report. If it's a retry of a busy one, that stays as it was.
+  claim if succeeds {
+    if known is some(sensor) and request.id == sensor.latest_report().id {
+      result.report == sensor.latest_report()
+    } else {
+      result.report == Report(request, now)
+    }
+  }
+
   // **Intervals.** The next request is compared with this one's reading.
   claim if succeeds { result.is_paced_after(known, request.battery, its_deadline) }
   claim if succeeds {

@@ -11,8 +11,16 @@ pub type Margin = Int where 0 <= it <= 0x7fff_ffff
 // A sensor counts its boots, and its wakeups since the last boot.
 pub data RequestId { boot: u32, wakeup: u32 }
 
+// Whether an id has a later wakeup in the same boot, or is ahead by under half of all the boots.
+pub spec fn is_later(id: RequestId, other: RequestId) -> Bool {
+  boots_ahead = (Int(id.boot) - Int(other.boot)).floor_mod(4_294_967_296)
+  0 < boots_ahead < 2_147_483_648 or (boots_ahead == 0 and id.wakeup > other.wakeup)
+}
+
 // Boots wrap around, as RFC 1982's serial numbers do, so that every one has a later one.
 pub fn RequestId.is_after(self, other: RequestId) -> Bool {
+  claim result == is_later(self, other)
+
   if @boot == other.boot { @wakeup > other.wakeup } else { @boot -% other.boot < 0x8000_0000 }
 }
 

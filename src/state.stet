@@ -3,7 +3,7 @@ import server/saved_state
 import server/store
 import ./clock { ClockMs, Instant, Millis }
 import ./planner { Report, Sensor }
-import ./protocol { Limits, Name, Refusal, Request, RequestId }
+import ./protocol { Limits, Name, Refusal, Request, RequestId, is_later }
 import ./radio { Slot }
 import ./timer { Timer }
 
@@ -131,12 +131,6 @@ spec fn State.are_all_recent(self, now: Instant) -> Bool {
   every name: Name {
     if @sensors.row(name) is some(sensor) { (sensor.slot.aim - now.ms).abs() <= 86_400_000 }
   }
-}
-
-// Whether an id has a later wakeup in the same boot, or is ahead by under half of all the boots.
-spec fn is_later(id: RequestId, other: RequestId) -> Bool {
-  boots_ahead = (Int(id.boot) - Int(other.boot)).floor_mod(4_294_967_296)
-  0 < boots_ahead < 2_147_483_648 or (boots_ahead == 0 and id.wakeup > other.wakeup)
 }
 
 // Whether the request is later than this sensor's report, or is a retry of one that was busy.
@@ -396,19 +390,20 @@ pub fn State.wake(edit self, request: Request, now: Instant) -> Sensor fails Ref
 
   // **Reports.** The latest request that was planned or found the radio busy is the report. Retries
   // and late copies never replace or refresh it.
-  claim if @sensors.row(request.sensor) is some(saved) {
-    if (succeeds or fails :busy) and is_latest {
-      saved.latest_report() == Report {
-        id: request.id,
-        heard: now,
-        bench: request.bench,
-        reading: request.reading,
-        battery: request.battery,
-        rating: request.rating,
-      }
-    } else {
-      saved.latest_report() == old_row?.latest_report()
+  spec is_reported = (succeeds or fails :busy) and is_latest
+  claim if @sensors.row(request.sensor) is some(saved) and is_reported {
+    saved.latest_report() == Report {
+      id: request.id,
+      heard: now,
+      bench: request.bench,
+      reading: request.reading,
+      battery: request.battery,
+      rating: request.rating,
     }
+  }
+
+  claim if @sensors.row(request.sensor) is some(saved) and not is_reported {
+    saved.latest_report() == old_row?.latest_report()
   }
 
   row = @sensors.get(request.sensor)
