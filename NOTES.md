@@ -1,7 +1,8 @@
 # Notes
 
 ## Open questions
-- **May `FORGET` free a slot that's yet to come?** The sensor may still be asleep, or waiting for its reply, so that would break rules 1 and 5. The slot is held until it has passed, and a retry still leads there, by the old timer's speed. That's the one exception to "starts afresh, whatever its `boot` and `wakeup`". Its cost is that a new board which repeats the last plan's boot, wakeup and timer before then is taken for a retry, and starts afresh one wakeup later.
+- **Should a forgotten sensor's held plan count when the server starts with an early date?** It doesn't, since the rule goes by the newest report on record, and `FORGET` takes the report off it. So if nobody else is on record, the early date is believed, a held retry may get `expired`, and a real wakeup may collide once. Counting held plans would narrow that exception to rule 13.
+- **Is a request a retry if only its reading differs?** It's taken for one, as it always has been, so it doesn't replace the report. If it really came from a second board, and the first one's was `busy`, it's planned while `STATUS` shows the first one's reading, until its next wakeup. That's how rule 11 is read.
 
 ## Rules that must always hold
 1. No two sensors are planned onto the radio at the same time.
@@ -16,7 +17,7 @@
 10. Forgetting one sensor changes nothing that's on record for another.
 11. A request that gets a new plan is the one that `STATUS` then shows, and the boot after the one that `stale` names is never stale.
 12. A sensor that has stopped reporting becomes `silent`, however early the date was when the server started.
-13. Forgetting a sensor never lets another name take its slot, or a late copy move it.
+13. Forgetting a sensor never lets another name take its slot, or a late copy move it. A wrong date at a start still can, as README.md's limits say.
 
 ## Other rules
 - A slot is 5 s and one tick long: a 1 s turn, 2 s on each side, and the tick that rounding can lose. So ten minutes have room for about 120 sensors, and with more than that, sleeps get longer.

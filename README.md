@@ -105,17 +105,22 @@ If a sensor on record gets `down` for a request that's later than the one shown,
 
 ## Limits of this server
 It's meant for a private network and about forty sensors.
-- **It believes every datagram.** Anyone who can reach the port can speak for any sensor, change its limits, forget it and read the status. They can also slow the server, since held slots have no limit: forgetting one name thousands of times, with a request in between, holds each slot until it has passed.
+- **It believes every datagram.** Anyone who can reach the port can speak for any sensor, change its limits, forget it and read the status. They can book the whole radio with about 800 made-up names, and slow the server, since held slots have no limit: forgetting one name thousands of times, with a request in between, holds each slot until it has passed.
 - **It keeps no history.** It saves each sensor's latest report, and logs every reading.
-- **A sensor that has only ever been `busy` isn't on record,** since it has no slot. `STATUS` leaves it out, and `WATCH` gets `UNKNOWN` until its first plan.
+- **A sensor that has only ever been `busy` isn't on record,** since it has no slot. `STATUS` leaves it out, and `WATCH` gets `UNKNOWN` until its first plan, whatever it reads. That includes a forgotten name that comes back to a full radio.
+- **A full table can replace a sensor that's still reporting,** if it has only been `busy` for a day, since that goes by its slot. It comes back with no limits.
+- **Two boards that send the same `boot`, `wakeup` and timer look like a request and its retry.** `STATUS` then shows the first one's reading until the next wakeup.
+- **A reading that gets `down` is only shown if its counts are later.** So a sensor with no flash that reboots while the disk is failing may not be shown until that's mended. A restart loses such readings, apart from the log.
+- **The machine has to stay awake.** Time that it spends suspended isn't counted, so an old reading looks fresh, `silent` comes late, and a short suspension is learned as drift.
 - **A new board can pass for the old one,** if it sends a forgotten sensor's last `boot` and `wakeup`, with the same timer, before that slot has passed. It's answered as a retry, by the old speed, and starts afresh one wakeup later. And two boards with one name are one sensor, so switch the old one off.
 - **It can't know the true time when it starts,** as on a machine with no clock battery. If it would start before the newest report on record, it takes it that no time has passed since that report. Ages, slots and retries count on from there, through later restarts and changes of date. So the time from that report to the start is lost: ages are short by that much, and `silent` is that late. Each such start loses it again, so a server that keeps starting early, and hears nobody, starts its count over each time.
 - **Any other wrong date at a start is believed.** So is a date that's set, or put right, while the server is down or can't save, or in the second before a crash. `age_s` and `silent` are then off by as much. After any wrong start, the saved slots are off too until each sensor next reports, so one may be given away, and real wakeups may collide for one round. Drift isn't affected. A retry whose slot seems over an hour away, or beyond its timer's reach, is refused as `expired`.
-- **Long timers crowd out short ones,** since slots go to whoever asks first. In a simulated mix of timers, those that hold 512 s got a slot on every wakeup among 40 sensors, on 85% among 60, and on 6% among 100. The rest were `busy`, and such a sensor wakes unplanned, on top of others.
+- **Long timers crowd out short ones,** since slots go to whoever asks first. In a simulated mix of timers, those that hold 512 s got a slot on every wakeup among 40 sensors, on 85% among 60, and on 6% among 100. The rest were `busy`, and such a sensor wakes unplanned, on top of others. A frost does the same among forty: with all at their limits, a timer that holds 65 s was `busy` on every wakeup for two hours.
 - **A crowded radio can give a sleep of 3 s,** whatever the interval or the battery. That spends a wakeup, and a reading that hasn't moved in 3 s counts as calm. In the same mix, 1% of planned sleeps were under 10 s among 40 sensors, and 12% among 100.
 - **A late wakeup looks like drift,** if a hang stretched the sleep or its report waited on a stalled server. So 8 s too long in ten minutes is learned as 0.7%, and the next wakeup is 4 s early. Up to 30% is learned if it happens twice in a row. A sensor that can tell should leave out `slept`.
-- **A new timer can wake in others' slots a few times.** The interval doubles even if nothing was measured, and a crowded radio can give a new sensor a long first sleep.
-- **A minute has room for about twelve slots.** If more sensors than that are at their limits, they take turns and some miss their deadlines. In a simulated frost on all forty, each was still heard within six minutes.
+- **A new timer can wake in others' slots a few times.** The interval doubles even if nothing was measured, and a crowded radio can give a new sensor a long first sleep. Forty that were switched on together, up to 25% off, missed about 70 slots in their first eight minutes.
+- **Deadlines can be missed with just a few sensors at their limits.** A minute has room for about twelve slots, and calm sensors keep theirs. Among forty simulated sensors with mixed timers and four at their limits, 37% of those four's sleeps were late, and the longest was 207 s. Even a lone one has gone 153 s unheard. In a frost on all forty, they take turns, and each was heard within six minutes.
+- **Coarse timers take longer slots, and so miss more deadlines.** With ticks of 8 s, five sensors at their limits missed every one, and forty were each heard every 520 s.
 
 ## What's proved
 These are proved of the code that makes plans, changes the table and works out counts. Reading a datagram and handing it to that code, with the right time, is only tested. So is writing the reply.
