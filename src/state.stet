@@ -330,7 +330,7 @@ pub fn State.wake(edit self, request: Request, now: Instant) -> Sensor fails Ref
   }
 
   claim if old_row is some(known)
-      and request.id != known.id
+      and (request.id != known.id or request.rating != known.timer.rating)
       and is_later(known.latest_report().id, request.id) {
     fails :stale(_)
   }
