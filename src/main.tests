@@ -702,6 +702,17 @@ test "after a start with an early date, ages count on from the newest report" {
   })
 }
 
+test "a dead sensor becomes silent after a start in 1970" {
+  with_server(() => {
+    _ = send("basil", basil_reads(215))
+    power_loss()
+    move_clock(-57 * 365 * 24h)
+    start([])
+    wait(129s)
+    expect ages_and_alerts() == [(129, "silent")]
+  })
+}
+
 test "the time that the server is stopped counts, if the date is right" {
   with_server(() => {
     _ = send("basil", basil_reads(215))
@@ -722,12 +733,12 @@ test "after a start with an early date, a retry counts on from the newest report
   })
 }
 
-// How far the machine's date is moved.
+// How far the machine's date is moved. In all, the simulated disk's dates can't go back 300 years.
 table Jump    | by: Duration {
   none_at_all | 0s
   back_a_bit  | -20s
   back_a_day  | -24h
-  back_years  | -57 * 365 * 24h
+  back_years  | -20 * 365 * 24h
   on_a_bit    | 20s
   on_a_day    | 24h
 }
