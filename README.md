@@ -59,7 +59,9 @@ Leave out the last three after a reboot, or a sleep that the server didn't give.
 | `BAD FIELD` | Needs mending. That field is missing or out of range. `BAD extra` means an unknown or repeated one, or `lag_ms` or `awake_ms` without `slept` |
 | Nothing | Retries after about 250 ms. After three tries it sleeps a minute or so, at random, by itself |
 
-A sensor ignores a reply whose `boot` and `wakeup` aren't its current ones.
+A sensor ignores a reply whose `boot` and `wakeup` aren't its current ones. One that's on record can retry its planned request and its latest `busy` one. Anything else that isn't later than its report is `stale`.
+
+A very short bad request gets no reply, since none is longer than its request. Nor does a datagram that's too long, or doesn't begin with `WAKE `, `WATCH `, `FORGET ` or the word `STATUS`.
 
 | Reason | Meaning | What the sensor does |
 |-|-|-|
@@ -109,11 +111,12 @@ It's meant for a private network and about forty sensors.
 - **It keeps no history.** It saves each sensor's latest report, and logs every reading.
 - **A sensor that has only ever been `busy` isn't on record,** since it has no slot. `STATUS` leaves it out, and `WATCH` gets `UNKNOWN` until its first plan, whatever it reads. That includes a forgotten name that comes back to a full radio.
 - **A full table can replace a sensor that's still reporting,** if it has only been `busy` for a day, since that goes by its slot. It comes back with no limits.
-- **Two boards that send the same `boot`, `wakeup` and timer look like a request and its retry.** `STATUS` then shows the first one's reading until the next wakeup.
+- **A request with the same `boot`, `wakeup` and timer is a retry, whatever it reads.** So if two boards send the same ones, `STATUS` shows the first one's reading until the next wakeup, even if that was `busy` and the second is planned.
 - **A reading that gets `down` is only shown if its counts are later.** So a sensor with no flash that reboots while the disk is failing may not be shown until that's mended. A restart loses such readings, apart from the log.
 - **The machine has to stay awake.** Time that it spends suspended isn't counted, so an old reading looks fresh, `silent` comes late, and a short suspension is learned as drift.
 - **A new board can pass for the old one,** if it sends a forgotten sensor's last `boot` and `wakeup`, with the same timer, before that slot has passed. It's answered as a retry, by the old speed, and starts afresh one wakeup later. And two boards with one name are one sensor, so switch the old one off.
 - **It can't know the true time when it starts,** as on a machine with no clock battery. If it would start before the newest report on record, it takes it that no time has passed since that report. Ages, slots and retries count on from there, through later restarts and changes of date. So the time from that report to the start is lost: ages are short by that much, and `silent` is that late. Each such start loses it again, so a server that keeps starting early, and hears nobody, starts its count over each time.
+- **A forgotten sensor's held plan doesn't count as a report when the server starts with an early date.** So if nobody else is on record, that date is believed, a retry of the held plan may get `expired`, and its real wakeup may collide once.
 - **Any other wrong date at a start is believed.** So is a date that's set, or put right, while the server is down or can't save, or in the second before a crash. `age_s` and `silent` are then off by as much. After any wrong start, the saved slots are off too until each sensor next reports, so one may be given away, and real wakeups may collide for one round. Drift isn't affected. A retry whose slot seems over an hour away, or beyond its timer's reach, is refused as `expired`.
 - **Long timers crowd out short ones,** since slots go to whoever asks first. In a simulated mix of timers, those that hold 512 s got a slot on every wakeup among 40 sensors, on 85% among 60, and on 6% among 100. The rest were `busy`, and such a sensor wakes unplanned, on top of others. A frost does the same among forty: with all at their limits, a timer that holds 65 s was `busy` on every wakeup for two hours.
 - **A crowded radio can give a sleep of 3 s,** whatever the interval or the battery. That spends a wakeup, and a reading that hasn't moved in 3 s counts as calm. In the same mix, 1% of planned sleeps were under 10 s among 40 sensors, and 12% among 100.
