@@ -1,6 +1,7 @@
 // These tests run the real main on a simulated network, disk and clock.
 import sim
 import tasks
+import ./protocol { Slept }
 import server/scenarios {
   checkpoint, kill, move_clock, power_loss, send_sigterm, set_disk_fault, start, stored_rows,
   udp_connect_to, wait, write_bytes,
@@ -18,10 +19,26 @@ fn send(client: Str, datagram: Str) -> Text {
   write_bytes(client, datagram, 5s).bytes().utf8_lossy()
 }
 
-// A request from a sensor whose timer counts milliseconds.
-fn request(sensor: Str, wakeup: Int = 0, max_ticks: Int = 4_000_000) -> Text {
-  "WAKE sensor={sensor} bench=north boot=1 wakeup={wakeup} tick_ns=1000000 max_ticks={max_ticks}"
-    + " battery=90 reading=215 step=5"
+// A WAKE from a sensor whose timer is meant to count milliseconds.
+fn request(
+  sensor: Str,
+  wakeup: Int = 0,
+  boot: Int = 1,
+  bench: Str = "north",
+  reading: Int = 215,
+  battery: Int = 87,
+  max_ticks: Int = 4_000_000,
+  slept: Slept? = none,
+) -> Text {
+  fields = "WAKE sensor={sensor} bench={bench} boot={boot} wakeup={wakeup} tick_ns=1000000"
+    + " max_ticks={max_ticks} battery={battery} reading={reading} step=50"
+  sleep = slept else return fields
+  "{fields} slept={sleep.ticks} lag_ms={sleep.lag_ms} awake_ms={sleep.awake_ms}"
+}
+
+// What a sensor reports once it has slept on this reply.
+fn slept_on(reply: Str, awake_ms: u32) -> Slept {
+  Slept { ticks: number_in(reply, "ticks"), lag_ms: u32(number_in(reply, "lag_ms")), awake_ms }
 }
 
 fn number_in(reply: Str, key: Str) -> Int {
@@ -191,14 +208,14 @@ test "a sensor that has lost count of its boots is told how to go on" {
   with_server(() => {
     expect send("a", request("a", 5)).starts_with("SLEEP ")
     expect send("a", request("a")) == "REFUSED boot=1 wakeup=0 reason=stale latest_boot=1\n"
-    expect send("a", request("a").replace("boot=1", "boot=2")).starts_with("SLEEP boot=2 ")
+    expect send("a", request("a", boot: 2)).starts_with("SLEEP boot=2 ")
   })
 }
 
 test "a sensor whose boot count began in blank flash can go on once the count wraps to 0" {
   with_server(() => {
-    expect send("a", request("a").replace("boot=1", "boot=4294967295")).starts_with("SLEEP ")
-    expect send("a", request("a").replace("boot=1", "boot=0")).starts_with("SLEEP boot=0 ")
+    expect send("a", request("a", boot: 4_294_967_295)).starts_with("SLEEP ")
+    expect send("a", request("a", boot: 0)).starts_with("SLEEP boot=0 ")
   })
 }
 
@@ -326,8 +343,7 @@ test "a learned speed outlasts a restart, and a sleep across one isn't measured"
   with_server(() => {
     var reply = send("a", request("a", max_ticks: 8_000))
     for wakeup in 1..=3 {
-      (ticks, lag_ms) = (number_in(reply, "ticks"), number_in(reply, "lag_ms"))
-      wait(Duration.from_ms(ticks * 5 / 4))
+      wait(Duration.from_ms(number_in(reply, "ticks") * 5 / 4))
       if wakeup == 3 {
         // If this sleep were measured, it would seem about 1% longer than the others.
         power_loss()
@@ -336,8 +352,8 @@ test "a learned speed outlasts a restart, and a sleep across one isn't measured"
       }
 
       since = checkpoint()
-      report = "slept={ticks} lag_ms={lag_ms} awake_ms=3"
-      reply = send("a", "{request("a", wakeup, max_ticks: 8_000)} {report}")
+      slept = slept_on(reply, awake_ms: 3)
+      reply = send("a", request("a", wakeup, max_ticks: 8_000, slept: slept))
       if wakeup >= 2 { expect since.was_logged("drift_ppm=250000 ") }
     }
   })
@@ -347,10 +363,9 @@ test "a slow timer is given fewer ticks, once two sleeps have shown it" {
   with_server(() => {
     var reply = send("a", request("a", max_ticks: 8_000))
     for wakeup in 1..=2 {
-      (ticks, lag_ms) = (number_in(reply, "ticks"), number_in(reply, "lag_ms"))
-      wait(Duration.from_ms(ticks * 5 / 4))
-      report = "slept={ticks} lag_ms={lag_ms} awake_ms=3"
-      reply = send("a", "{request("a", wakeup, max_ticks: 8_000)} {report}")
+      wait(Duration.from_ms(number_in(reply, "ticks") * 5 / 4))
+      slept = slept_on(reply, awake_ms: 3)
+      reply = send("a", request("a", wakeup, max_ticks: 8_000, slept: slept))
     }
 
     // A retry's count falls by four ticks for every five milliseconds.
@@ -369,8 +384,8 @@ test "a sleep is learned from once, even if the radio is too busy for the sensor
     expect send("b", request("b", max_ticks: 6_100)).starts_with("SLEEP ")
     wait(Duration.from_ms(wakes_at - scenarios.now()))
     for _ in 0..3 {
-      report = "slept=5000 lag_ms=4 awake_ms={scenarios.now() - wakes_at}"
-      expect send("a", "{request("a", 1, max_ticks: 5_004)} {report}").ends_with(" reason=busy\n")
+      slept = Slept { ticks: 5_000, lag_ms: 4, awake_ms: u32(scenarios.now() - wakes_at) }
+      expect send("a", request("a", 1, max_ticks: 5_004, slept: slept)).ends_with(" reason=busy\n")
     }
 
     power_loss()
@@ -386,7 +401,7 @@ test "each reading is logged, even if the request is refused" {
   with_server(() => {
     since = checkpoint()
     for sensor in ["a", "b"] { _ = send(sensor, request(sensor, max_ticks: 5_000)) }
-    fields = "bench=north boot=1 wakeup=0 battery=90 reading=215"
+    fields = "bench=north boot=1 wakeup=0 battery=87 reading=215"
     expect since.was_logged("sensor=a {fields} drift_ppm=0 sleep=5s")
     expect since.was_logged("sensor=b {fields} refused=busy")
   })
@@ -394,7 +409,7 @@ test "each reading is logged, even if the request is refused" {
 
 test "a bad request is told why, but never in more bytes than it had" {
   with_server(() => {
-    expect send("a", request("a").replace("=90", "=900")) == "BAD battery\n"
+    expect send("a", request("a", battery: 900)) == "BAD battery\n"
     for junk in ["WAKE x", "hello, is anyone there?", "{request("a")}{" ".repeat(512)}"] {
       expect send("a", junk) == ""
     }
@@ -444,11 +459,6 @@ fn watch_basil(fields: Str) {
   expect send("owner", "WATCH sensor=basil {fields}") == "OK\n"
 }
 
-fn basil_reads(reading: Int, wakeup: Int = 0, max_ticks: Int = 4_000_000) -> Text {
-  request("basil", wakeup, max_ticks)
-    .replace("battery=90 reading=215 step=5", "battery=87 reading={reading} step=50")
-}
-
 fn wait_until(time: Int) { wait(Duration.from_ms(time - scenarios.now())) }
 
 test "a mistaken WATCH is told why, and changes nothing" {
@@ -488,8 +498,8 @@ test "WATCH gets DOWN while its limits can't be saved, unless the sensor is unkn
 test "STATUS gives as many whole lines as fit in its own size" {
   with_server(() => {
     expect send("owner", "STATUS") == "END\n"
-    _ = send("basil", basil_reads(215))
-    _ = send("Mint", basil_reads(-5).replace("basil", "Mint").replace("=87", "=20"))
+    _ = send("basil", request("basil"))
+    _ = send("Mint", request("Mint", reading: -5, battery: 20))
     expect send("owner", "WATCH sensor=Mint low=20") == "OK\n"
     wait(2.5s)
 
@@ -510,16 +520,20 @@ test "STATUS gives as many whole lines as fit in its own size" {
 
 test "a sensor that finds the radio busy shows its latest reading, and then goes silent" {
   with_server(() => {
-    expect send("basil", basil_reads(80, 4, 5_000)).starts_with("SLEEP ")
+    expect send("basil", request("basil", 4, reading: 80, max_ticks: 5_000)).starts_with("SLEEP ")
     watch_basil("low=20")
     wait(1m)
     expect send("a", request("a", max_ticks: 5_000)).starts_with("SLEEP ")
-    expect send("basil", basil_reads(30, 5, 5_000)).ends_with(" reason=busy\n")
+    expect send("basil", request("basil", 5, reading: 30, max_ticks: 5_000))
+      .ends_with(" reason=busy\n")
     heard_at = scenarios.now()
-    expect send("basil", basil_reads(15, 6, 5_000)).ends_with(" reason=busy\n")
+    expect send("basil", request("basil", 6, reading: 15, max_ticks: 5_000))
+      .ends_with(" reason=busy\n")
     wait(2s)
-    expect send("basil", basil_reads(15, 6, 5_000)).ends_with(" reason=busy\n")
-    expect send("basil", basil_reads(30, 5, 5_000)).ends_with(" reason=stale latest_boot=1\n")
+    expect send("basil", request("basil", 6, reading: 15, max_ticks: 5_000))
+      .ends_with(" reason=busy\n")
+    expect send("basil", request("basil", 5, reading: 30, max_ticks: 5_000))
+      .ends_with(" reason=stale latest_boot=1\n")
 
     for (age_s, alerts) in [(3, "low"), (119, "low"), (121, "low,silent")] {
       wait_until(heard_at + age_s * 1_000 + 10)
@@ -532,12 +546,7 @@ test "a sensor that finds the radio busy shows its latest reading, and then goes
   })
 }
 
-// A request from a board with basil's name, whose timer holds 9 s.
-fn narrow_basil(boot: Int, wakeup: Int, reading: Int) -> Text {
-  basil_reads(reading, wakeup, 9_000).replace("boot=1", "boot={boot}")
-}
-
-// Takes all of the radio that such a board can reach, for the next few seconds.
+// Takes all of the radio that a timer which holds 9 s can reach, for the next few seconds.
 fn fill_radio() {
   wait(1m)
   expect send("a", request("a", max_ticks: 6_000)).starts_with("SLEEP ")
@@ -545,21 +554,23 @@ fn fill_radio() {
 
 test "a board that's behind a spare one's busy request is told so, and its frost then shows" {
   with_server(() => {
-    expect send("basil", narrow_basil(7, 0, 215)).starts_with("SLEEP ")
+    expect send("basil", request("basil", boot: 7, max_ticks: 9_000)).starts_with("SLEEP ")
     watch_basil("low=20")
     fill_radio()
     spare = each(50, 2_147_483_654)
-    expect send("spare", narrow_basil(spare, 0, 200)).ends_with(" reason=busy\n")
+    expect send("spare", request("basil", boot: spare, reading: 200, max_ticks: 9_000))
+      .ends_with(" reason=busy\n")
 
     wait(1m)
     for _ in 0..2 {
-      expect send("basil", narrow_basil(8, 0, 5))
+      expect send("basil", request("basil", boot: 8, reading: 5, max_ticks: 9_000))
         == "REFUSED boot=8 wakeup=0 reason=stale latest_boot={spare}\n"
       power_loss()
       start([])
     }
 
-    expect send("basil", narrow_basil(spare + 1, 0, 5)).starts_with("SLEEP ")
+    expect send("basil", request("basil", boot: spare + 1, reading: 5, max_ticks: 9_000))
+      .starts_with("SLEEP ")
     expect status_page(" after=a")
       == "sensor=basil bench=north reading=5 battery=87 age_s=0"
         + " low=20 high=none margin=0 alerts=low\nEND\n"
@@ -568,32 +579,38 @@ test "a board that's behind a spare one's busy request is told so, and its frost
 
 test "after busy requests, only a retry of the latest is planned, and it keeps its age" {
   with_server(() => {
-    expect send("basil", narrow_basil(0, 4, 215)).starts_with("SLEEP ")
+    expect send("basil", request("basil", 4, boot: 0, max_ticks: 9_000)).starts_with("SLEEP ")
     fill_radio()
     for wakeup in 0..=2 {
-      expect send("basil", narrow_basil(1, wakeup, 100 + wakeup)).ends_with(" reason=busy\n")
+      expect send("basil", request("basil", wakeup, reading: 100 + wakeup, max_ticks: 9_000))
+        .ends_with(" reason=busy\n")
     }
 
     wait(1m)
-    other_timer = narrow_basil(1, 2, 5).replace("=9000", "=9001")
-    for datagram in [narrow_basil(0, 0, 5), narrow_basil(1, 1, 101), other_timer] {
+    other_timer = request("basil", 2, reading: 5, max_ticks: 9_001)
+    for datagram in [
+      request("basil", boot: 0, reading: 5, max_ticks: 9_000),
+      request("basil", 1, reading: 101, max_ticks: 9_000),
+      other_timer,
+    ] {
       expect send("basil", datagram).ends_with(" reason=stale latest_boot=1\n")
     }
 
-    expect send("basil", narrow_basil(0, 4, 215)).ends_with(" reason=expired\n")
+    expect send("basil", request("basil", 4, boot: 0, max_ticks: 9_000))
+      .ends_with(" reason=expired\n")
     expect status_page(" after=a").contains(" reading=102 battery=87 age_s=60 ")
-    expect send("basil", narrow_basil(1, 2, 102)).starts_with("SLEEP ")
+    expect send("basil", request("basil", 2, reading: 102, max_ticks: 9_000)).starts_with("SLEEP ")
     expect status_page(" after=a").contains(" reading=102 battery=87 age_s=60 ")
   })
 }
 
 test "limits last until they're replaced" {
   with_server(() => {
-    _ = send("basil", basil_reads(215))
+    _ = send("basil", request("basil"))
     watch_basil("low=20 high=350 margin=10")
     power_loss()
     start([])
-    rebooted = basil_reads(215, max_ticks: 99_999).replace("north boot=1", "south boot=2")
+    rebooted = request("basil", boot: 2, bench: "south", max_ticks: 99_999)
     expect send("basil", rebooted).starts_with("SLEEP boot=2 ")
 
     report = "sensor=basil bench=south reading=215 battery=87 age_s=0"
@@ -626,8 +643,12 @@ test "whatever fails, WATCH moves no slot" {
 
 test "a WATCH and a WAKE that arrive together both take effect" {
   with_server(() => {
-    _ = send("basil", basil_reads(215))
-    datagrams = [Text("WATCH sensor=basil low=20"), basil_reads(15, 1), "STATUS".pad_end(512)]
+    _ = send("basil", request("basil"))
+    datagrams = [
+      Text("WATCH sensor=basil low=20"),
+      request("basil", 1, reading: 15),
+      "STATUS".pad_end(512),
+    ]
     _ = simulate(only: [], () => tasks.map_index(3, i => send("client {i}", datagrams[i])))
     expect status_page().ends_with(" alerts=low\nEND\n")
   })
@@ -635,7 +656,7 @@ test "a WATCH and a WAKE that arrive together both take effect" {
 
 test "STATUS is answered while nothing can be saved" {
   with_server(() => {
-    _ = send("basil", basil_reads(15))
+    _ = send("basil", request("basil", reading: 15))
     watch_basil("low=20")
     set_disk_fault(each(:full, :error))
     expect send("owner", "WATCH sensor=basil") == "DOWN\n"
@@ -645,16 +666,18 @@ test "STATUS is answered while nothing can be saved" {
 
 test "a limit that's set between a request and its retry shows at once, and moves the next slot" {
   with_server(() => {
-    for wakeup in 0..=6 { _ = send("basil", basil_reads(80, wakeup)) }
+    for wakeup in 0..=6 { _ = send("basil", request("basil", wakeup, reading: 80)) }
     asked_at = scenarios.now()
-    expect wake_time("basil", basil_reads(80, 7)) == asked_at + 600_000
+    expect wake_time("basil", request("basil", 7, reading: 80)) == asked_at + 600_000
     watch_basil("low=80")
     expect status_page().ends_with(" age_s=0 low=80 high=none margin=0 alerts=low\nEND\n")
 
     wait_until(asked_at + 2_000)
-    expect send("basil", basil_reads(80, 7)) == "SLEEP boot=1 wakeup=7 ticks=598000 lag_ms=2000\n"
+    expect send("basil", request("basil", 7, reading: 80))
+      == "SLEEP boot=1 wakeup=7 ticks=598000 lag_ms=2000\n"
     expect number_in(status_page(), "age_s") == 2
-    expect send("basil", basil_reads(80, 8)) == "SLEEP boot=1 wakeup=8 ticks=59996 lag_ms=4\n"
+    expect send("basil", request("basil", 8, reading: 80))
+      == "SLEEP boot=1 wakeup=8 ticks=59996 lag_ms=4\n"
   })
 }
 
@@ -680,7 +703,7 @@ test "after a start with an early date, ages count on from the newest report" {
     first_at = scenarios.now()
     _ = send("mint", request("mint"))
     wait_until(first_at + 50_000)
-    _ = send("basil", basil_reads(215))
+    _ = send("basil", request("basil"))
     wait(1m)
     power_loss()
     start_a_day_behind()
@@ -704,7 +727,7 @@ test "after a start with an early date, ages count on from the newest report" {
 
 test "a dead sensor becomes silent after a start in 1970" {
   with_server(() => {
-    _ = send("basil", basil_reads(215))
+    _ = send("basil", request("basil"))
     power_loss()
     move_clock(-57 * 365 * 24h)
     start([])
@@ -715,7 +738,7 @@ test "a dead sensor becomes silent after a start in 1970" {
 
 test "the time that the server is stopped counts, if the date is right" {
   with_server(() => {
-    _ = send("basil", basil_reads(215))
+    _ = send("basil", request("basil"))
     send_sigterm()
     wait(10m)
     start([])
@@ -725,11 +748,11 @@ test "the time that the server is stopped counts, if the date is right" {
 
 test "after a start with an early date, a retry counts on from the newest report" {
   with_server(() => {
-    _ = send("basil", basil_reads(215))
+    _ = send("basil", request("basil"))
     send_sigterm()
     start_a_day_behind()
     wait(2s)
-    expect (number_in(send("basil", basil_reads(215)), "ticks") - 6_000).abs() <= 100
+    expect (number_in(send("basil", request("basil")), "ticks") - 6_000).abs() <= 100
   })
 }
 
@@ -798,13 +821,9 @@ test "through drawn dates and restarts, ages count on, and dead sensors become s
 
 fn forget_basil() { expect send("owner", "FORGET sensor=basil") == "OK\n" }
 
-fn basil_counts(boot: Int, wakeup: Int) -> Text {
-  basil_reads(215, wakeup).replace("boot=1", "boot={boot}")
-}
-
 test "a retired sensor is off the record, through a restart, and another keeps its limits" {
   with_server(() => {
-    wait_until(wake_time("basil", basil_reads(215)) + 600_000)
+    wait_until(wake_time("basil", request("basil")) + 600_000)
     _ = send("mint", request("mint"))
     expect send("owner", "WATCH sensor=mint low=20 high=350 margin=10") == "OK\n"
     expect status_page().contains(" alerts=silent\nsensor=mint ")
@@ -813,7 +832,7 @@ test "a retired sensor is off the record, through a restart, and another keeps i
     for _ in 0..2 {
       page = status_page()
       expect page
-        == "sensor=mint bench=north reading=215 battery=90 age_s={number_in(page, "age_s")}"
+        == "sensor=mint bench=north reading=215 battery=87 age_s={number_in(page, "age_s")}"
           + " low=20 high=350 margin=10 alerts=none\nEND\n"
       expect send("owner", "WATCH sensor=basil low=20") == "UNKNOWN\n"
       expect send("owner", "FORGET sensor=basil") == "UNKNOWN\n"
@@ -825,14 +844,14 @@ test "a retired sensor is off the record, through a restart, and another keeps i
 
 test "a new board starts afresh under a forgotten name, whatever its boot and wakeup" {
   with_server(() => {
-    planned = wake_time("basil", basil_counts(7, 40))
+    planned = wake_time("basil", request("basil", 40, boot: 7))
     watch_basil("low=20 high=350 margin=10")
     wait_until(planned + 600_000)
-    expect send("basil", basil_counts(0, 0)).ends_with(" reason=stale latest_boot=7\n")
+    expect send("basil", request("basil", boot: 0)).ends_with(" reason=stale latest_boot=7\n")
 
     forget_basil()
     (boot, wakeup) = each((0, 0), (7, 39), (7, 40), (7, 41), (8, 0))
-    expect send("basil", basil_counts(boot, wakeup)).ends_with(" ticks=7996 lag_ms=4\n")
+    expect send("basil", request("basil", wakeup, boot: boot)).ends_with(" ticks=7996 lag_ms=4\n")
     expect status_page()
       == "sensor=basil bench=north reading=215 battery=87 age_s=0"
         + " low=none high=none margin=0 alerts=none\nEND\n"
@@ -842,18 +861,18 @@ test "a new board starts afresh under a forgotten name, whatever its boot and wa
 // Basil's ticks really last 1.1 ms. It sleeps on the reply that it has just had, with `halfway` in
 // the middle, and then sends the next request.
 fn slow_basil_wakes(reply: Str, reading: Int, halfway: fn()) -> Text {
-  (ticks, lag_ms) = (number_in(reply, "ticks"), number_in(reply, "lag_ms"))
+  ticks = number_in(reply, "ticks")
   wakes_at = scenarios.now() - 3 + ticks * 11 / 10
   wait(Duration.from_ms(ticks * 11 / 20))
   halfway()
   wait_until(wakes_at)
-  next = basil_reads(reading, number_in(reply, "wakeup") + 1)
-  send("basil", "{next} slept={ticks} lag_ms={lag_ms} awake_ms=0")
+  wakeup = number_in(reply, "wakeup") + 1
+  send("basil", request("basil", wakeup, reading: reading, slept: slept_on(reply, awake_ms: 0)))
 }
 
 test "a sensor that's forgotten in its sleep wakes to a new job, at its timer's rated speed" {
   with_server(() => {
-    var reply = send("basil", basil_reads(215))
+    var reply = send("basil", request("basil"))
     for _ in 0..7 {
       reply = slow_basil_wakes(reply, 215, () => {})
     }
@@ -871,7 +890,7 @@ test "a sensor that's forgotten in its sleep wakes to a new job, at its timer's 
 
 test "a sensor that's forgotten before its retry still wakes in its slot, and then starts afresh" {
   with_server(() => {
-    var reply = send("basil", basil_reads(215))
+    var reply = send("basil", request("basil"))
     for _ in 0..7 {
       reply = slow_basil_wakes(reply, 215, () => {})
     }
@@ -884,7 +903,7 @@ test "a sensor that's forgotten before its retry still wakes in its slot, and th
     }
 
     wait_until(planned - 550_000)
-    again = send("basil", basil_reads(215, 7))
+    again = send("basil", request("basil", 7))
     expect (number_in(again, "ticks") - 500_000).abs() <= 2  // Both counts were rounded.
     expect status_page() == "END\n"
     expect slow_basil_wakes(again, 215, () => {}) == "SLEEP boot=1 wakeup=8 ticks=7996 lag_ms=4\n"
@@ -896,7 +915,7 @@ fn forget_settled_basil() -> Int {
   settle("basil")
   watch_basil("low=20")
   asked_at = scenarios.now()
-  expect wake_time("basil", basil_reads(215, 7)) == asked_at + 600_000
+  expect wake_time("basil", request("basil", 7)) == asked_at + 600_000
   forget_basil()
   asked_at
 }
@@ -905,7 +924,7 @@ test "a late copy doesn't undo FORGET or move a retry, while the slot is held" {
   with_server(() => {
     asked_at = forget_settled_basil()
     for _ in 0..2 {
-      for late in [basil_reads(215, 6), basil_reads(215, 7, 99_999)] {
+      for late in [request("basil", 6), request("basil", 7, max_ticks: 99_999)] {
         expect send("basil", late).ends_with(" reason=stale latest_boot=1\n")
       }
 
@@ -915,11 +934,11 @@ test "a late copy doesn't undo FORGET or move a retry, while the slot is held" {
     }
 
     wait_until(asked_at + 20_000)
-    expect number_in(send("basil", basil_reads(215, 7)), "ticks") == 580_000
+    expect number_in(send("basil", request("basil", 7)), "ticks") == 580_000
     expect status_page() == "END\n"
 
     wait_until(asked_at + 603_000)
-    expect send("basil", basil_reads(215, 6)).ends_with(" ticks=7996 lag_ms=4\n")
+    expect send("basil", request("basil", 6)).ends_with(" ticks=7996 lag_ms=4\n")
     expect status_page().starts_with("sensor=basil ")
   })
 }
@@ -927,32 +946,30 @@ test "a late copy doesn't undo FORGET or move a retry, while the slot is held" {
 test "a new board is told which boot to use while the slot is held, and then starts afresh" {
   with_server(() => {
     _ = forget_settled_basil()
-    expect send("basil", basil_counts(0, 0)).ends_with(" reason=stale latest_boot=1\n")
-    expect send("basil", basil_counts(2, 0)).ends_with(" ticks=7996 lag_ms=4\n")
+    expect send("basil", request("basil", boot: 0)).ends_with(" reason=stale latest_boot=1\n")
+    expect send("basil", request("basil", boot: 2)).ends_with(" ticks=7996 lag_ms=4\n")
     expect status_page().contains(" low=none ")
   })
 }
 
-fn sage_request(wakeup: Int) -> Text { request("sage", wakeup).replace("north", "south") }
-
 test "the old board's slot stays held once a new board has taken its name" {
   with_server(() => {
-    for wakeup in 0..=6 { _ = send("sage", sage_request(wakeup)) }
+    for wakeup in 0..=6 { _ = send("sage", request("sage", wakeup, bench: "south")) }
     wait(20m)  // Its slot is now out of basil's way.
     asked_at = forget_settled_basil()
-    expect send("basil", basil_counts(2, 0)).ends_with(" ticks=7996 lag_ms=4\n")
+    expect send("basil", request("basil", boot: 2)).ends_with(" ticks=7996 lag_ms=4\n")
 
     wait_until(asked_at + 1_000)
-    expect wake_time("sage", sage_request(7)) == asked_at + 1_000 + 604_001
+    expect wake_time("sage", request("sage", 7, bench: "south")) == asked_at + 1_000 + 604_001
   })
 }
 
 test "a page doesn't say MORE for a forgotten sensor" {
   with_server(() => {
-    planned = wake_time("basil", basil_reads(215))
+    planned = wake_time("basil", request("basil"))
     wait_until(planned + each(-4_000, 600_000))
     _ = send("Mint", request("Mint"))
-    mint = "sensor=Mint bench=north reading=215 battery=90 age_s=0 low=none high=none margin=0"
+    mint = "sensor=Mint bench=north reading=215 battery=87 age_s=0 low=none high=none margin=0"
       + " alerts=none\n"
     expect status_page(size: mint.size + 5) == "{mint}MORE\n"
     forget_basil()
@@ -963,7 +980,7 @@ test "a page doesn't say MORE for a forgotten sensor" {
 
 test "a mistaken FORGET is told why, and changes nothing" {
   with_server(() => {
-    _ = send("basil", basil_reads(215))
+    _ = send("basil", request("basil"))
     listed = status_page()
     for (fields, reply) in [
       ("sensor=a.b", "BAD sensor\n"),
@@ -982,7 +999,7 @@ test "a mistaken FORGET is told why, and changes nothing" {
 
 test "FORGET gets DOWN while it can't be saved, unless the sensor is unknown" {
   with_server(() => {
-    _ = send("basil", basil_reads(215))
+    _ = send("basil", request("basil"))
     set_disk_fault(each(:full, :error))
     for _ in 0..2 { expect send("owner", "FORGET sensor=basil") == "DOWN\n" }
 
@@ -993,7 +1010,7 @@ test "FORGET gets DOWN while it can't be saved, unless the sensor is unknown" {
 
 test "whatever fails, a sensor whose FORGET got OK stays forgotten" {
   with_server(() => {
-    _ = send("basil", basil_reads(215))
+    _ = send("basil", request("basil"))
     reply = simulate(() => send("forgetter", "FORGET sensor=basil"))
     power_loss()
     start([])
@@ -1003,11 +1020,11 @@ test "whatever fails, a sensor whose FORGET got OK stays forgotten" {
 
 test "of two FORGETs and a WATCH that arrive together, one forgets, and no limit is left" {
   with_server(() => {
-    _ = send("basil", basil_reads(215))
+    _ = send("basil", request("basil"))
     datagrams = ["FORGET sensor=basil", "WATCH sensor=basil low=20", "FORGET sensor=basil"]
     replies = simulate(only: [], () => tasks.map_index(3, i => send("client {i}", datagrams[i])))
     expect [replies[0], replies[2]].sorted() == ["OK\n", "UNKNOWN\n"]
-    _ = send("basil", basil_reads(15, 1))
+    _ = send("basil", request("basil", 1, reading: 15))
     expect status_page().ends_with(" low=none high=none margin=0 alerts=none\nEND\n")
   })
 }
@@ -1063,12 +1080,13 @@ fn basil_line(reading: Int, age_s: Int, alerts: Str) -> Text {
 
 // Basil is watched, and planned at 215. Returns when its next wakeup, a frost, was first refused.
 fn frost_on_a_bad_disk(is_full: Bool = true) -> Int {
-  planned = wake_time("basil", basil_reads(215))
+  planned = wake_time("basil", request("basil"))
   watch_basil("low=20")
   set_disk_fault(if is_full { :full } else { :error })
   for ms in [0, 1_000] {
     wait_until(planned + ms)
-    expect send("basil", basil_reads(15, 1)) == "REFUSED boot=1 wakeup=1 reason=down\n"
+    expect send("basil", request("basil", 1, reading: 15))
+      == "REFUSED boot=1 wakeup=1 reason=down\n"
   }
 
   wait(1s)
@@ -1080,7 +1098,7 @@ test "a frost that can't be saved is shown, with an alert for the disk" {
     heard_at = frost_on_a_bad_disk(is_full: each(true, false))
     expect status_page() == basil_line(15, 2, "low,down")
 
-    _ = send("basil", basil_reads(215))
+    _ = send("basil", request("basil"))
     expect send("mint", request("mint")).ends_with(" reason=down\n")
     expect status_page() == basil_line(15, 2, "low,down")
 
@@ -1095,11 +1113,11 @@ test "it's shown until the sensor's next report is saved" {
   with_server(() => {
     _ = frost_on_a_bad_disk()
     set_disk_fault(:ok)
-    expect send("basil", basil_reads(215)).ends_with(" reason=expired\n")
+    expect send("basil", request("basil")).ends_with(" reason=expired\n")
     watch_basil("low=20")
     expect status_page() == basil_line(15, 2, "low,down")
 
-    expect send("basil", basil_reads(30, 2)).starts_with("SLEEP ")
+    expect send("basil", request("basil", 2, reading: 30)).starts_with("SLEEP ")
     expect status_page() == basil_line(30, 0, "none")
   })
 }
@@ -1110,7 +1128,7 @@ test "it's forgotten with its sensor" {
     set_disk_fault(:ok)
     forget_basil()
     expect status_page() == "END\n"
-    expect send("basil", basil_counts(0, 0)).ends_with(" ticks=7996 lag_ms=4\n")
+    expect send("basil", request("basil", boot: 0)).ends_with(" ticks=7996 lag_ms=4\n")
     expect status_page() == basil_line(215, 0, "none").replace("low=20", "low=none")
   })
 }
@@ -1153,7 +1171,7 @@ test "through drawn requests on a disk that fills and empties, STATUS shows the 
     var expected = Expected {}
     expected.note(
       Heard { wakeup: 0, reading: 215, at: scenarios.now() },
-      send("basil", narrow_basil(1, 0, 215)),
+      send("basil", request("basil", max_ticks: 9_000)),
     )
 
     for done, event in events {
@@ -1161,7 +1179,10 @@ test "through drawn requests on a disk that fills and empties, STATUS shows the 
         :wake(wakeup, is_disk_full) => {
           if is_disk_full { set_disk_fault(:full) }
           heard = Heard { wakeup, reading: done, at: scenarios.now() }
-          expected.note(heard, send("basil", narrow_basil(1, wakeup, heard.reading)))
+          expected.note(
+            heard,
+            send("basil", request("basil", wakeup, reading: heard.reading, max_ticks: 9_000)),
+          )
           set_disk_fault(:ok)
         }
         :crowd_the_radio => {
@@ -1196,11 +1217,11 @@ test "through drawn requests on a disk that fills and empties, STATUS shows the 
 test "only STATUS goes by it, so its retry is planned and timed like a first copy" {
   with_server(() => {
     _ = frost_on_a_bad_disk()
-    expect send("basil", basil_reads(10, 2)).ends_with(" reason=down\n")
+    expect send("basil", request("basil", 2, reading: 10)).ends_with(" reason=down\n")
     set_disk_fault(:ok)
     wait(5s)
     wakeup = each(1, 2)
-    expect send("basil", basil_reads(15, wakeup))
+    expect send("basil", request("basil", wakeup, reading: 15))
       == "SLEEP boot=1 wakeup={wakeup} ticks=15996 lag_ms=4\n"
     expect status_page() == basil_line(15, 0, "low")
   })
@@ -1208,11 +1229,16 @@ test "only STATUS goes by it, so its retry is planned and timed like a first cop
 
 test "of requests that arrive together on a bad disk, each sensor's latest is shown" {
   with_server(() => {
-    _ = send("basil", basil_reads(215))
+    _ = send("basil", request("basil"))
     _ = send("mint", request("mint"))
     watch_basil("low=20")
     set_disk_fault(each(:full, :error))
-    datagrams = [basil_reads(30, 1), basil_reads(15, 2), request("mint", 1), basil_reads(30, 1)]
+    datagrams = [
+      request("basil", 1, reading: 30),
+      request("basil", 2, reading: 15),
+      request("mint", 1),
+      request("basil", 1, reading: 30),
+    ]
     _ = simulate(only: [], () => tasks.map_index(4, i => send("client {i}", datagrams[i])))
     expect ages_and_alerts().map(line => line.1) == ["low,down", "down"]
   })
