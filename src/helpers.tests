@@ -16,3 +16,13 @@ pub fn request_from(sensor: Name, wakeup: u32 = 0) -> Request {
     step: 5,
   }
 }
+
+// The value of the first `key=value` in a reply or a status line.
+pub fn text_in(reply: Str, key: Str) -> Text {
+  value = reply.words().filter_map(word => word.strip_prefix("{key}=")).first()
+  value else panic("no {key} in \"{reply}\"")
+}
+
+pub fn number_in(reply: Str, key: Str) -> Int {
+  text_in(reply, key).to_int() else panic("{key} isn't a number in \"{reply}\"")
+}

@@ -1,6 +1,7 @@
 // These tests run the real main on a simulated network, disk and clock.
 import sim
 import tasks
+import ./helpers { number_in, text_in }
 import ./protocol { Slept }
 import server/scenarios {
   checkpoint, kill, move_clock, power_loss, send_sigterm, set_disk_fault, start, stored_rows,
@@ -18,6 +19,12 @@ fn send(client: Str, datagram: Str) -> Text {
   udp_connect_to(client, 8090)
   write_bytes(client, datagram, 5s).bytes().utf8_lossy()
 }
+
+// `send` returns this long after its reply has arrived.
+const send_delay_ms = 3
+
+// The scene's time when the reply that `send` has just returned arrived.
+fn replied_at() -> Int { scenarios.now() - send_delay_ms }
 
 // A WAKE from a sensor whose timer is meant to count milliseconds.
 fn request(
@@ -41,15 +48,10 @@ fn slept_on(reply: Str, awake_ms: u32) -> Slept {
   Slept { ticks: number_in(reply, "ticks"), lag_ms: u32(number_in(reply, "lag_ms")), awake_ms }
 }
 
-fn number_in(reply: Str, key: Str) -> Int {
-  value = reply.words().filter_map(word => word.strip_prefix("{key}=")).first()
-  value?.to_int() else panic("no {key} in \"{reply}\"")
-}
-
 // Sends a request, and returns the scene's time when the sensor will wake.
 fn wake_time(client: Str, datagram: Str) -> Int {
   ticks = number_in(send(client, datagram), "ticks")
-  scenarios.now() - 3 + ticks  // `send` returns 3 ms after the reply.
+  replied_at() + ticks
 }
 
 // Sends a sensor's wakeups 0 to 6, after which it's given sleeps of ten minutes.
@@ -108,7 +110,7 @@ test "setting the machine's clock doesn't move the slots at the next restart" {
   })
 }
 
-test "nor does setting it after the last plan, even just before the server is stopped" {
+test "setting the machine's clock after the last plan, and just before a stop, moves no slot" {
   with_server(() => {
     first = wake_time("a", request("a"))
     move_clock(each(-30s, 1s, 24h))
@@ -193,7 +195,7 @@ test "a retry isn't sent to sleep for a day by a server that came up with yester
   })
 }
 
-test "nor is a forgotten sensor's, though there's then no report on record to count on from" {
+test "a forgotten sensor's retry is expired after an early start with nobody else on record" {
   with_server(() => {
     expect send("basil", request("basil", max_ticks: 100_000_000)).starts_with("SLEEP ")
     forget_basil()
@@ -330,7 +332,7 @@ fn expect_same_slot(plant: Plant, told: Told, slack_ms: Int) {
   if told.is_forgotten and scenarios.now() >= told.time + 3_000 - slack_ms { return }
 
   reply = send(plant.name, request(plant.name, told.wakeup))
-  left_ms = told.time - (scenarios.now() - 3)
+  left_ms = told.time - replied_at()
   if reply.ends_with(" reason=expired\n") {
     expect left_ms <= slack_ms
   } else {
@@ -352,7 +354,7 @@ test "a learned speed outlasts a restart, and a sleep across one isn't measured"
       }
 
       since = checkpoint()
-      slept = slept_on(reply, awake_ms: 3)
+      slept = slept_on(reply, awake_ms: send_delay_ms)
       reply = send("a", request("a", wakeup, max_ticks: 8_000, slept: slept))
       if wakeup >= 2 { expect since.was_logged("drift_ppm=250000 ") }
     }
@@ -364,7 +366,7 @@ test "a slow timer is given fewer ticks, once two sleeps have shown it" {
     var reply = send("a", request("a", max_ticks: 8_000))
     for wakeup in 1..=2 {
       wait(Duration.from_ms(number_in(reply, "ticks") * 5 / 4))
-      slept = slept_on(reply, awake_ms: 3)
+      slept = slept_on(reply, awake_ms: send_delay_ms)
       reply = send("a", request("a", wakeup, max_ticks: 8_000, slept: slept))
     }
 
@@ -379,7 +381,7 @@ test "a slow timer is given fewer ticks, once two sleeps have shown it" {
 test "a sleep is learned from once, even if the radio is too busy for the sensor's next one" {
   with_server(() => {
     expect send("a", request("a", max_ticks: 5_004)).ends_with(" ticks=5000 lag_ms=4\n")
-    wakes_at = scenarios.now() - 3 + 5_050  // Its timer is 1% slow.
+    wakes_at = replied_at() + 5_050  // Its timer is 1% slow.
     wait(4s)
     expect send("b", request("b", max_ticks: 6_100)).starts_with("SLEEP ")
     wait(Duration.from_ms(wakes_at - scenarios.now()))
@@ -552,7 +554,7 @@ fn fill_radio() {
   expect send("a", request("a", max_ticks: 6_000)).starts_with("SLEEP ")
 }
 
-test "a board that's behind a spare one's busy request is told so, and its frost then shows" {
+test "a board that's behind a spare one's busy request gets stale, and its frost then shows" {
   with_server(() => {
     expect send("basil", request("basil", boot: 7, max_ticks: 9_000)).starts_with("SLEEP ")
     watch_basil("low=20")
@@ -686,10 +688,6 @@ test "a limit that's set between a request and its retry shows at once, and move
 fn start_a_day_behind() {
   move_clock(-24h)
   start([])
-}
-
-fn text_in(line: Str, key: Str) -> Text {
-  line.words().filter_map(word => word.strip_prefix("{key}=")).first() else panic("no {key}")
 }
 
 // Each listed sensor's age and alerts.
@@ -842,7 +840,7 @@ test "a retired sensor is off the record, through a restart, and another keeps i
   })
 }
 
-test "a new board starts afresh under a forgotten name, whatever its boot and wakeup" {
+test "once a forgotten name's slot has passed, a new board starts afresh with any boot and wakeup" {
   with_server(() => {
     planned = wake_time("basil", request("basil", 40, boot: 7))
     watch_basil("low=20 high=350 margin=10")
@@ -862,7 +860,7 @@ test "a new board starts afresh under a forgotten name, whatever its boot and wa
 // the middle, and then sends the next request.
 fn slow_basil_wakes(reply: Str, reading: Int, halfway: fn()) -> Text {
   ticks = number_in(reply, "ticks")
-  wakes_at = scenarios.now() - 3 + ticks * 11 / 10
+  wakes_at = replied_at() + ticks * 11 / 10
   wait(Duration.from_ms(ticks * 11 / 20))
   halfway()
   wait_until(wakes_at)
@@ -895,7 +893,7 @@ test "a sensor that's forgotten before its retry still wakes in its slot, and th
       reply = slow_basil_wakes(reply, 215, () => {})
     }
 
-    planned = scenarios.now() - 3 + number_in(reply, "ticks") * 11 / 10
+    planned = replied_at() + number_in(reply, "ticks") * 11 / 10
     forget_basil()
     if each(false, true) {
       power_loss()
@@ -1109,7 +1107,7 @@ test "a frost that can't be saved is shown, with an alert for the disk" {
   })
 }
 
-test "it's shown until the sensor's next report is saved" {
+test "a reading that got down is shown until the sensor's next report is saved" {
   with_server(() => {
     _ = frost_on_a_bad_disk()
     set_disk_fault(:ok)
@@ -1122,7 +1120,7 @@ test "it's shown until the sensor's next report is saved" {
   })
 }
 
-test "it's forgotten with its sensor" {
+test "a reading that got down is forgotten with its sensor" {
   with_server(() => {
     wait_until(frost_on_a_bad_disk() + 121_000)
     set_disk_fault(:ok)
@@ -1214,7 +1212,7 @@ test "through drawn requests on a disk that fills and empties, STATUS shows the 
   })
 }
 
-test "only STATUS goes by it, so its retry is planned and timed like a first copy" {
+test "only STATUS goes by a request that got down, so its retry is planned like a first copy" {
   with_server(() => {
     _ = frost_on_a_bad_disk()
     expect send("basil", request("basil", 2, reading: 10)).ends_with(" reason=down\n")

@@ -31,7 +31,7 @@ test "nothing is learned from a sleep that the sensor chose itself" {
   expect drift_after(Request { ..second_request(), slept: none }) == 0
 }
 
-test "nor is anything learned from a sleep that the sensor chose, and reports as the server's" {
+test "nothing is learned from a sleep that the sensor chose, and reports as the server's" {
   // Its three tries got no reply. So it missed its wakeup at 8 s, and slept a minute by itself.
   slept = Slept { ticks: 60_000, lag_ms: 0, awake_ms: 0 }
   expect drift_after(Request { ..second_request(), slept }, at(750 + 60_000)) == 0

@@ -209,7 +209,7 @@ fn damage(edit datagram: List<u8>, how: Damage) {
   }
 }
 
-test "so is any request, after each piece of drawn damage" (
+test "any request is read as the plain reader reads it, after each piece of drawn damage" (
   request: Request,
   damages: List<Damage>,
 ) {
@@ -220,7 +220,7 @@ test "so is any request, after each piece of drawn damage" (
   }
 }
 
-test "and so are drawn bytes" (bytes: List<u8>) {
+test "drawn bytes are read as the plain reader reads them" (bytes: List<u8>) {
   for start in ["", "WAKE ", sample] { expect_plain_reading(concat([start, bytes])) }
 }
 

@@ -1,4 +1,4 @@
-import ./helpers { at, request_from }
+import ./helpers { at, request_from, text_in }
 import ./protocol { Limits, Percent, Request }
 import ./state { State }
 
@@ -6,10 +6,6 @@ import ./state { State }
 fn sensor_with(reading: i32, battery: Percent, limits: Limits) -> Sensor {
   request = Request { ..request_from("a"), reading, battery }
   Sensor { ..planner.plan(request, none, [], at(0)), limits }
-}
-
-fn shown(key: Str, line: Str) -> Text {
-  line.words().filter_map(word => word.strip_prefix("{key}=")).first() else panic("no {key}")
 }
 
 test "each alert begins at its own edge, whatever the margin, and they're listed in order" {
@@ -24,13 +20,13 @@ test "each alert begins at its own edge, whatever the margin, and they're listed
     (351, 0, 128_001, "high,battery,silent"),
   )
   sensor = sensor_with(i32(reading), battery, Limits { low: 20, high: 350, margin: 10 })
-  expect shown("alerts", line_for("a", sensor, at(now))) == alerts
+  expect text_in(line_for("a", sensor, at(now)), "alerts") == alerts
 }
 
 test "an age is in whole seconds, and never negative, even across a restart" {
   (ms, age) = each((-86_400_000, "0"), (999, "0"), (1_000, "1"), (42_999, "42"))
   now = Instant { run: each(1, 2), ms }
-  expect shown("age_s", line_for("a", sensor_with(0, 90, Limits {}), now)) == age
+  expect text_in(line_for("a", sensor_with(0, 90, Limits {}), now), "age_s") == age
 }
 
 test "old data shows no battery until the next report, and a retry isn't one" {
@@ -40,7 +36,7 @@ test "old data shows no battery until the next report, and a retry isn't one" {
 
   (wakeup, battery) = each((u32(0), "none"), (u32(1), "90"))
   reported = old_row.after_report(request_from("a", wakeup), at(8_000))
-  expect shown("battery", line_for("a", reported, at(8_000))) == battery
+  expect text_in(line_for("a", reported, at(8_000)), "battery") == battery
 }
 
 // The longest line for a saved report, and MORE, fit in this.
