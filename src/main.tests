@@ -1,71 +1,17 @@
-// These tests run the real main on a simulated network, disk and clock.
+// The server as a whole: its log, its datagrams and how it stops. scenes/ has the other topics.
 import sim
 import tasks
-import ./helpers { number_in, text_in }
-import ./protocol { Slept }
 import server/scenarios {
-  checkpoint, kill, move_clock, power_loss, send_sigterm, set_disk_fault, start, stored_rows,
-  udp_connect_to, wait, write_bytes,
+  checkpoint, kill, move_clock, power_loss, send_sigterm, set_disk_fault, start, wait,
+}
+import ./helpers { number_in, text_in }
+import ./scenes/steps {
+  Pause, Plant, ages_and_alerts, are_apart, fill_radio, forget_basil, replied_at, request, send,
+  settle, slept_on, start_a_day_behind, status_page, wait_until, wake_time, watch_basil,
+  with_server,
 }
 
 with scenarios
-
-fn with_server(scenario: fn()) {
-  scenarios.run(main, settings: ["--listen", "127.0.0.1:8090"], scenario)
-}
-
-// Sends a datagram from the named socket. Returns the reply, which is empty if there wasn't one.
-fn send(client: Str, datagram: Str) -> Text {
-  udp_connect_to(client, 8090)
-  write_bytes(client, datagram, 5s).bytes().utf8_lossy()
-}
-
-// `send` returns this long after its reply has arrived.
-const send_delay_ms = 3
-
-// The scene's time when the reply that `send` has just returned arrived.
-fn replied_at() -> Int { scenarios.now() - send_delay_ms }
-
-// A WAKE from a sensor whose timer is meant to count milliseconds.
-fn request(
-  sensor: Str,
-  wakeup: Int = 0,
-  boot: Int = 1,
-  bench: Str = "north",
-  reading: Int = 215,
-  battery: Int = 87,
-  max_ticks: Int = 4_000_000,
-  slept: Slept? = none,
-) -> Text {
-  fields = "WAKE sensor={sensor} bench={bench} boot={boot} wakeup={wakeup} tick_ns=1000000"
-    + " max_ticks={max_ticks} battery={battery} reading={reading} step=50"
-  sleep = slept else return fields
-  "{fields} slept={sleep.ticks} lag_ms={sleep.lag_ms} awake_ms={sleep.awake_ms}"
-}
-
-// What a sensor reports once it has slept on this reply.
-fn slept_on(reply: Str, awake_ms: u32) -> Slept {
-  Slept { ticks: number_in(reply, "ticks"), lag_ms: u32(number_in(reply, "lag_ms")), awake_ms }
-}
-
-// Sends a request, and returns the scene's time when the sensor will wake.
-fn wake_time(client: Str, datagram: Str) -> Int {
-  ticks = number_in(send(client, datagram), "ticks")
-  replied_at() + ticks
-}
-
-// Sends a sensor's wakeups 0 to 6, after which it's given sleeps of ten minutes.
-fn settle(sensor: Str) {
-  for wakeup in 0..=6 {
-    expect send(sensor, request(sensor, wakeup)).starts_with("SLEEP ")
-  }
-}
-
-// These sensors' slots are 5 s and a tick long.
-fn are_apart(wake_times: [Int], slack_ms: Int = 0) -> Bool {
-  sorted = wake_times.sorted()
-  every i in 1..sorted.size { sorted[i] - sorted[i - 1] >= 5_001 - slack_ms }
-}
 
 // The simulated disk takes 4 ms to save a plan.
 test "a sensor is told how many ticks to sleep, within what its timer holds" {
@@ -235,9 +181,6 @@ test "whatever fails, a slot that a sensor was told of stays its own" {
   })
 }
 
-type Plant = basil | mint | sage
-type Pause = Int where 1 <= it <= 12
-
 type Event =
   | wake(Plant)
   | retry(Plant)
@@ -341,64 +284,6 @@ fn expect_same_slot(plant: Plant, told: Told, slack_ms: Int) {
   }
 }
 
-test "a learned speed outlasts a restart, and a sleep across one isn't measured" {
-  with_server(() => {
-    var reply = send("a", request("a", max_ticks: 8_000))
-    for wakeup in 1..=3 {
-      wait(Duration.from_ms(number_in(reply, "ticks") * 5 / 4))
-      if wakeup == 3 {
-        // If this sleep were measured, it would seem about 1% longer than the others.
-        power_loss()
-        start([])
-        wait(50ms)
-      }
-
-      since = checkpoint()
-      slept = slept_on(reply, awake_ms: send_delay_ms)
-      reply = send("a", request("a", wakeup, max_ticks: 8_000, slept: slept))
-      if wakeup >= 2 { expect since.was_logged("drift_ppm=250000 ") }
-    }
-  })
-}
-
-test "a slow timer is given fewer ticks, once two sleeps have shown it" {
-  with_server(() => {
-    var reply = send("a", request("a", max_ticks: 8_000))
-    for wakeup in 1..=2 {
-      wait(Duration.from_ms(number_in(reply, "ticks") * 5 / 4))
-      slept = slept_on(reply, awake_ms: send_delay_ms)
-      reply = send("a", request("a", wakeup, max_ticks: 8_000, slept: slept))
-    }
-
-    // A retry's count falls by four ticks for every five milliseconds.
-    wait(1s)
-    again = send("a", request("a", 2, max_ticks: 8_000))
-    waited_ms = number_in(again, "lag_ms") - number_in(reply, "lag_ms")
-    expect (number_in(reply, "ticks") - number_in(again, "ticks") - waited_ms * 4 / 5).abs() <= 1
-  })
-}
-
-test "a sleep is learned from once, even if the radio is too busy for the sensor's next one" {
-  with_server(() => {
-    expect send("a", request("a", max_ticks: 5_004)).ends_with(" ticks=5000 lag_ms=4\n")
-    wakes_at = replied_at() + 5_050  // Its timer is 1% slow.
-    wait(4s)
-    expect send("b", request("b", max_ticks: 6_100)).starts_with("SLEEP ")
-    wait(Duration.from_ms(wakes_at - scenarios.now()))
-    for _ in 0..3 {
-      slept = Slept { ticks: 5_000, lag_ms: 4, awake_ms: u32(scenarios.now() - wakes_at) }
-      expect send("a", request("a", 1, max_ticks: 5_004, slept: slept)).ends_with(" reason=busy\n")
-    }
-
-    power_loss()
-    start([])
-    wait(1m)
-    since = checkpoint()
-    expect send("a", request("a", 2, max_ticks: 5_004)).starts_with("SLEEP ")
-    expect since.was_logged("drift_ppm=5000 ")
-  })
-}
-
 test "each reading is logged, even if the request is refused" {
   with_server(() => {
     since = checkpoint()
@@ -450,18 +335,6 @@ test "SIGTERM stops the server at once" {
     expect since.exit_codes() == [0] and checkpoint().at - since.at < 1_000
   })
 }
-
-// ## Limits and status
-
-fn status_page(fields: Str = "", size: Int = 512) -> Text {
-  send("owner", "STATUS{fields}".pad_end(size))
-}
-
-fn watch_basil(fields: Str) {
-  expect send("owner", "WATCH sensor=basil {fields}") == "OK\n"
-}
-
-fn wait_until(time: Int) { wait(Duration.from_ms(time - scenarios.now())) }
 
 test "a mistaken WATCH is told why, and changes nothing" {
   with_server(() => {
@@ -546,12 +419,6 @@ test "a sensor that finds the radio busy shows its latest reading, and then goes
       start([])
     }
   })
-}
-
-// Takes all of the radio that a timer which holds 9 s can reach, for the next few seconds.
-fn fill_radio() {
-  wait(1m)
-  expect send("a", request("a", max_ticks: 6_000)).starts_with("SLEEP ")
 }
 
 test "a board that's behind a spare one's busy request gets stale, and its frost then shows" {
@@ -683,19 +550,6 @@ test "a limit that's set between a request and its retry shows at once, and move
   })
 }
 
-// ## Starting with an early date
-
-fn start_a_day_behind() {
-  move_clock(-24h)
-  start([])
-}
-
-// Each listed sensor's age and alerts.
-fn ages_and_alerts() -> List<(Int, Text)> {
-  lines = status_page().lines().filter(line => line.starts_with("sensor="))
-  lines.map(line => (number_in(line, "age_s"), text_in(line, "alerts")))
-}
-
 test "after a start with an early date, ages count on from the newest report" {
   with_server(() => {
     first_at = scenarios.now()
@@ -814,10 +668,6 @@ test "through drawn dates and restarts, ages count on, and dead sensors become s
     expect ages_and_alerts().count(line => line.1 == "silent") == 3
   })
 }
-
-// ## Forgetting
-
-fn forget_basil() { expect send("owner", "FORGET sensor=basil") == "OK\n" }
 
 test "a retired sensor is off the record, through a restart, and another keeps its limits" {
   with_server(() => {
@@ -1068,8 +918,6 @@ test "a FORGET, a retry and another sensor's request that arrive together leave 
     expect not status_page().contains("basil")
   })
 }
-
-// ## Readings that can't be saved
 
 fn basil_line(reading: Int, age_s: Int, alerts: Str) -> Text {
   "sensor=basil bench=north reading={reading} battery=87 age_s={age_s}"
