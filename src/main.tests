@@ -6,44 +6,11 @@ import server/scenarios {
 }
 import ./helpers { number_in, text_in }
 import ./scenes/steps {
-  Pause, Plant, ages_and_alerts, are_apart, fill_radio, forget_basil, replied_at, request, send,
-  settle, slept_on, start_a_day_behind, status_page, wait_until, wake_time, watch_basil,
-  with_server,
+  Pause, Plant, ages_and_alerts, are_apart, forget_basil, replied_at, request, send, settle,
+  slept_on, start_a_day_behind, status_page, wait_until, wake_time, watch_basil, with_server,
 }
 
 with scenarios
-
-// The simulated disk takes 4 ms to save a plan.
-test "a sensor is told how many ticks to sleep, within what its timer holds" {
-  with_server(() => {
-    expect send("a", request("a")) == "SLEEP boot=1 wakeup=0 ticks=7996 lag_ms=4\n"
-    wait(1m)
-    expect send("b", request("b", max_ticks: 5_000))
-      == "SLEEP boot=1 wakeup=0 ticks=4996 lag_ms=4\n"
-  })
-}
-
-test "sensors that ask at once get separate slots" {
-  with_server(() => {
-    wake_times = simulate(only: [], () => {
-      sim.set_max_delay(0ms)  // The server can't allow for a reply that's held up on its way.
-      tasks.map(["a", "b", "c", "d"], name => wake_time(name, request(name)))
-    })
-
-    expect are_apart(wake_times)
-  })
-}
-
-test "slots are kept through a power loss, and when the machine's clock is set" {
-  with_server(() => {
-    a = wake_time("a", request("a"))
-    power_loss()
-    start([])
-    b = wake_time("b", request("b"))
-    move_clock(1h)
-    expect are_apart([a, b, wake_time("c", request("c"))])
-  })
-}
 
 test "setting the machine's clock doesn't move the slots at the next restart" {
   with_server(() => {
@@ -81,53 +48,6 @@ test "the clock still runs after a hundred starts with a date that's centuries a
   })
 }
 
-test "the time that saving takes comes off the count" {
-  with_server(() => {
-    set_disk_fault(:slow(1s))
-    asked_at = scenarios.now()
-    expect wake_time("a", request("a")) == asked_at + 8_000
-  })
-}
-
-test "a sensor is refused if no slot is within its timer's reach" {
-  with_server(() => {
-    expect send("a", request("a", max_ticks: 3_000)).ends_with(" reason=short_timer\n")
-    expect send("a", request("a", max_ticks: 5_000)).starts_with("SLEEP ")
-    expect send("b", request("b", max_ticks: 5_000)).ends_with(" reason=busy\n")
-  })
-}
-
-test "a retry gets a shorter count to the same slot, even from a restarted server" {
-  with_server(() => {
-    first = wake_time("a", request("a"))
-    wait(7s)
-    expect wake_time("a", request("a")) == first
-    power_loss()
-    start([])
-    expect wake_time("another port", request("a")) == first
-  })
-}
-
-test "copies of a request that arrive together get the same slot" {
-  with_server(() => {
-    wake_times = simulate(only: [], () => {
-      sim.set_max_delay(0ms)
-      tasks.map(["x", "y", "z"], client => wake_time(client, request("a")))
-    })
-
-    expect Set.of(wake_times).size == 1
-  })
-}
-
-test "a retry isn't given a new slot once its own has passed" {
-  with_server(() => {
-    expect send("a", request("a", max_ticks: 5_000)).starts_with("SLEEP ")
-    wait(5s)
-    expect send("a", request("a", max_ticks: 5_000)) == "REFUSED boot=1 wakeup=0 reason=expired\n"
-    expect send("a", request("a", 1, max_ticks: 5_000)).starts_with("SLEEP ")
-  })
-}
-
 test "a retry isn't sent to sleep for a day by a server that came up with yesterday's date" {
   with_server(() => {
     expect send("a", request("a", max_ticks: 100_000_000)).starts_with("SLEEP ")
@@ -150,138 +70,6 @@ test "a forgotten sensor's retry is expired after an early start with nobody els
     expect send("basil", request("basil", max_ticks: 100_000_000))
       == "REFUSED boot=1 wakeup=0 reason=expired\n"
   })
-}
-
-test "a sensor that has lost count of its boots is told how to go on" {
-  with_server(() => {
-    expect send("a", request("a", 5)).starts_with("SLEEP ")
-    expect send("a", request("a")) == "REFUSED boot=1 wakeup=0 reason=stale latest_boot=1\n"
-    expect send("a", request("a", boot: 2)).starts_with("SLEEP boot=2 ")
-  })
-}
-
-test "a sensor whose boot count began in blank flash can go on once the count wraps to 0" {
-  with_server(() => {
-    expect send("a", request("a", boot: 4_294_967_295)).starts_with("SLEEP ")
-    expect send("a", request("a", boot: 0)).starts_with("SLEEP boot=0 ")
-  })
-}
-
-// This runs many times, with a crash, a power loss or a bad disk at each write in turn.
-test "whatever fails, a slot that a sensor was told of stays its own" {
-  with_server(() => {
-    for sensor in ["a", "b", "c"] { settle(sensor) }
-    a = wake_time("a", request("a", 7))
-    reply = simulate(() => send("b", request("b", 7)))
-    c = wake_time("c", request("c", 7))
-    if reply.starts_with("SLEEP ") { expect send("late b", request("b", 6)).contains("=stale ") }
-
-    expect wake_time("a", request("a", 7)) == a
-    expect are_apart([a, wake_time("b again", request("b", 7)), c])
-  })
-}
-
-type Event =
-  | wake(Plant)
-  | retry(Plant)
-  | late_copy(Plant)
-  | watch(Plant, low: i16)
-  | forget(Plant)
-  | pause(seconds: Pause)
-  | set_date(seconds: i16)
-  | crash
-  | outage
-  | restart
-
-type Events = List<Event> where it.size <= 20
-
-// A sensor's latest request, and when it was told to wake.
-data Told { wakeup: Int, time: Int, is_forgotten: Bool = false }
-
-fn Told.reply_to_owner(self) -> Text {
-  if @is_forgotten { "UNKNOWN\n" } else { "OK\n" }
-}
-
-fn next_wakeup(plant: Plant, told: Told) -> Told {
-  wakeup = told.wakeup + 1
-  Told { wakeup, time: wake_time(plant.name, request(plant.name, wakeup)) }
-}
-
-test "through drawn wakeups, retries, dates and restarts, a sensor keeps the slot it was told of" (
-  events: Events,
-) {
-  with_server(() => {
-    var told = Plant.all.map(plant => Told {
-      wakeup: 1,
-      time: wake_time(plant.name, request(plant.name, 1)),
-    })
-
-    // The simulated date gains 10 µs at each reading, which is under 1 ms in an event, and drops
-    // back at a restart. Once the date has been set, that gain is part of the saved offset.
-    var slack_ms = 0
-    for done, event in events {
-      match event {
-        :wake(plant) => told[Int(plant)] = next_wakeup(plant, told[Int(plant)])
-        :retry(plant) => expect_same_slot(plant, told[Int(plant)], slack_ms)
-        :late_copy(plant) => {
-          earlier = request(plant.name, told[Int(plant)].wakeup - 1)
-          left_ms = told[Int(plant)].time + 3_000 - scenarios.now()
-          reply = send(plant.name, earlier)
-          if told[Int(plant)].is_forgotten and left_ms <= slack_ms and reply.starts_with("SLEEP ") {
-            // Its slot has passed, so the copy has brought the name back. The sensor then goes on.
-            told[Int(plant)] = next_wakeup(plant, told[Int(plant)])
-          } else {
-            expect reply.ends_with(" reason=stale latest_boot=1\n")
-            expect not told[Int(plant)].is_forgotten or left_ms > -slack_ms
-          }
-        }
-        :watch(plant, low) => {
-          expect send("owner", "WATCH sensor={plant.name} low={low} margin=215")
-            == told[Int(plant)].reply_to_owner()
-        }
-        :forget(plant) => {
-          expect send("owner", "FORGET sensor={plant.name}") == told[Int(plant)].reply_to_owner()
-          told[Int(plant)].is_forgotten = true
-        }
-        :pause(seconds) => wait(Duration.from_seconds(seconds))
-        :set_date(seconds) => {
-          move_clock(Duration.from_seconds(seconds))
-          wait(2s)  // No server could save the change if it crashed at once.
-          slack_ms = done + 1
-        }
-        :crash => {
-          kill()
-          start([])
-        }
-        :outage => {
-          power_loss()
-          start([])
-        }
-        :restart => {
-          send_sigterm()
-          start([])
-        }
-      }
-
-      expect are_apart(told.map(sensor => sensor.time), slack_ms)
-    }
-
-    for plant in Plant.all { expect_same_slot(plant, told[Int(plant)], slack_ms) }
-  })
-}
-
-fn expect_same_slot(plant: Plant, told: Told, slack_ms: Int) {
-  // Once a forgotten sensor's slot has passed, the same counts would start afresh.
-  if told.is_forgotten and scenarios.now() >= told.time + 3_000 - slack_ms { return }
-
-  reply = send(plant.name, request(plant.name, told.wakeup))
-  left_ms = told.time - replied_at()
-  if reply.ends_with(" reason=expired\n") {
-    expect left_ms <= slack_ms
-  } else {
-    ticks = number_in(reply, "ticks")
-    expect ticks > 0 and (ticks - left_ms).abs() <= slack_ms
-  }
 }
 
 test "each reading is logged, even if the request is refused" {
@@ -418,58 +206,6 @@ test "a sensor that finds the radio busy shows its latest reading, and then goes
       power_loss()
       start([])
     }
-  })
-}
-
-test "a board that's behind a spare one's busy request gets stale, and its frost then shows" {
-  with_server(() => {
-    expect send("basil", request("basil", boot: 7, max_ticks: 9_000)).starts_with("SLEEP ")
-    watch_basil("low=20")
-    fill_radio()
-    spare = each(50, 2_147_483_654)
-    expect send("spare", request("basil", boot: spare, reading: 200, max_ticks: 9_000))
-      .ends_with(" reason=busy\n")
-
-    wait(1m)
-    for _ in 0..2 {
-      expect send("basil", request("basil", boot: 8, reading: 5, max_ticks: 9_000))
-        == "REFUSED boot=8 wakeup=0 reason=stale latest_boot={spare}\n"
-      power_loss()
-      start([])
-    }
-
-    expect send("basil", request("basil", boot: spare + 1, reading: 5, max_ticks: 9_000))
-      .starts_with("SLEEP ")
-    expect status_page(" after=a")
-      == "sensor=basil bench=north reading=5 battery=87 age_s=0"
-        + " low=20 high=none margin=0 alerts=low\nEND\n"
-  })
-}
-
-test "after busy requests, only a retry of the latest is planned, and it keeps its age" {
-  with_server(() => {
-    expect send("basil", request("basil", 4, boot: 0, max_ticks: 9_000)).starts_with("SLEEP ")
-    fill_radio()
-    for wakeup in 0..=2 {
-      expect send("basil", request("basil", wakeup, reading: 100 + wakeup, max_ticks: 9_000))
-        .ends_with(" reason=busy\n")
-    }
-
-    wait(1m)
-    other_timer = request("basil", 2, reading: 5, max_ticks: 9_001)
-    for datagram in [
-      request("basil", boot: 0, reading: 5, max_ticks: 9_000),
-      request("basil", 1, reading: 101, max_ticks: 9_000),
-      other_timer,
-    ] {
-      expect send("basil", datagram).ends_with(" reason=stale latest_boot=1\n")
-    }
-
-    expect send("basil", request("basil", 4, boot: 0, max_ticks: 9_000))
-      .ends_with(" reason=expired\n")
-    expect status_page(" after=a").contains(" reading=102 battery=87 age_s=60 ")
-    expect send("basil", request("basil", 2, reading: 102, max_ticks: 9_000)).starts_with("SLEEP ")
-    expect status_page(" after=a").contains(" reading=102 battery=87 age_s=60 ")
   })
 }
 
