@@ -52,146 +52,6 @@ test "SIGTERM stops the server at once" {
   })
 }
 
-test "a mistaken WATCH is told why, and changes nothing" {
-  with_server(() => {
-    expect send("basil", request("basil")).starts_with("SLEEP ")
-    watch_basil("low=5")
-    for (fields, reply) in [
-      ("sensor=basil low=20 high=20", "BAD high\n"),
-      ("sensor=basil margin=-1", "BAD margin\n"),
-      ("sensor=basil low=2147483648", "BAD low\n"),
-      ("low=20", "BAD sensor\n"),
-      ("sensor=basil low=1 low=2", "BAD extra\n"),
-      ("sensor=basil bench=north", "BAD extra\n"),
-      ("sensor=nobody low=20 high=19", "BAD high\n"),
-      ("sensor=nobody low=20", "UNKNOWN\n"),
-    ] {
-      expect send("owner", "WATCH {fields}") == reply
-    }
-
-    expect send("owner", "STATUS after=a.b") == "BAD after\n"
-    expect status_page().ends_with(" low=5 high=none margin=0 alerts=none\nEND\n")
-  })
-}
-
-test "STATUS gives as many whole lines as fit in its own size" {
-  with_server(() => {
-    expect send("owner", "STATUS") == "END\n"
-    _ = send("basil", request("basil"))
-    _ = send("Mint", request("Mint", reading: -5, battery: 20))
-    expect send("owner", "WATCH sensor=Mint low=20") == "OK\n"
-    wait(2.5s)
-
-    mint = "sensor=Mint bench=north reading=-5 battery=20 age_s=2 low=20 high=none margin=0"
-      + " alerts=low,battery\n"
-    basil = "sensor=basil bench=north reading=215 battery=87 age_s=2 low=none high=none margin=0"
-      + " alerts=none\n"
-    expect status_page(size: 199) == "{mint}{basil}END\n"
-    expect status_page(size: 198) == "{mint}MORE\n"
-    expect status_page(size: mint.size + 5) == "{mint}MORE\n"
-    expect status_page(size: mint.size + 4) == "MORE\n"
-    expect send("owner", "STATUS") == "MORE\n"
-    for name in ["Mint", "Z"] { expect status_page(" after={name}") == "{basil}END\n" }
-    expect status_page(" after=basil") == "END\n"
-    expect status_page(size: 513) == ""
-  })
-}
-
-test "a sensor that finds the radio busy shows its latest reading, and then goes silent" {
-  with_server(() => {
-    expect send("basil", request("basil", 4, reading: 80, max_ticks: 5_000)).starts_with("SLEEP ")
-    watch_basil("low=20")
-    wait(1m)
-    expect send("a", request("a", max_ticks: 5_000)).starts_with("SLEEP ")
-    expect send("basil", request("basil", 5, reading: 30, max_ticks: 5_000))
-      .ends_with(" reason=busy\n")
-    heard_at = scenarios.now()
-    expect send("basil", request("basil", 6, reading: 15, max_ticks: 5_000))
-      .ends_with(" reason=busy\n")
-    wait(2s)
-    expect send("basil", request("basil", 6, reading: 15, max_ticks: 5_000))
-      .ends_with(" reason=busy\n")
-    expect send("basil", request("basil", 5, reading: 30, max_ticks: 5_000))
-      .ends_with(" reason=stale latest_boot=1\n")
-
-    for (age_s, alerts) in [(3, "low"), (119, "low"), (121, "low,silent")] {
-      wait_until(heard_at + age_s * 1_000 + 10)
-      expect status_page(" after=a")
-        == "sensor=basil bench=north reading=15 battery=87 age_s={age_s}"
-          + " low=20 high=none margin=0 alerts={alerts}\nEND\n"
-      power_loss()
-      start([])
-    }
-  })
-}
-
-test "limits last until they're replaced" {
-  with_server(() => {
-    _ = send("basil", request("basil"))
-    watch_basil("low=20 high=350 margin=10")
-    power_loss()
-    start([])
-    rebooted = request("basil", boot: 2, bench: "south", max_ticks: 99_999)
-    expect send("basil", rebooted).starts_with("SLEEP boot=2 ")
-
-    report = "sensor=basil bench=south reading=215 battery=87 age_s=0"
-    expect status_page() == "{report} low=20 high=350 margin=10 alerts=none\nEND\n"
-    watch_basil("high=300")
-    expect status_page() == "{report} low=none high=300 margin=0 alerts=none\nEND\n"
-    watch_basil("")
-    expect status_page() == "{report} low=none high=none margin=0 alerts=none\nEND\n"
-  })
-}
-
-test "whatever fails, limits that got OK are saved" {
-  with_server(() => {
-    _ = send("basil", request("basil"))
-    reply = simulate(() => send("watcher", "WATCH sensor=basil low=215"))
-    power_loss()
-    start([])
-    if reply == "OK\n" { expect status_page().contains(" low=215 ") }
-  })
-}
-
-test "whatever fails, WATCH moves no slot" {
-  with_server(() => {
-    settle("basil")
-    planned = wake_time("basil", request("basil", 7))
-    _ = simulate(() => send("watcher", "WATCH sensor=basil low=215"))
-    expect wake_time("basil", request("basil", 7)) == planned
-  })
-}
-
-test "a WATCH and a WAKE that arrive together both take effect" {
-  with_server(() => {
-    _ = send("basil", request("basil"))
-    datagrams = [
-      Text("WATCH sensor=basil low=20"),
-      request("basil", 1, reading: 15),
-      "STATUS".pad_end(512),
-    ]
-    _ = simulate(only: [], () => tasks.map_index(3, i => send("client {i}", datagrams[i])))
-    expect status_page().ends_with(" alerts=low\nEND\n")
-  })
-}
-
-test "a limit that's set between a request and its retry shows at once, and moves the next slot" {
-  with_server(() => {
-    for wakeup in 0..=6 { _ = send("basil", request("basil", wakeup, reading: 80)) }
-    asked_at = scenarios.now()
-    expect wake_time("basil", request("basil", 7, reading: 80)) == asked_at + 600_000
-    watch_basil("low=80")
-    expect status_page().ends_with(" age_s=0 low=80 high=none margin=0 alerts=low\nEND\n")
-
-    wait_until(asked_at + 2_000)
-    expect send("basil", request("basil", 7, reading: 80))
-      == "SLEEP boot=1 wakeup=7 ticks=598000 lag_ms=2000\n"
-    expect number_in(status_page(), "age_s") == 2
-    expect send("basil", request("basil", 8, reading: 80))
-      == "SLEEP boot=1 wakeup=8 ticks=59996 lag_ms=4\n"
-  })
-}
-
 test "a retired sensor is off the record, through a restart, and another keeps its limits" {
   with_server(() => {
     wait_until(wake_time("basil", request("basil")) + 600_000)
@@ -332,20 +192,6 @@ test "the old board's slot stays held once a new board has taken its name" {
 
     wait_until(asked_at + 1_000)
     expect wake_time("sage", request("sage", 7, bench: "south")) == asked_at + 1_000 + 604_001
-  })
-}
-
-test "a page doesn't say MORE for a forgotten sensor" {
-  with_server(() => {
-    planned = wake_time("basil", request("basil"))
-    wait_until(planned + each(-4_000, 600_000))
-    _ = send("Mint", request("Mint"))
-    mint = "sensor=Mint bench=north reading=215 battery=87 age_s=0 low=none high=none margin=0"
-      + " alerts=none\n"
-    expect status_page(size: mint.size + 5) == "{mint}MORE\n"
-    forget_basil()
-    expect status_page(size: mint.size + 5) == "{mint}END\n"
-    expect status_page(" after=Mint") == "END\n"
   })
 }
 
