@@ -1,6 +1,6 @@
 // What's answered and shown while nothing can be saved.
 import tasks
-import server/scenarios { kill, set_disk_fault, start, wait }
+import server/scenarios { checkpoint, kill, set_disk_fault, start, wait }
 import ../helpers { number_in, text_in }
 import ./steps {
   Pause, ages_and_alerts, forget_basil, request, send, status_page, wait_until, wake_time,
@@ -39,6 +39,23 @@ test "FORGET gets DOWN while it can't be saved, unless the sensor is unknown" {
 
     expect send("owner", "FORGET sensor=nobody") == "UNKNOWN\n"
     expect status_page().starts_with("sensor=basil ")
+  })
+}
+
+test "each change that can't be saved is logged, and so is its reading" {
+  with_server(() => {
+    _ = send("basil", request("basil"))
+    set_disk_fault(:full)
+    since = checkpoint()
+    expect send("owner", "WATCH sensor=basil low=20") == "DOWN\n"
+    expect since.was_logged("can't save the limits for basil: ")
+    expect send("owner", "FORGET sensor=basil") == "DOWN\n"
+    expect since.was_logged("can't forget basil: ")
+    expect send("basil", request("basil", 1, reading: 15)).ends_with(" reason=down\n")
+    expect since.was_logged("can't save the plan for basil: ")
+    expect since.was_logged(
+      "sensor=basil bench=north boot=1 wakeup=1 battery=87 reading=15 refused=down"
+    )
   })
 }
 
@@ -98,6 +115,28 @@ test "a reading that got down is shown until the sensor's next report is saved" 
 
     expect send("basil", request("basil", 2, reading: 30)).starts_with("SLEEP ")
     expect status_page() == basil_line(30, 0, "none")
+  })
+}
+
+test "a report that got down is shown with new limits, until the server restarts" {
+  with_server(() => {
+    planned = wake_time("basil", request("basil"))
+    watch_basil("low=20")
+    set_disk_fault(:full)
+    wait_until(planned)
+    frost = request("basil", 1, bench: "south", reading: 15, battery: 12)
+    expect send("basil", frost).ends_with(" reason=down\n")
+    report = "sensor=basil bench=south reading=15 battery=12 age_s=0"
+    expect status_page() == "{report} low=20 high=none margin=0 alerts=low,battery,down\nEND\n"
+
+    set_disk_fault(:ok)
+    watch_basil("low=10")
+    expect status_page() == "{report} low=10 high=none margin=0 alerts=battery,down\nEND\n"
+
+    start([])
+    expect status_page()
+      == "sensor=basil bench=north reading=215 battery=87 age_s=8"
+        + " low=10 high=none margin=0 alerts=none\nEND\n"
   })
 }
 

@@ -2,8 +2,8 @@
 import server/scenarios { move_clock, power_loss, send_sigterm, start, wait }
 import ../helpers { number_in }
 import ./steps {
-  Plant, ages_and_alerts, forget_basil, request, send, start_a_day_behind, wait_until, wake_time,
-  with_server,
+  Plant, ages_and_alerts, forget_basil, request, send, start_a_day_behind, status_page, wait_until,
+  wake_time, with_server,
 }
 
 with scenarios
@@ -123,6 +123,41 @@ test "a forgotten sensor's retry is expired after an early start with nobody els
     start_a_day_behind()
     expect send("basil", request("basil", max_ticks: 100_000_000))
       == "REFUSED boot=1 wakeup=0 reason=expired\n"
+  })
+}
+
+test "after a start with an early date, time counts on from a report that was busy" {
+  with_server(() => {
+    expect send("basil", request("basil", max_ticks: 9_000)).starts_with("SLEEP ")
+    wait(1m)
+    asked_at = scenarios.now()
+    expect wake_time("mint", request("mint", max_ticks: 6_000)) == asked_at + 6_000
+    wait_until(asked_at + 2_000)
+    expect send("basil", request("basil", 1, max_ticks: 5_000)).ends_with(" reason=busy\n")
+
+    wait(1m)
+    power_loss()
+    start_a_day_behind()
+    expect ages_and_alerts() == [(0, "none"), (2, "none")]
+
+    // Starting takes some of the 4 s.
+    expect 3_900 <= number_in(send("mint", request("mint", max_ticks: 6_000)), "ticks") <= 4_000
+  })
+}
+
+test "a held slot that seems two days ahead answers for its name, until the next plan drops it" {
+  with_server(() => {
+    expect send("basil", request("basil", 4)).starts_with("SLEEP ")
+    forget_basil()
+    power_loss()
+    move_clock(-48h)
+    start([])
+    expect send("basil", request("basil", 3)).ends_with(" reason=stale latest_boot=1\n")
+    expect send("basil", request("basil", 4)).ends_with(" reason=expired\n")
+
+    expect send("mint", request("mint")).starts_with("SLEEP ")
+    expect send("basil", request("basil", 3)).starts_with("SLEEP ")
+    expect status_page().starts_with("sensor=basil ") and status_page().contains("\nsensor=mint ")
   })
 }
 

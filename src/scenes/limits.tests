@@ -1,6 +1,6 @@
 // WATCH, and the limits that it sets.
 import tasks
-import server/scenarios { power_loss, start }
+import server/scenarios { power_loss, set_disk_fault, start, wait }
 import ../helpers { number_in }
 import ./steps {
   request, send, settle, status_page, wait_until, wake_time, watch_basil, with_server,
@@ -75,6 +75,23 @@ test "a WATCH and a WAKE that arrive together both take effect" {
     ]
     _ = simulate(only: [], () => tasks.map_index(3, i => send("client {i}", datagrams[i])))
     expect status_page().ends_with(" alerts=low\nEND\n")
+  })
+}
+
+test "a WATCH waits for a first plan that's still being saved, and a FORGET doesn't" {
+  with_server(() => {
+    set_disk_fault(:slow(1s))
+    (datagram, expected) =
+      each(("WATCH sensor=basil low=20", "OK\n"), ("FORGET sensor=basil", "UNKNOWN\n"))
+    (_, reply) = tasks.all(
+      () => send("basil", request("basil")),
+      () => {
+        wait(500ms)
+        send("owner", datagram)
+      },
+    )
+
+    expect reply == expected and status_page().starts_with("sensor=basil ")
   })
 }
 

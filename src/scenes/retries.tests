@@ -1,8 +1,12 @@
 // Retries, late copies and boot counts.
 import sim
 import tasks
-import server/scenarios { power_loss, start, wait }
-import ./steps { fill_radio, request, send, status_page, wake_time, watch_basil, with_server }
+import server/scenarios { checkpoint, power_loss, start, wait }
+import ../helpers { number_in }
+import ./steps {
+  fill_radio, forget_basil, request, send, status_page, wait_until, wake_time, watch_basil,
+  with_server,
+}
 
 with scenarios
 
@@ -25,6 +29,27 @@ test "copies of a request that arrive together get the same slot" {
     })
 
     expect Set.of(wake_times).size == 1
+  })
+}
+
+test "a request with another reading is still a retry, even once its sensor is forgotten" {
+  with_server(() => {
+    asked_at = scenarios.now()
+    expect wake_time("basil", request("basil")) == asked_at + 8_000
+    again = request("basil", reading: 5)
+    wait_until(asked_at + 2_000)
+    expect send("basil", again) == "SLEEP boot=1 wakeup=0 ticks=6000 lag_ms=2000\n"
+    expect number_in(status_page(), "reading") == 215
+
+    forget_basil()
+    wait_until(asked_at + 3_000)
+    since = checkpoint()
+    expect send("basil", again) == "SLEEP boot=1 wakeup=0 ticks=5000 lag_ms=3000\n"
+    expect since.was_logged("reading=5 drift_ppm=0 sleep=8s")
+
+    wait_until(asked_at + 9_000)
+    expect send("basil", again).ends_with(" reason=expired\n")
+    expect status_page() == "END\n"
   })
 }
 

@@ -70,3 +70,22 @@ test "a sensor that finds the radio busy shows its latest reading, and then goes
     }
   })
 }
+
+test "STATUS goes by a busy request, while the reading's rate goes by the planned one" {
+  with_server(() => {
+    for wakeup in 0..=6 { _ = send("basil", request("basil", wakeup, reading: 80)) }
+    watch_basil("low=20")
+    asked_at = scenarios.now()
+    expect wake_time("basil", request("basil", 7, reading: 80)) == asked_at + 600_000
+
+    wait_until(asked_at + 300_000)
+    expect send("a", request("a", bench: "east", max_ticks: 6_000)).starts_with("SLEEP ")
+    moved = request("basil", 8, bench: "south", reading: 50, max_ticks: 9_000)
+    expect send("basil", moved).ends_with(" reason=busy\n")
+    expect status_page(" after=a").starts_with("sensor=basil bench=south reading=50 ")
+
+    wait_until(asked_at + 600_000)
+    expect wake_time("basil", request("basil", 9, reading: 50)) == asked_at + 900_000
+    expect status_page(" after=a").starts_with("sensor=basil bench=north reading=50 ")
+  })
+}
