@@ -21,7 +21,7 @@ type Micros = Int where -(1 << 60) <= it <= 1 << 60
 
 // Carries on from an earlier clock, whose `offset` is given. If that would be before a time that
 // it's known to have `reached`, the date is wrong, and it takes it that no time has passed since.
-pub fn SteadyClock.new(offset: Duration, reached: ClockMs? = none) -> SteadyClock {
+pub fn SteadyClock.new(offset: Duration, reached: ClockMs?) -> SteadyClock {
   by_date = (Clock.now() + offset).micros()
   SteadyClock {
     run: Random.below(1 << 52),

@@ -1,4 +1,5 @@
 import ./clock { Instant }
+import ./planner { Sensor }
 import ./protocol { Name, Request, RequestId }
 import ./timer { Rating }
 
@@ -15,6 +16,11 @@ pub fn request_from(sensor: Name, wakeup: u32 = 0) -> Request {
     reading: 215,
     step: 5,
   }
+}
+
+// Plans a request on a radio that no other sensor uses.
+pub fn plan_alone(request: Request, known: Sensor?, now: Instant) -> Sensor {
+  planner.plan(request, known, [], [], now)
 }
 
 // The value of the first `key=value` in a reply or a status line.

@@ -176,8 +176,8 @@ pub fn plan(
   request: Request,
   known: Sensor?,
   others: [Sensor],
+  held: [Slot],
   now: Instant,
-  held: [Slot] = [],
 ) -> Sensor fails Refusal {
   spec its_timer = timer_for(request, known, now)
   spec its_deadline = deadline_for(request, known, now)

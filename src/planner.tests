@@ -1,4 +1,4 @@
-import ./helpers { at, request_from }
+import ./helpers { at, plan_alone, request_from }
 import ./protocol { Slept }
 import ./timer { Rating }
 
@@ -9,8 +9,8 @@ fn second_request() -> Request {
 
 // At 11.06 s, that sleep took 1% too long.
 fn drift_after(request: Request, now: Instant = at(11_060)) -> Int {
-  first = plan(request_from("a"), none, [], at(0))
-  plan(request, first, [], now).timer.drift_ppm()
+  first = plan_alone(request_from("a"), none, at(0))
+  plan_alone(request, first, now).timer.drift_ppm()
 }
 
 test "only the sleep is measured, and not the retries before and after it" {
@@ -42,19 +42,19 @@ test "nothing is learned across a restart of the server" {
 }
 
 test "what's been learned outlasts a reboot, but not a new timer" {
-  known = plan(second_request(), plan(request_from("a"), none, [], at(0)), [], at(11_060))
+  known = plan_alone(second_request(), plan_alone(request_from("a"), none, at(0)), at(11_060))
   rebooted = Request { ..request_from("a"), id: RequestId { boot: 2, wakeup: 0 } }
-  expect plan(rebooted, known, [], at(200_000)).timer.drift_ppm() == 5_000
+  expect plan_alone(rebooted, known, at(200_000)).timer.drift_ppm() == 5_000
 
   rating = Rating { tick_ns: 2_000_000, max_ticks: 1_000_000 }
-  expect plan(Request { ..rebooted, rating }, known, [], at(200_000)).timer == Timer(rating)
+  expect plan_alone(Request { ..rebooted, rating }, known, at(200_000)).timer == Timer(rating)
 }
 
 // Returns each sleep in seconds, for a lone sensor that wakes on time with these readings.
 fn sleeps_for(readings: [i32]) -> List<Int> {
   var known: Sensor? = none, now = 0, sleeps = List<Int>()
   for wakeup, reading in readings {
-    sensor = plan(Request { ..request_from("a", u32(wakeup)), reading }, known, [], at(now))
+    sensor = plan_alone(Request { ..request_from("a", u32(wakeup)), reading }, known, at(now))
     sleeps.push((sensor.slot.aim - now) / 1_000)
     now = sensor.slot.aim
     known = sensor
@@ -70,14 +70,14 @@ test "a new sensor's sleeps grow, and shorten while its reading rises or falls" 
 }
 
 test "across a restart of the server, the reading is taken to have moved over one interval" {
-  known = Sensor { ..plan(request_from("a"), none, [], at(0)), interval_ms: 600_000 }
+  known = Sensor { ..plan_alone(request_from("a"), none, at(0)), interval_ms: 600_000 }
   two_steps_up = Request { ..request_from("a", 1), reading: 225 }
   now = Instant { run: 2, ms: each(-86_400_000, 1_000, 86_400_000) }
-  expect plan(two_steps_up, known, [], now).interval_ms == 300_000
+  expect plan_alone(two_steps_up, known, now).interval_ms == 300_000
 }
 
 test "a wakeup is moved for a live sensor on the same bench, and for no other" {
-  known = Sensor { ..plan(request_from("a"), none, [], at(0)), interval_ms: 600_000 }
+  known = Sensor { ..plan_alone(request_from("a"), none, at(0)), interval_ms: 600_000 }
   for (bench, aim, expected) in [
     ("north", 1_500_000, 1_750_000),
     ("south", 1_500_000, 1_600_000),
@@ -91,20 +91,20 @@ test "a wakeup is moved for a live sensor on the same bench, and for no other" {
       slot: Slot { aim, tick_ms: 1 },
     }
 
-    expect plan(request_from("a", 1), known, [other], at(1_000_000)).slot.aim == expected
+    expect plan(request_from("a", 1), known, [other], [], at(1_000_000)).slot.aim == expected
   }
 }
 
 test "a retry gets a count until less than a tick is left" {
   rating = Rating { tick_ns: 8_000_000_000, max_ticks: 255 }
-  sensor = plan(Request { ..request_from("a"), rating }, none, [], at(0))
+  sensor = plan_alone(Request { ..request_from("a"), rating }, none, at(0))
   expect sensor.slot.aim == 11_000
   expect sensor.answer(at(3_000)) == :sleep(1, 3_000)
   expect sensor.answer(at(3_001)) == :refused(:expired)
 }
 
 test "the radio's delay in a very short sleep doesn't make a perfect timer miss its next slot" {
-  known = Sensor { ..plan(request_from("a"), none, [], at(0)), interval_ms: 600_000 }
+  known = Sensor { ..plan_alone(request_from("a"), none, at(0)), interval_ms: 600_000 }
 
   // The radio is taken for twenty minutes, apart from the next few seconds.
   others = List.filled_by(240, i => Sensor {
@@ -113,12 +113,12 @@ test "the radio's delay in a very short sleep doesn't make a perfect timer miss 
     slot: Slot { aim: 8_002 + i * 5_001, tick_ms: 1 },
   })
 
-  short = plan(request_from("a", 1), known, others, at(0))
+  short = plan(request_from("a", 1), known, others, [], at(0))
   expect short.answer(at(0)) == :sleep(3_001, 0)
 
   slept = Slept { ticks: 3_001, lag_ms: 0, awake_ms: 0 }
   now = at(3_001 + 40)
-  long = plan(Request { ..request_from("a", 2), slept }, short, others, now)
+  long = plan(Request { ..request_from("a", 2), slept }, short, others, [], now)
   expect long.answer(now) is :sleep(ticks, _) and now.ms + ticks == long.slot.aim
 }
 
@@ -126,7 +126,7 @@ test "the radio's delay in a very short sleep doesn't make a perfect timer miss 
 
 // Basil has had this reading until its interval stopped growing, and is then given these limits.
 fn settled_at(reading: i32, limits: Limits, battery: Percent = 87) -> Sensor {
-  var basil = plan(Request { ..request_from("basil"), reading, battery }, none, [], at(0))
+  var basil = plan_alone(Request { ..request_from("basil"), reading, battery }, none, at(0))
   for _ in 0..9 { basil = basil.reads(reading, battery) }
   Sensor { ..basil, limits }
 }
@@ -137,7 +137,7 @@ fn Sensor.next_request(self, reading: i32, battery: Percent = 87) -> Request {
 
 // It wakes when it was told to.
 fn Sensor.reads(self, reading: i32, battery: Percent = 87, others: [Sensor] = []) -> Sensor {
-  plan(@next_request(reading, battery), self, others, at(@slot.aim))
+  plan(@next_request(reading, battery), self, others, [], at(@slot.aim))
 }
 
 fn Sensor.sleep_ms(self) -> Int { @slot.aim - @heard.ms }
@@ -188,7 +188,7 @@ test "a rate outlasts a reboot and a restart of the server, but not a change of 
   basil = settled_at(80, Limits { low: 20 })
   rebooted = Request { ..basil.next_request(50), id: RequestId { boot: 2, wakeup: 0 } }
   now = each(at(basil.slot.aim), Instant { run: 2, ms: 0 })
-  expect plan(rebooted, basil, [], now).sleep_ms() == 300_000
+  expect plan_alone(rebooted, basil, now).sleep_ms() == 300_000
 
   changed = Request { ..rebooted, rating: Rating { tick_ns: 2_000_000, max_ticks: 1_000_000 } }
   expect deadline_for(changed, basil, now) is none
@@ -199,7 +199,7 @@ test "a deadline counts from the copy that found the radio busy, unless that see
   basil = settled_at(20, Limits { low: 20 })
   request = basil.next_request(20)
   refused = basil.after_report(request, at(basil.slot.aim))
-  expect plan(request, refused, [], at(basil.slot.aim + 500)).sleep_ms() == 59_500
-  expect plan(request, refused, [], at(basil.slot.aim + 90_000)).sleep_ms() == 3_001
-  expect plan(request, refused, [], Instant { run: 2, ms: 0 }).sleep_ms() == 60_000
+  expect plan_alone(request, refused, at(basil.slot.aim + 500)).sleep_ms() == 59_500
+  expect plan_alone(request, refused, at(basil.slot.aim + 90_000)).sleep_ms() == 3_001
+  expect plan_alone(request, refused, Instant { run: 2, ms: 0 }).sleep_ms() == 60_000
 }

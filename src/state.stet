@@ -424,7 +424,7 @@ pub fn State.wake(edit self, request: Request, now: Instant) -> Sensor fails Ref
   }
 
   held = @held_against(request.sensor)
-  sensor = planner.plan(request, row, @others(request.sensor), now, held) catch refusal {
+  sensor = planner.plan(request, row, @others(request.sensor), held, now) catch refusal {
     // A timer that overshoots its slot tends to find the radio busy, and has the most to learn.
     if refusal is :busy and row is some(known) {
       reported = known.after_report(request, now)

@@ -42,7 +42,7 @@ fn or_none(number: Int?) -> Text {
   if number is some(value) { "{value}" } else { "none" }
 }
 
-fn line_for(name: Name, sensor: Sensor, now: Instant, unsaved: Report? = none) -> Text {
+fn line_for(name: Name, sensor: Sensor, now: Instant, unsaved: Report?) -> Text {
   report = unsaved else sensor.latest_report()
   limits = sensor.limits
 
@@ -59,7 +59,7 @@ pub fn page(
   sensors: [(Name, Sensor)],
   now: Instant,
   room: Size,
-  unsaved: Map<Name, Report> = Map(),
+  unsaved: Map<Name, Report>,
 ) -> Text {
   // The server wouldn't send a longer one. Even a bare STATUS has 6 bytes.
   claim if room >= 6 { result.size <= room }

@@ -1,11 +1,11 @@
-import ./helpers { at, request_from, text_in }
+import ./helpers { at, plan_alone, request_from, text_in }
 import ./protocol { Limits, Percent, Request }
 import ./state { State }
 
 // Its report was at 0, and its planned wakeup is at 8 s.
 fn sensor_with(reading: i32, battery: Percent, limits: Limits) -> Sensor {
   request = Request { ..request_from("a"), reading, battery }
-  Sensor { ..planner.plan(request, none, [], at(0)), limits }
+  Sensor { ..plan_alone(request, none, at(0)), limits }
 }
 
 test "each alert begins at its own edge, whatever the margin, and they're listed in order" {
@@ -20,23 +20,23 @@ test "each alert begins at its own edge, whatever the margin, and they're listed
     (351, 0, 128_001, "high,battery,silent"),
   )
   sensor = sensor_with(i32(reading), battery, Limits { low: 20, high: 350, margin: 10 })
-  expect text_in(line_for("a", sensor, at(now)), "alerts") == alerts
+  expect text_in(line_for("a", sensor, at(now), unsaved: none), "alerts") == alerts
 }
 
 test "an age is in whole seconds, and never negative, even across a restart" {
   (ms, age) = each((-86_400_000, "0"), (999, "0"), (1_000, "1"), (42_999, "42"))
   now = Instant { run: each(1, 2), ms }
-  expect text_in(line_for("a", sensor_with(0, 90, Limits {}), now), "age_s") == age
+  expect text_in(line_for("a", sensor_with(0, 90, Limits {}), now, unsaved: none), "age_s") == age
 }
 
 test "old data shows no battery until the next report, and a retry isn't one" {
   old_row = Sensor { ..sensor_with(15, 10, Limits { low: 20 }), report: none }
-  expect line_for("a", old_row, at(2_000))
+  expect line_for("a", old_row, at(2_000), unsaved: none)
     == "sensor=a bench=north reading=15 battery=none age_s=2 low=20 high=none margin=0 alerts=low\n"
 
   (wakeup, battery) = each((u32(0), "none"), (u32(1), "90"))
   reported = old_row.after_report(request_from("a", wakeup), at(8_000))
-  expect text_in(line_for("a", reported, at(8_000)), "battery") == battery
+  expect text_in(line_for("a", reported, at(8_000), unsaved: none), "battery") == battery
 }
 
 // The longest line for a saved report, and MORE, fit in this.
@@ -47,8 +47,8 @@ test "the longest line fits in a page" {
   least = i32.min_value()
   request = Request { ..request_from(name), bench: name, reading: least + 1, battery: 20 }
   limits = Limits { low: least, high: least + 1, margin: 2_147_483_647 }
-  row = (name, Sensor { ..planner.plan(request, none, [], at(-(1 << 50))), limits })
-  expect page([row, row], at(1 << 50), 220).ends_with(" alerts=high,battery,silent\nMORE\n")
+  row = (name, Sensor { ..plan_alone(request, none, at(-(1 << 50))), limits })
+  expect page([row, row], at(1 << 50), 220, Map()).ends_with(" alerts=high,battery,silent\nMORE\n")
 
   unsaved = Map.of_pairs([(name, row.1.latest_report())])
   expect page([row, row], at(1 << 50), 225, unsaved).ends_with(",battery,silent,down\nMORE\n")
@@ -67,7 +67,7 @@ test "paging shows each drawn sensor once, in byte order, on pages that are as f
 
   var left = names.keys().sorted_by(name => copy name.bytes), after: Name? = none
   loop {
-    reply = page(state.sensors_after(after), at(0), room)
+    reply = page(state.sensors_after(after), at(0), room, Map())
     expect reply == plain_page(state, left, room)
     if reply.ends_with("END\n") { break }
 
@@ -82,7 +82,7 @@ test "paging shows each drawn sensor once, in byte order, on pages that are as f
 fn plain_page(state: State, names: [Text], room: Room) -> Text? {
   lines = names.filter_map(text => {
     name = try Name.of(text)
-    line_for(name, try state.sensors.get(name), at(0))
+    line_for(name, try state.sensors.get(name), at(0), unsaved: none)
   })
 
   for count in reverse 0..lines.size + 1 {
