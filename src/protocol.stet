@@ -118,6 +118,15 @@ fn Fields.slept(edit self) -> Slept? fails ParseError {
   }
 }
 
+// Returns what `reader` makes of a request's fields, unless it leaves any of them unread.
+fn read_fields<T: Owned>(body: [u8], reader: fn(edit Fields) -> T fails ParseError) -> T
+    fails ParseError {
+  var fields = Fields(body.utf8_lossy())
+  value = reader(edit fields)
+  if not fields.values.is_empty() { fail :unknown_field }
+  value
+}
+
 pub fn parse(datagram: [u8]) -> Message fails ParseError {
   if datagram.strip_prefix("WATCH ") is some(body) { return parse_watch(body) }
   if datagram.strip_prefix("FORGET ") is some(body) { return parse_forget(body) }
@@ -132,8 +141,7 @@ pub fn parse(datagram: [u8]) -> Message fails ParseError {
 
 fn parse_wake(datagram: [u8]) -> Request fails ParseError {
   body = datagram.strip_prefix("WAKE ") else fail :not_a_request
-  var fields = Fields(body.utf8_lossy())
-  request = Request {
+  read_fields(body, fields => Request {
     sensor: fields.field("sensor", value => Name.of(value)),
     bench: fields.field("bench", value => Name.of(value)),
     id: RequestId {
@@ -148,38 +156,26 @@ fn parse_wake(datagram: [u8]) -> Request fails ParseError {
     reading: fields.number("reading", n => i32.of(n)),
     step: fields.number("step", n => Step.of(n)),
     slept: fields.slept(),
-  }
-
-  if not fields.values.is_empty() { fail :unknown_field }
-  request
+  })
 }
 
 fn parse_watch(body: [u8]) -> Message fails ParseError {
-  var fields = Fields(body.utf8_lossy())
-  sensor = fields.field("sensor", value => Name.of(value))
-  low = fields.optional("low", value => i32.of(try value.to_int()))
-  high = fields.optional("high", value => i32.of(try value.to_int()))
-  if low is some(bottom) and high is some(top) and top <= bottom { fail :bad_field("high") }
-  margin = fields.optional("margin", value => Margin.of(try value.to_int())) else 0
-
-  if not fields.values.is_empty() { fail :unknown_field }
-  :watch(sensor, Limits { low, high, margin })
+  read_fields(body, fields => {
+    sensor = fields.field("sensor", value => Name.of(value))
+    low = fields.optional("low", value => i32.of(try value.to_int()))
+    high = fields.optional("high", value => i32.of(try value.to_int()))
+    if low is some(bottom) and high is some(top) and top <= bottom { fail :bad_field("high") }
+    margin = fields.optional("margin", value => Margin.of(try value.to_int())) else 0
+    :watch(sensor, Limits { low, high, margin })
+  })
 }
 
 fn parse_forget(body: [u8]) -> Message fails ParseError {
-  var fields = Fields(body.utf8_lossy())
-  sensor = fields.field("sensor", value => Name.of(value))
-
-  if not fields.values.is_empty() { fail :unknown_field }
-  :forget(sensor)
+  read_fields(body, fields => :forget(fields.field("sensor", value => Name.of(value))))
 }
 
 fn parse_status(body: [u8]) -> Message fails ParseError {
-  var fields = Fields(body.utf8_lossy())
-  after = fields.optional("after", value => Name.of(value))
-
-  if not fields.values.is_empty() { fail :unknown_field }
-  :status(after)
+  read_fields(body, fields => :status(fields.optional("after", value => Name.of(value))))
 }
 
 // ## Replies
