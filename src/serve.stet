@@ -92,6 +92,9 @@ fn reply_to(datagram: [u8], steady: SteadyClock) -> Text? {
   }
 }
 
+// This and `forget` both say UNKNOWN without the store's help, since a store that can't save
+// doesn't run the change at all. This one only looks once its change has failed, so that it can
+// wait its turn behind a sensor's first plan, which isn't in `database.state()` until it's on disk.
 fn watch(sensor: Name, limits: Limits) -> Outcome {
   claim if result is :saved {
     saved_state.Database<State>.change<Bool>(_, _, _) returned true
@@ -100,7 +103,6 @@ fn watch(sensor: Name, limits: Limits) -> Outcome {
   is_known = database.change(rules.no_caller(), (state, _) => {
     state.watch(sensor, limits)
   }) catch failure {
-    // A store that can't save doesn't run the change at all.
     if not database.state().sensors.has(sensor) { return :unknown }
     Log.line("can't save the limits for {sensor}: {failure}")
     return :down
@@ -109,12 +111,13 @@ fn watch(sensor: Name, limits: Limits) -> Outcome {
   if is_known { :saved } else { :unknown }
 }
 
+// Unlike `watch`, this has to look before its change. One that fails may still have removed the
+// sensor, which would then pass for one that was never known.
 fn forget(sensor: Name, now: Instant) -> Outcome {
   claim if result is :saved {
     saved_state.Database<State>.change<Bool>(_, _, _) returned true
   }
 
-  // This comes first, since a change that fails may still have removed the sensor.
   if not database.state().sensors.has(sensor) { return :unknown }
 
   was_known = database.change(rules.no_caller(), (state, _) => {

@@ -9,23 +9,28 @@ import ./timer { Timer }
 
 const max_sensors = 1_000
 
-// A sensor whose slot is this far from now can be replaced, if its row is needed.
+// A slot that's further than this from now isn't worth keeping. Either its sensor is long gone, or
+// the date was wrong when it was planned. A full table may replace such a sensor, and such a held
+// slot is dropped.
 const abandoned_after_ms = 24 * 3_600_000
+
+fn is_abandoned(slot: Slot, now: Instant) -> Bool { (slot.aim - now.ms).abs() > abandoned_after_ms }
 
 // A forgotten sensor's last plan. Nothing tells the sensor, so it may still wake in that slot.
 data Hold { name: Name, plan: Sensor }
 
 Hold is store.Row { removed = ["retries_end"] }
 
-// A slot can only be far in the future if the date was wrong when it was planned.
-fn Hold.is_needed(self, now: Instant) -> Bool {
-  now.ms < @plan.slot.end() and @plan.slot.aim - now.ms <= abandoned_after_ms
+fn Hold.has_passed(self, now: Instant) -> Bool { now.ms >= @plan.slot.end() }
+
+fn Hold.is_worth_keeping(self, now: Instant) -> Bool {
+  not @has_passed(now) and not is_abandoned(@plan.slot, now)
 }
 
 pub type State {
   pub readonly sensors: store.Table<Name, Sensor> = store.Table(max_rows: max_sensors),
   pub readonly clock_offset: Duration = 0s,  // The slots' times are this far ahead of the date.
-  holds: List<Hold> = [],  // The oldest is first. Each new plan drops those that have passed.
+  holds: List<Hold> = [],  // The oldest is first. Each new plan drops those not worth keeping.
 }
 
 pub State is store.Tables
@@ -159,7 +164,8 @@ fn State.held_against(self, name: Name) -> List<Slot> {
   @holds.filter(hold => hold.name != name).map(hold => hold.plan.slot)
 }
 
-// The newest of the plans whose slots are still held for this name.
+// The newest of the plans whose slots are still held for this name. Even one that isn't worth
+// keeping counts until it's dropped, since a wrong date is no reason to take a late copy as new.
 fn State.held_plan(self, name: Name, now: Instant) -> Sensor? {
   claim if result is none {
     every hold in @holds { not hold.is_for(name, now) }
@@ -173,7 +179,7 @@ fn State.held_plan(self, name: Name, now: Instant) -> Sensor? {
     }
   }
 
-  newest = try @holds.last_where(hold => hold.name == name and now.ms < hold.plan.slot.end())
+  newest = try @holds.last_where(hold => hold.name == name and not hold.has_passed(now))
   newest.plan
 }
 
@@ -190,7 +196,7 @@ pub fn State.sensors_after(self, after: Name?) -> List<(Name, Sensor)> {
   @sensors.all().to_list().filter(row => if after is some(name) { row.0 > name } else { true })
 }
 
-// A slot can only be far in the future if the date was wrong when it was planned.
+// The sensor that a full table may replace.
 fn State.most_abandoned(self, now: Instant) -> Name? {
   claim if result is none { @are_all_recent(now) }
   claim if result is some(name) {
@@ -199,7 +205,7 @@ fn State.most_abandoned(self, now: Instant) -> Name? {
 
   rows = @sensors.all().to_list()
   (name, sensor) = try rows.max_by(row => (row.1.slot.aim - now.ms).abs())
-  if (sensor.slot.aim - now.ms).abs() > abandoned_after_ms { name } else { none }
+  if is_abandoned(sensor.slot, now) { name } else { none }
 }
 
 // Plans a sensor's next wakeup in place of its last one, and returns the plan. The state has to be
@@ -438,7 +444,7 @@ pub fn State.wake(edit self, request: Request, now: Instant) -> Sensor fails Ref
     @sensors.remove(@most_abandoned(now) else fail :full)
   }
 
-  @holds.retain(hold => hold.is_needed(now))
+  @holds.retain(hold => hold.is_worth_keeping(now))
   @sensors.put(request.sensor, sensor)
   sensor
 }
@@ -487,7 +493,7 @@ pub fn State.forget(edit self, name: Name, now: Instant) -> Bool {
     plan: Sensor { ..sensor, timer_after: none, limits: Limits {}, report: none },
   }
 
-  if hold.is_needed(now) { @holds.push(hold) }
+  if hold.is_worth_keeping(now) { @holds.push(hold) }
   @sensors.remove(name)
   true
 }
