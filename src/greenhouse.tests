@@ -94,14 +94,14 @@ fn Greenhouse.ask(edit self, edit device: Device) -> (Int, Int, Int)? {
       slept: device.request.slept.map(slept => Slept { ..slept, awake_ms: u32(awake_ms) }),
     }
 
-    sensor = @state.wake(request, now) catch refusal {
+    plan = @state.wake(request, now) catch refusal {
       expect refusal == :busy
       return none
     }
 
-    if device.slot is some(earlier) { expect sensor.slot == earlier }
-    device.slot = sensor.slot
-    :sleep(ticks, lag_ms) = sensor.answer(now) else panic("a slot is out of reach")
+    if device.slot is some(earlier) { expect plan.slot == earlier }
+    device.slot = plan.slot
+    :sleep(ticks, lag_ms) = plan.answer(now) else panic("a slot is out of reach")
     expect ticks <= request.rating.max_ticks
     if not @has_mishap() { return (ticks, lag_ms, now.ms + @rng.below(20)) }
   }
@@ -168,7 +168,7 @@ fn Greenhouse.expect_orderly(self) {
   expect gaps(planned).all(gap => gap >= radio.turn_ms)
   for device in @devices {
     known = @state.sensors.get(device.request.sensor) else panic("it was heard")
-    expect (known.timer.drift_ppm() - device.drift_ppm).abs() < 500
+    expect (known.plan.timer.drift_ppm() - device.drift_ppm).abs() < 500
   }
 }
 
@@ -330,7 +330,7 @@ test "bench mates with different intervals keep apart, and each keeps to its own
 
   greenhouse.watch()
 
-  intervals = greenhouse.state.sensors.all().to_list().map(row => row.1.interval_ms)
+  intervals = greenhouse.state.sensors.all().to_list().map(row => row.1.plan.interval_ms)
   even_gap = (intervals.min() else panic("they were heard")) / mates.size
   expect gaps(greenhouse.wakeups).all(gap => gap >= even_gap / 3)
   for index, interval_ms in intervals {

@@ -1,6 +1,8 @@
 // Decides what becomes of one sensor's request. Nothing here waits, or reads a clock.
+import server/store
 import ./clock { ClockMs, Instant, Millis }
 import ./deadline { Earlier, LengthMs }
+import ./old_data { SensorV1 }
 import ./pace { IntervalMs }
 import ./protocol { Answer, Limits, Name, Percent, Refusal, Request, RequestId, Slept }
 import ./radio { Slot, Window }
@@ -22,8 +24,8 @@ pub data Report {
   heard: Instant,
   bench: Name,
   reading: i32,
-  battery: Percent?,
-  rating: Rating? = none,  // Only old data has none, and it's taken to be the plan's.
+  battery: Percent?,  // Only old data has none.
+  rating: Rating,
 }
 
 pub fn Report.new(request: Request, heard: Instant) -> Report {
@@ -31,47 +33,50 @@ pub fn Report.new(request: Request, heard: Instant) -> Report {
   Report { id, heard, bench, reading, battery, rating }
 }
 
-// A sensor's latest planned request, and the plan that was made for it.
-pub data Sensor {
-  bench: Name,
+// The wakeup that was planned for a request.
+pub data Plan {
   id: RequestId,
   heard: Instant,
+  bench: Name,
   reading: i32,
   timer: Timer,  // The slot and its counts go by this speed, so it never changes.
   interval_ms: IntervalMs,
   slot: Slot,
-  // What the planned sleep taught, if the request that reported it found the radio busy.
-  timer_after: Timer? = none,
-  limits: Limits = Limits {},
-  // This is later than the plan if the radio has been busy. Only old data has none.
-  report: Report? = none,
-} where slot.tick_ms == timer.tick_ms() and (timer_after else timer).rating == timer.rating
+} where slot.tick_ms == timer.tick_ms()
 
-spec fn Sensor.latest_timer(self) -> Timer { @timer_after else @timer }
+// What's on record for a sensor. Rates, drift and staggering go by its plan, and STATUS by its
+// report. They're for the same request, unless a later one has found the radio busy.
+pub data Sensor {
+  plan: Plan,
+  report: Report,
+  limits: Limits,
+  pending_timer: Timer?,  // What the planned sleep taught, if the request after it was busy.
+} where (pending_timer else plan.timer).rating == plan.timer.rating
 
-// Data from before reports were saved has only the planned request, without its battery.
-pub fn Sensor.latest_report(self) -> Report {
-  @report else Report { id: @id, heard: @heard, bench: @bench, reading: @reading, battery: none }
+pub Sensor is store.Row {
+  version = 2
+  fn upgrade(take old: SensorV1) -> Sensor { old.to_sensor() }
 }
 
+spec fn Sensor.latest_timer(self) -> Timer { @pending_timer else @plan.timer }
+
 // With a different timer it can't be the same request, and the slot may be out of that one's reach.
-pub fn Sensor.is_retried_by(self, request: Request) -> Bool {
+pub fn Plan.is_retried_by(self, request: Request) -> Bool {
   request.id == @id and request.rating == @timer.rating
 }
 
 // The report may have found the radio busy, so that its retry has yet to be planned.
-pub fn Sensor.is_report_repeated_by(self, request: Request) -> Bool {
-  report = @latest_report()
-  request.id == report.id and request.rating == (report.rating else @timer.rating)
+pub fn Report.is_retried_by(self, request: Request) -> Bool {
+  request.id == @id and request.rating == @rating
 }
 
 // A sleep runs from the reply until the sensor wakes, so it leaves out the retries at both ends.
-spec fn Sensor.asleep_ms(self, slept: Slept, now: Instant) -> Int {
+spec fn Plan.asleep_ms(self, slept: Slept, now: Instant) -> Int {
   (now.ms - slept.awake_ms) - (@heard.ms + slept.lag_ms)
 }
 
 // Whether this plan's reply, at the lag that's reported, has the count that's reported.
-spec fn Sensor.could_have_given(self, slept: Slept) -> Bool {
+spec fn Plan.could_have_given(self, slept: Slept) -> Bool {
   ms = ClockMs.of(@heard.ms + slept.lag_ms) else return false
   @answer(Instant { ..@heard, ms }) == :sleep(slept.ticks, slept.lag_ms)
 }
@@ -79,7 +84,7 @@ spec fn Sensor.could_have_given(self, slept: Slept) -> Bool {
 // Whether the sensor has rebooted, woken unheard or slept on a count of its own since this plan, or
 // has slept twice as long as its count takes on a timer that's 30% fast, or the server has
 // restarted.
-pub spec fn Sensor.is_interrupted(self, request: Request, now: Instant) -> Bool {
+pub spec fn Plan.is_interrupted(self, request: Request, now: Instant) -> Bool {
   slept = request.slept else return true
   request.id.boot != @id.boot
     or request.id.wakeup != @id.wakeup + 1
@@ -89,16 +94,16 @@ pub spec fn Sensor.is_interrupted(self, request: Request, now: Instant) -> Bool 
 }
 
 // Whether this is the sensor's next wakeup, and neither it nor the server has restarted.
-pub spec fn Sensor.is_followed_by(self, request: Request, now: Instant) -> Bool {
+pub spec fn Plan.is_followed_by(self, request: Request, now: Instant) -> Bool {
   request.id.boot == @id.boot and request.id.wakeup == @id.wakeup + 1 and now.run == @heard.run
 }
 
 // A timer with a new rating starts from that rating.
 pub spec fn Sensor.has_learned_nothing_since(self, before: Sensor) -> Bool {
-  if @timer.rating == before.timer.rating {
+  if @plan.timer.rating == before.plan.timer.rating {
     @latest_timer() == before.latest_timer()
   } else {
-    @latest_timer().tick_ps == @timer.rating.tick_ns * 1_000
+    @latest_timer().tick_ps == @plan.timer.rating.tick_ns * 1_000
   }
 }
 
@@ -107,10 +112,10 @@ spec fn at_most(ms: Int, due: Deadline?) -> Int {
 }
 
 // Whether this plan's interval is within NOTES.md's bounds, given the plan before it.
-pub spec fn Sensor.is_paced_after(self, known: Sensor?, battery: Percent, due: Deadline?) -> Bool {
+pub spec fn Plan.is_paced_after(self, known: Sensor?, battery: Percent, due: Deadline?) -> Bool {
   reach_ms = @timer.reach_ms()
-  if known is some(before) and before.timer.rating == @timer.rating {
-    limit = at_most(min(2 * before.interval_ms, reach_ms), due)
+  if known is some(before) and before.plan.timer.rating == @timer.rating {
+    limit = at_most(min(2 * before.plan.interval_ms, reach_ms), due)
     min(pace.floor_ms(battery), limit) <= @interval_ms <= min(pace.ceiling_ms(battery), limit)
   } else {
     @interval_ms == min(8_000, reach_ms)
@@ -118,10 +123,10 @@ pub spec fn Sensor.is_paced_after(self, known: Sensor?, battery: Percent, due: D
 }
 
 // Whether the slot was within the timer's reach, and an hour, when the request was first heard.
-pub spec fn Sensor.can_reach_slot(self) -> Bool { is_in_reach(@slot.aim, @timer, @heard) }
+pub spec fn Plan.can_reach_slot(self) -> Bool { is_in_reach(@slot.aim, @timer, @heard) }
 
 // Whether a whole tick is left before the planned wakeup.
-pub spec fn Sensor.has_a_tick_left(self, now: Instant) -> Bool {
+pub spec fn Plan.has_a_tick_left(self, now: Instant) -> Bool {
   (@slot.aim - now.ms) * 1_000_000_000 >= @timer.tick_ps
 }
 
@@ -146,7 +151,7 @@ pub spec fn is_clear_of(aim: Int, timer: Timer, other: Slot) -> Bool {
     or other.aim + 3_000 <= aim - timer.tick_ms() - 2_000
 }
 
-pub spec fn is_free(aim: Int, timer: Timer, others: [Sensor], held: [Slot], now: Instant) -> Bool {
+pub spec fn is_free(aim: Int, timer: Timer, others: [Plan], held: [Slot], now: Instant) -> Bool {
   is_in_reach(aim, timer, now)
     and (every other in others { is_clear_of(aim, timer, other.slot) })
     and (every slot in held { is_clear_of(aim, timer, slot) })
@@ -157,10 +162,10 @@ pub spec fn is_in_time(aim: Int, due: Deadline?) -> Bool {
 }
 
 // Whether no free slot that's in time is nearer to `target` than this sensor's is.
-pub spec fn Sensor.is_nearest_to(
+pub spec fn Plan.is_nearest_to(
   self,
   target: Int,
-  others: [Sensor],
+  others: [Plan],
   held: [Slot],
   due: Deadline?,
 ) -> Bool {
@@ -172,22 +177,17 @@ pub spec fn Sensor.is_nearest_to(
 }
 
 // Returns the sensor with its next wakeup planned. The `held` slots are taken, but cover no bench.
-pub fn plan(
-  request: Request,
-  known: Sensor?,
-  others: [Sensor],
-  held: [Slot],
-  now: Instant,
-) -> Sensor fails Refusal {
+pub fn plan(request: Request, known: Sensor?, others: [Plan], held: [Slot], now: Instant) -> Sensor
+    fails Refusal {
   spec its_timer = timer_for(request, known, now)
   spec its_deadline = deadline_for(request, known, now)
 
   claim if succeeds {
-    every other in others { not result.slot.overlaps(other.slot) }
+    every other in others { not result.plan.slot.overlaps(other.slot) }
   }
 
   claim if succeeds {
-    every slot in held { not result.slot.overlaps(slot) }
+    every slot in held { not result.plan.slot.overlaps(slot) }
   }
 
   // **Refusals.** A request is planned if, and only if, a slot is free within its timer's reach.
@@ -196,50 +196,53 @@ pub fn plan(
   }
 
   claim if succeeds {
-    result.timer == its_timer and is_free(result.slot.aim, its_timer, others, held, now)
+    result.plan.timer == its_timer and is_free(result.plan.slot.aim, its_timer, others, held, now)
   }
 
   claim if is_too_short(its_timer) { fails :short_timer } else { succeeds or fails :busy }
 
   claim if succeeds {
-    result.id == request.id and result.timer.rating == request.rating
+    result.plan.id == request.id and result.plan.timer.rating == request.rating
   }
 
   // A new plan can always be followed, now or in any retry while a whole tick is left.
-  claim if succeeds { result.answer(now) is :sleep(_, _) }
-  claim if succeeds { result.heard == now and result.can_reach_slot() }
+  claim if succeeds { result.plan.answer(now) is :sleep(_, _) }
+  claim if succeeds { result.plan.heard == now and result.plan.can_reach_slot() }
 
-  claim if succeeds and known is some(sensor) and sensor.is_interrupted(request, now) {
+  claim if succeeds and known is some(sensor) and sensor.plan.is_interrupted(request, now) {
     result.has_learned_nothing_since(sensor)
   }
 
   claim if succeeds {
-    result.bench == request.bench
-      and result.timer_after is none
+    result.plan.bench == request.bench
+      and result.pending_timer is none
       and result.limits == (known?.limits else Limits {})
   }
 
   // **Reports.** The request is the report. If it's a retry of a busy one, that stays as it was.
   claim if succeeds {
-    if known is some(sensor) and request.id == sensor.latest_report().id {
-      result.report == sensor.latest_report()
+    if known is some(sensor) and request.id == sensor.report.id {
+      result.report == sensor.report
     } else {
       result.report == Report(request, now)
     }
   }
 
   // **Intervals.** The next request is compared with this one's reading.
-  claim if succeeds { result.is_paced_after(known, request.battery, its_deadline) }
   claim if succeeds {
-    result.interval_ms
+    result.plan.is_paced_after(known, request.battery, its_deadline)
+  }
+
+  claim if succeeds {
+    result.plan.interval_ms
         == at_most(min(interval_for(request, known, now), its_timer.reach_ms()), its_deadline)
-      and result.reading == request.reading
+      and result.plan.reading == request.reading
   }
 
   // **Deadlines.** A wakeup is only after its deadline if no earlier slot is free.
   claim every aim: Millis {
-    if succeeds and is_free(aim, its_timer, others, held, now) and aim < result.slot.aim {
-      is_in_time(result.slot.aim, its_deadline)
+    if succeeds and is_free(aim, its_timer, others, held, now) and aim < result.plan.slot.aim {
+      is_in_time(result.plan.slot.aim, its_deadline)
     }
   }
 
@@ -248,13 +251,13 @@ pub fn plan(
   // that's just when it's due.
   claim if succeeds {
     any target: Millis {
-      (target - now.ms - result.interval_ms).abs() * 4 <= result.interval_ms
-        and result.is_nearest_to(target, others, held, its_deadline)
+      (target - now.ms - result.plan.interval_ms).abs() * 4 <= result.plan.interval_ms
+        and result.plan.is_nearest_to(target, others, held, its_deadline)
     }
   }
 
   claim if succeeds and every other in others { other.bench != request.bench } {
-    result.is_nearest_to(now.ms + result.interval_ms, others, held, its_deadline)
+    result.plan.is_nearest_to(now.ms + result.plan.interval_ms, others, held, its_deadline)
   }
 
   timer = timer_for(request, known, now)
@@ -272,36 +275,31 @@ pub fn plan(
   }
 
   slot = free else fail :busy
+  Request { id, bench, reading, .. } = request
   Sensor {
-    bench: request.bench,
-    id: request.id,
-    heard: now,
-    reading: request.reading,
-    timer,
-    interval_ms,
-    slot,
-    timer_after: none,
-    limits: known?.limits else Limits {},
+    plan: Plan { id, heard: now, bench, reading, timer, interval_ms, slot },
     report: report_for(request, known, now),
+    limits: known?.limits else Limits {},
+    pending_timer: none,
   }
 }
 
 // Returns the request's report, which a retry leaves as it was.
 fn report_for(request: Request, known: Sensor?, now: Instant) -> Report {
-  if known?.latest_report() is some(latest) and request.id == latest.id { return latest }
+  if known?.report is some(latest) and request.id == latest.id { return latest }
   Report(request, now)
 }
 
 // Returns the sensor's timer, with whatever this request shows about its speed.
 pub fn timer_for(request: Request, known: Sensor?, now: Instant) -> Timer {
   // A clean sleep is always learned from, once, if it lasted half the interval or a minute.
-  claim if known is some(before) and before.timer.rating == request.rating {
+  claim if known is some(before) and before.plan.timer.rating == request.rating {
     if request.slept is some(slept)
-        and before.timer_after is none
-        and before.is_followed_by(request, now)
-        and before.could_have_given(slept)
-        and before.asleep_ms(slept, now) >= min(before.interval_ms / 2, 60_000) {
-      result == before.timer.after_sleep(slept.ticks, before.asleep_ms(slept, now))
+        and before.pending_timer is none
+        and before.plan.is_followed_by(request, now)
+        and before.plan.could_have_given(slept)
+        and before.plan.asleep_ms(slept, now) >= min(before.plan.interval_ms / 2, 60_000) {
+      result == before.plan.timer.after_sleep(slept.ticks, before.plan.asleep_ms(slept, now))
     } else {
       result == before.latest_timer()
     }
@@ -310,8 +308,8 @@ pub fn timer_for(request: Request, known: Sensor?, now: Instant) -> Timer {
   }
 
   sensor = known else return Timer(request.rating)
-  if sensor.timer.rating != request.rating { return Timer(request.rating) }
-  sensor.after_report(request, now).timer_after else sensor.timer
+  if sensor.plan.timer.rating != request.rating { return Timer(request.rating) }
+  sensor.after_report(request, now).pending_timer else sensor.plan.timer
 }
 
 // Returns the same plan, with the request's report and what it shows about its sleep. A sleep is
@@ -319,13 +317,13 @@ pub fn timer_for(request: Request, known: Sensor?, now: Instant) -> Timer {
 pub fn Sensor.after_report(self, request: Request, now: Instant) -> Sensor {
   Sensor {
     ..self,
-    timer_after: @timer_after else @measure_sleep(request, now),
+    pending_timer: @pending_timer else @plan.measure_sleep(request, now),
     report: report_for(request, self, now),
   }
 }
 
 // Returns the timer once it has learned from this plan's sleep, if the request reports a clean one.
-fn Sensor.measure_sleep(self, request: Request, now: Instant) -> Timer? {
+fn Plan.measure_sleep(self, request: Request, now: Instant) -> Timer? {
   if request.rating != @timer.rating or not request.id.is_next_after(@id) { return none }
   slept = try request.slept
   if @count_at(@heard.ms + slept.lag_ms) != slept.ticks { return none }
@@ -347,78 +345,80 @@ pub proof fn radio_delay_is_not_drift(
   now: Instant,
   real_ps: Int,
 ) {
-  require request.rating == known.timer.rating, request.slept == slept
+  require request.rating == known.plan.timer.rating, request.slept == slept
   require request.rating.could_run_at(real_ps)
-  require (known.asleep_ms(slept, now) * 1_000_000_000 - slept.ticks * real_ps).abs()
+  require (known.plan.asleep_ms(slept, now) * 1_000_000_000 - slept.ticks * real_ps).abs()
     <= 50 * 1_000_000_000
 
   spec error_ps = (timer_for(request, known, now).tick_ps - real_ps).abs()
   spec is_worse = error_ps > (known.latest_timer().tick_ps - real_ps).abs()
-  claim if is_worse and known.interval_ms >= 60_000 { error_ps * 500 <= real_ps }
-  claim if is_worse and known.interval_ms >= 120_000 { error_ps * 1_000 <= real_ps }
+  claim if is_worse and known.plan.interval_ms >= 60_000 { error_ps * 500 <= real_ps }
+  claim if is_worse and known.plan.interval_ms >= 120_000 { error_ps * 1_000 <= real_ps }
 
-  long_sleeps_dilute_a_delay(slept.ticks, known.asleep_ms(slept, now), real_ps)
+  long_sleeps_dilute_a_delay(slept.ticks, known.plan.asleep_ms(slept, now), real_ps)
 }
 
 pub fn interval_for(request: Request, known: Sensor?, now: Instant) -> IntervalMs {
   // It goes by how far the reading has moved, up or down, since the sensor was last heard.
   claim every change: pace.Change {
     if known is some(before)
-        and before.timer.rating == request.rating
-        and before.heard.run == now.run
-        and change.amount == (Int(request.reading) - before.reading).abs()
-        and change.over_ms == now.ms - before.heard.ms {
-      result == pace.next_interval(before.interval_ms, change, request.step, request.battery)
+        and before.plan.timer.rating == request.rating
+        and before.plan.heard.run == now.run
+        and change.amount == (Int(request.reading) - before.plan.reading).abs()
+        and change.over_ms == now.ms - before.plan.heard.ms {
+      result == pace.next_interval(before.plan.interval_ms, change, request.step, request.battery)
     }
   }
 
   sensor = known else return pace.first_interval_ms
-  if sensor.timer.rating != request.rating { return pace.first_interval_ms }
+  if sensor.plan.timer.rating != request.rating { return pace.first_interval_ms }
 
-  over_ms = sensor.reading_age_ms(now)
-  change = pace.Change { amount: u32((Int(request.reading) - sensor.reading).abs()), over_ms }
-  pace.next_interval(sensor.interval_ms, change, request.step, request.battery)
+  over_ms = sensor.plan.reading_age_ms(now)
+  change = pace.Change { amount: u32((Int(request.reading) - sensor.plan.reading).abs()), over_ms }
+  pace.next_interval(sensor.plan.interval_ms, change, request.step, request.battery)
 }
 
 // Across a restart, the planned interval is the best guess at how long it's been. And requests that
 // arrive together may be planned out of order.
-fn Sensor.reading_age_ms(self, now: Instant) -> Size {
+fn Plan.reading_age_ms(self, now: Instant) -> Size {
   max(now.ms_since(@heard) else @interval_ms, 0)
 }
 
 pub fn deadline_for(request: Request, known: Sensor?, now: Instant) -> Deadline? {
   // It goes by the saved limits and the move since the last plan. A changed timer has no rate.
   claim if known is none { result is none }
-  claim if known is some(before) and before.timer.rating != request.rating {
+  claim if known is some(before) and before.plan.timer.rating != request.rating {
     result?.length_ms == deadline.length_ms(before.limits, request.reading, none, request.battery)
   }
 
   claim every from: Earlier {
     if known is some(before)
-        and before.timer.rating == request.rating
-        and from.reading == before.reading
-        and (if before.heard.run == now.run { from.ago_ms == max(now.ms - before.heard.ms, 0) })
-        and (if before.heard.run != now.run { from.ago_ms == before.interval_ms }) {
+        and before.plan.timer.rating == request.rating
+        and from.reading == before.plan.reading
+        and (if before.plan.heard.run == now.run {
+          from.ago_ms == max(now.ms - before.plan.heard.ms, 0)
+        })
+        and (if before.plan.heard.run != now.run { from.ago_ms == before.plan.interval_ms }) {
       result?.length_ms == deadline.length_ms(before.limits, request.reading, from, request.battery)
     }
   }
 
   // It counts from now, unless the request was heard earlier.
-  claim if result is some(due) and known?.latest_report() is some(last) {
+  claim if result is some(due) and known?.report is some(last) {
     due.start
       == if last.id == request.id and last.heard.ms < now.ms { last.heard.ms } else { now.ms }
   }
 
   sensor = try known
-  earlier: Earlier? = if sensor.timer.rating == request.rating {
-    Earlier { reading: sensor.reading, ago_ms: sensor.reading_age_ms(now) }
+  earlier: Earlier? = if sensor.plan.timer.rating == request.rating {
+    Earlier { reading: sensor.plan.reading, ago_ms: sensor.plan.reading_age_ms(now) }
   } else {
     none
   }
 
   // This may be a retry of a request that found the radio busy. That can only seem to be in the
   // future if copies were planned out of order.
-  report = sensor.latest_report()
+  report = sensor.report
   Deadline {
     start: if report.id == request.id { min(report.heard.ms, now.ms) } else { now.ms },
     length_ms: try deadline.length_ms(sensor.limits, request.reading, earlier, request.battery),
@@ -426,10 +426,10 @@ pub fn deadline_for(request: Request, known: Sensor?, now: Instant) -> Deadline?
 }
 
 // A sensor that's a whole interval overdue isn't watching its bench any more.
-fn rhythms_on(bench: Name, sensors: [Sensor], now: Instant) -> List<Rhythm> {
-  sensors
-    .filter(sensor => sensor.bench == bench and now.ms <= sensor.slot.aim + sensor.interval_ms)
-    .map(sensor => Rhythm { next: sensor.slot.aim, interval_ms: sensor.interval_ms })
+fn rhythms_on(bench: Name, others: [Plan], now: Instant) -> List<Rhythm> {
+  others
+    .filter(other => other.bench == bench and now.ms <= other.slot.aim + other.interval_ms)
+    .map(other => Rhythm { next: other.slot.aim, interval_ms: other.interval_ms })
 }
 
 // A new slot begins after the turn that's going on now, and is within the timer's reach.
@@ -441,7 +441,7 @@ fn window_for(timer: Timer, now: Instant) -> Window? {
 }
 
 // Tells the sensor how to reach its slot, if it starts counting now.
-pub fn Sensor.answer(self, now: Instant) -> Answer {
+pub fn Plan.answer(self, now: Instant) -> Answer {
   claim if result is :sleep(ticks, _) { ticks <= @timer.rating.max_ticks }
 
   // **On target.** At the speed that's been learned, the sensor could wake 2 s early or late, use
@@ -471,7 +471,7 @@ pub fn Sensor.answer(self, now: Instant) -> Answer {
 }
 
 // A slot can only be over an hour away if the server has restarted with an earlier date.
-fn Sensor.count_at(self, time: Millis) -> Ticks? {
+fn Plan.count_at(self, time: Millis) -> Ticks? {
   left_ms = @slot.aim - time
   if left_ms > max_sleep_ms { none } else { @timer.count(left_ms) }
 }

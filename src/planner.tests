@@ -10,7 +10,7 @@ fn second_request() -> Request {
 // At 11.06 s, that sleep took 1% too long.
 fn drift_after(request: Request, now: Instant = at(11_060)) -> Int {
   first = plan_alone(request_from("a"), none, at(0))
-  plan_alone(request, first, now).timer.drift_ppm()
+  plan_alone(request, first, now).plan.timer.drift_ppm()
 }
 
 test "only the sleep is measured, and not the retries before and after it" {
@@ -44,10 +44,10 @@ test "nothing is learned across a restart of the server" {
 test "what's been learned outlasts a reboot, but not a new timer" {
   known = plan_alone(second_request(), plan_alone(request_from("a"), none, at(0)), at(11_060))
   rebooted = Request { ..request_from("a"), id: RequestId { boot: 2, wakeup: 0 } }
-  expect plan_alone(rebooted, known, at(200_000)).timer.drift_ppm() == 5_000
+  expect plan_alone(rebooted, known, at(200_000)).plan.timer.drift_ppm() == 5_000
 
   rating = Rating { tick_ns: 2_000_000, max_ticks: 1_000_000 }
-  expect plan_alone(Request { ..rebooted, rating }, known, at(200_000)).timer == Timer(rating)
+  expect plan_alone(Request { ..rebooted, rating }, known, at(200_000)).plan.timer == Timer(rating)
 }
 
 // Returns each sleep in seconds, for a lone sensor that wakes on time with these readings.
@@ -55,8 +55,8 @@ fn sleeps_for(readings: [i32]) -> List<Int> {
   var known: Sensor? = none, now = 0, sleeps = List<Int>()
   for wakeup, reading in readings {
     sensor = plan_alone(Request { ..request_from("a", u32(wakeup)), reading }, known, at(now))
-    sleeps.push((sensor.slot.aim - now) / 1_000)
-    now = sensor.slot.aim
+    sleeps.push((sensor.plan.slot.aim - now) / 1_000)
+    now = sensor.plan.slot.aim
     known = sensor
   }
 
@@ -69,15 +69,21 @@ test "a new sensor's sleeps grow, and shorten while its reading rises or falls" 
   expect sleeps_for([i32.min_value(), i32.max_value()]) == [8, 16]
 }
 
+// It was heard at 0, and its interval is ten minutes.
+fn calm_sensor() -> Sensor {
+  first = plan_alone(request_from("a"), none, at(0))
+  Sensor { ..first, plan: Plan { ..first.plan, interval_ms: 600_000 } }
+}
+
 test "across a restart of the server, the reading is taken to have moved over one interval" {
-  known = Sensor { ..plan_alone(request_from("a"), none, at(0)), interval_ms: 600_000 }
+  known = calm_sensor()
   two_steps_up = Request { ..request_from("a", 1), reading: 225 }
   now = Instant { run: 2, ms: each(-86_400_000, 1_000, 86_400_000) }
-  expect plan_alone(two_steps_up, known, now).interval_ms == 300_000
+  expect plan_alone(two_steps_up, known, now).plan.interval_ms == 300_000
 }
 
 test "a wakeup is moved for a live sensor on the same bench, and for no other" {
-  known = Sensor { ..plan_alone(request_from("a"), none, at(0)), interval_ms: 600_000 }
+  known = calm_sensor()
   for (bench, aim, expected) in [
     ("north", 1_500_000, 1_750_000),
     ("south", 1_500_000, 1_600_000),
@@ -85,41 +91,41 @@ test "a wakeup is moved for a live sensor on the same bench, and for no other" {
     ("north", 399_999, 1_600_000),
     ("north", 400_000, 1_750_000),  // It's overdue, but not by more than its interval.
   ] {
-    other = Sensor {
-      ..known,
+    other = Plan {
+      ..known.plan,
       bench: Name.of(bench) else panic("a valid name"),
       slot: Slot { aim, tick_ms: 1 },
     }
 
-    expect plan(request_from("a", 1), known, [other], [], at(1_000_000)).slot.aim == expected
+    expect plan(request_from("a", 1), known, [other], [], at(1_000_000)).plan.slot.aim == expected
   }
 }
 
 test "a retry gets a count until less than a tick is left" {
   rating = Rating { tick_ns: 8_000_000_000, max_ticks: 255 }
   sensor = plan_alone(Request { ..request_from("a"), rating }, none, at(0))
-  expect sensor.slot.aim == 11_000
-  expect sensor.answer(at(3_000)) == :sleep(1, 3_000)
-  expect sensor.answer(at(3_001)) == :refused(:expired)
+  expect sensor.plan.slot.aim == 11_000
+  expect sensor.plan.answer(at(3_000)) == :sleep(1, 3_000)
+  expect sensor.plan.answer(at(3_001)) == :refused(:expired)
 }
 
 test "the radio's delay in a very short sleep doesn't make a perfect timer miss its next slot" {
-  known = Sensor { ..plan_alone(request_from("a"), none, at(0)), interval_ms: 600_000 }
+  known = calm_sensor()
 
   // The radio is taken for twenty minutes, apart from the next few seconds.
-  others = List.filled_by(240, i => Sensor {
-    ..known,
+  others = List.filled_by(240, i => Plan {
+    ..known.plan,
     bench: "south",
     slot: Slot { aim: 8_002 + i * 5_001, tick_ms: 1 },
   })
 
   short = plan(request_from("a", 1), known, others, [], at(0))
-  expect short.answer(at(0)) == :sleep(3_001, 0)
+  expect short.plan.answer(at(0)) == :sleep(3_001, 0)
 
   slept = Slept { ticks: 3_001, lag_ms: 0, awake_ms: 0 }
   now = at(3_001 + 40)
   long = plan(Request { ..request_from("a", 2), slept }, short, others, [], now)
-  expect long.answer(now) is :sleep(ticks, _) and now.ms + ticks == long.slot.aim
+  expect long.plan.answer(now) is :sleep(ticks, _) and now.ms + ticks == long.plan.slot.aim
 }
 
 // ## Deadlines
@@ -132,19 +138,19 @@ fn settled_at(reading: i32, limits: Limits, battery: Percent = 87) -> Sensor {
 }
 
 fn Sensor.next_request(self, reading: i32, battery: Percent = 87) -> Request {
-  Request { ..request_from("basil", @id.wakeup + 1), reading, battery, step: 50 }
+  Request { ..request_from("basil", @plan.id.wakeup + 1), reading, battery, step: 50 }
 }
 
 // It wakes when it was told to.
-fn Sensor.reads(self, reading: i32, battery: Percent = 87, others: [Sensor] = []) -> Sensor {
-  plan(@next_request(reading, battery), self, others, [], at(@slot.aim))
+fn Sensor.reads(self, reading: i32, battery: Percent = 87, others: [Plan] = []) -> Sensor {
+  plan(@next_request(reading, battery), self, others, [], at(@plan.slot.aim))
 }
 
-fn Sensor.sleep_ms(self) -> Int { @slot.aim - @heard.ms }
+fn Sensor.sleep_ms(self) -> Int { @plan.slot.aim - @plan.heard.ms }
 
-// Another sensor, which wakes this long after this one.
-fn Sensor.neighbor(self, seconds: Int, bench: Name = "south") -> Sensor {
-  Sensor { ..self, bench, slot: Slot { ..@slot, aim: @slot.aim + seconds * 1_000 } }
+// The plan of another sensor, which wakes this long after this one.
+fn Sensor.neighbor(self, seconds: Int, bench: Name = "south") -> Plan {
+  Plan { ..@plan, bench, slot: Slot { ..@plan.slot, aim: @plan.slot.aim + seconds * 1_000 } }
 }
 
 test "a sensor that's heading for a limit wakes when it would be halfway there" {
@@ -181,13 +187,13 @@ test "staggering moves a wakeup as it would, but not past a deadline, even a lon
 
   falling = settled_at(52, Limits { low: 20 })
   planned = falling.reads(42, others: [falling.neighbor(500, "north")])
-  expect planned.interval_ms == 600_000 and planned.sleep_ms() == 660_000
+  expect planned.plan.interval_ms == 600_000 and planned.sleep_ms() == 660_000
 }
 
 test "a rate outlasts a reboot and a restart of the server, but not a change of timer" {
   basil = settled_at(80, Limits { low: 20 })
   rebooted = Request { ..basil.next_request(50), id: RequestId { boot: 2, wakeup: 0 } }
-  now = each(at(basil.slot.aim), Instant { run: 2, ms: 0 })
+  now = each(at(basil.plan.slot.aim), Instant { run: 2, ms: 0 })
   expect plan_alone(rebooted, basil, now).sleep_ms() == 300_000
 
   changed = Request { ..rebooted, rating: Rating { tick_ns: 2_000_000, max_ticks: 1_000_000 } }
@@ -198,8 +204,8 @@ test "a rate outlasts a reboot and a restart of the server, but not a change of 
 test "a deadline counts from the copy that found the radio busy, unless that seems yet to come" {
   basil = settled_at(20, Limits { low: 20 })
   request = basil.next_request(20)
-  refused = basil.after_report(request, at(basil.slot.aim))
-  expect plan_alone(request, refused, at(basil.slot.aim + 500)).sleep_ms() == 59_500
-  expect plan_alone(request, refused, at(basil.slot.aim + 90_000)).sleep_ms() == 3_001
+  refused = basil.after_report(request, at(basil.plan.slot.aim))
+  expect plan_alone(request, refused, at(basil.plan.slot.aim + 500)).sleep_ms() == 59_500
+  expect plan_alone(request, refused, at(basil.plan.slot.aim + 90_000)).sleep_ms() == 3_001
   expect plan_alone(request, refused, Instant { run: 2, ms: 0 }).sleep_ms() == 60_000
 }

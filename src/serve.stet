@@ -4,7 +4,7 @@ import tasks
 import server/rules
 import server/saved_state
 import ./clock { Instant, SteadyClock }
-import ./planner { Sensor }
+import ./planner { Plan }
 import ./protocol { Answer, Limits, Name, Refusal, Request, Outcome }
 import ./state { State, database }
 import ./status
@@ -15,7 +15,7 @@ const max_open_requests = 256
 
 data Datagram { sender: net.Peer, bytes: List<u8> }
 
-type Decision = planned(Sensor) | refused(Refusal)
+type Decision = planned(Plan) | refused(Refusal)
 
 shared port Unsaved = unsaved.Reports { note, current }
 
@@ -157,12 +157,12 @@ fn answer(request: Request, steady: SteadyClock) -> Answer {
   }
 
   match decision {
-    :planned(sensor) => {
-      sleep = Duration.from_ms(sensor.slot.aim - sensor.heard.ms)
-      log_request(request, "drift_ppm={sensor.timer.drift_ppm()} sleep={sleep}")
+    :planned(plan) => {
+      sleep = Duration.from_ms(plan.slot.aim - plan.heard.ms)
+      log_request(request, "drift_ppm={plan.timer.drift_ppm()} sleep={sleep}")
 
       // Saving takes time, and the sensor can't start counting until it has the reply.
-      sensor.answer(steady.now())
+      plan.answer(steady.now())
     }
     :refused(refusal) => {
       log_request(request, "refused={refusal}")

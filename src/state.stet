@@ -2,7 +2,8 @@
 import server/saved_state
 import server/store
 import ./clock { ClockMs, Instant, Millis }
-import ./planner { Report, Sensor }
+import ./old_data { HoldV1 }
+import ./planner { Plan, Report, Sensor }
 import ./protocol { Limits, Name, Refusal, Request, RequestId, is_later }
 import ./radio { Slot }
 import ./timer { Timer }
@@ -17,9 +18,12 @@ const abandoned_after_ms = 24 * 3_600_000
 fn is_abandoned(slot: Slot, now: Instant) -> Bool { (slot.aim - now.ms).abs() > abandoned_after_ms }
 
 // A forgotten sensor's last plan. Nothing tells the sensor, so it may still wake in that slot.
-data Hold { name: Name, plan: Sensor }
+data Hold { name: Name, plan: Plan }
 
-Hold is store.Row { removed = ["retries_end"] }
+Hold is store.Row {
+  version = 2
+  fn upgrade(take old: HoldV1) -> Hold { Hold { name: old.name, plan: old.plan.to_plan() } }
+}
 
 fn Hold.has_passed(self, now: Instant) -> Bool { now.ms >= @plan.slot.end() }
 
@@ -48,8 +52,8 @@ pub State is saved_state.Stored {
   fn rules(before: State, after: State, edit tx: saved_state.Tx) {
     slots_are_apart = after.sensors.all_changes(before.sensors, (name, _, row) => {
       sensor = row else return true
-      after.others(name).all(other => not other.slot.overlaps(sensor.slot))
-        and after.held_against(name).all(slot => not slot.overlaps(sensor.slot))
+      after.others(name).all(other => not other.slot.overlaps(sensor.plan.slot))
+        and after.held_against(name).all(slot => not slot.overlaps(sensor.plan.slot))
     })
 
     tx.guard_rule("planned radio slots never overlap", slots_are_apart)
@@ -70,13 +74,11 @@ pub fn State.note_clock_offset(edit self, offset: Duration) {
 // When the newest report on record was first heard.
 pub fn State.newest_report_ms(self) -> ClockMs? {
   claim every name: Name {
-    if @sensors.row(name) is some(sensor) {
-      result is some(ms) and sensor.latest_report().heard.ms <= ms
-    }
+    if @sensors.row(name) is some(sensor) { result is some(ms) and sensor.report.heard.ms <= ms }
   }
 
-  (_, newest) = try @sensors.all().to_list().max_by(row => row.1.latest_report().heard.ms)
-  newest.latest_report().heard.ms
+  (_, newest) = try @sensors.all().to_list().max_by(row => row.1.report.heard.ms)
+  newest.report.heard.ms
 }
 
 // Whether no held slot overlaps another name's, be that on record or held too.
@@ -88,7 +90,7 @@ spec fn State.holds_are_apart(self) -> Bool {
 
     is_clear_of_holds and every name: Name {
       if name != hold.name and @sensors.row(name) is some(sensor) {
-        not hold.plan.slot.overlaps(sensor.slot)
+        not hold.plan.slot.overlaps(sensor.plan.slot)
       }
     }
   }
@@ -98,7 +100,7 @@ spec fn State.slots_are_apart(self) -> Bool {
   @holds_are_apart() and every a: Name {
     every b: Name {
       if a != b and @sensors.row(a) is some(first) and @sensors.row(b) is some(second) {
-        not first.slot.overlaps(second.slot)
+        not first.plan.slot.overlaps(second.plan.slot)
       }
     }
   }
@@ -106,7 +108,7 @@ spec fn State.slots_are_apart(self) -> Bool {
 
 spec fn State.slots_are_in_reach(self) -> Bool {
   (every hold in @holds { hold.plan.can_reach_slot() }) and every name: Name {
-    if @sensors.row(name) is some(sensor) { sensor.can_reach_slot() }
+    if @sensors.row(name) is some(sensor) { sensor.plan.can_reach_slot() }
   }
 }
 
@@ -118,7 +120,7 @@ spec fn State.is_free_for(self, name: Name, timer: Timer, aim: Int, now: Instant
 
   planner.is_in_reach(aim, timer, now) and is_clear_of_holds and every other: Name {
     if other != name and @sensors.row(other) is some(sensor) {
-      planner.is_clear_of(aim, timer, sensor.slot)
+      planner.is_clear_of(aim, timer, sensor.plan.slot)
     }
   }
 }
@@ -134,29 +136,29 @@ spec fn is_to_come(slot: Slot, now: Instant) -> Bool { -3_000 < slot.aim - now.m
 // Whether every sensor's slot is within a day of now.
 spec fn State.are_all_recent(self, now: Instant) -> Bool {
   every name: Name {
-    if @sensors.row(name) is some(sensor) { (sensor.slot.aim - now.ms).abs() <= 86_400_000 }
+    if @sensors.row(name) is some(sensor) { (sensor.plan.slot.aim - now.ms).abs() <= 86_400_000 }
   }
 }
 
 // Whether the request is later than this sensor's report, or is a retry of one that was busy.
 spec fn is_new_for(known: Sensor, request: Request) -> Bool {
-  report = known.latest_report()
-  is_planned = request.id == known.id and request.rating == known.timer.rating
-  is_report = request.id == report.id and request.rating == (report.rating else known.timer.rating)
+  report = known.report
+  is_planned = request.id == known.plan.id and request.rating == known.plan.timer.rating
+  is_report = request.id == report.id and request.rating == report.rating
   not is_planned and (is_report or is_later(request.id, report.id))
 }
 
-// Every sensor but the named one.
-fn State.others(self, name: Name) -> List<Sensor> {
+// The plan of every sensor on record but the named one.
+fn State.others(self, name: Name) -> List<Plan> {
   claim every other: Name {
-    if other != name and @sensors.row(other) is some(sensor) { result.has(sensor) }
+    if other != name and @sensors.row(other) is some(sensor) { result.has(sensor.plan) }
   }
 
-  claim every sensor in result {
-    any other: Name { other != name and @sensors.row(other) == sensor }
+  claim every plan in result {
+    any other: Name { other != name and @sensors.row(other)?.plan == plan }
   }
 
-  @sensors.all().to_list().filter(row => row.0 != name).map(row => row.1)
+  @sensors.all().to_list().filter(row => row.0 != name).map(row => row.1.plan)
 }
 
 // The slots that are held for every name but this one.
@@ -166,7 +168,7 @@ fn State.held_against(self, name: Name) -> List<Slot> {
 
 // The newest of the plans whose slots are still held for this name. Even one that isn't worth
 // keeping counts until it's dropped, since a wrong date is no reason to take a late copy as new.
-fn State.held_plan(self, name: Name, now: Instant) -> Sensor? {
+fn State.held_plan(self, name: Name, now: Instant) -> Plan? {
   claim if result is none {
     every hold in @holds { not hold.is_for(name, now) }
   }
@@ -200,29 +202,29 @@ pub fn State.sensors_after(self, after: Name?) -> List<(Name, Sensor)> {
 fn State.most_abandoned(self, now: Instant) -> Name? {
   claim if result is none { @are_all_recent(now) }
   claim if result is some(name) {
-    @sensors.row(name) is some(sensor) and (sensor.slot.aim - now.ms).abs() > 86_400_000
+    @sensors.row(name) is some(sensor) and (sensor.plan.slot.aim - now.ms).abs() > 86_400_000
   }
 
   rows = @sensors.all().to_list()
-  (name, sensor) = try rows.max_by(row => (row.1.slot.aim - now.ms).abs())
-  if is_abandoned(sensor.slot, now) { name } else { none }
+  (name, sensor) = try rows.max_by(row => (row.1.plan.slot.aim - now.ms).abs())
+  if is_abandoned(sensor.plan.slot, now) { name } else { none }
 }
 
 // Plans a sensor's next wakeup in place of its last one, and returns the plan. The state has to be
 // saved even if the request is refused, since a busy radio loses neither its report nor its sleep.
-pub fn State.wake(edit self, request: Request, now: Instant) -> Sensor fails Refusal {
+pub fn State.wake(edit self, request: Request, now: Instant) -> Plan fails Refusal {
   spec old_row = old @sensors.row(request.sensor)
   spec its_timer = planner.timer_for(request, old_row, now)
   spec its_deadline = planner.deadline_for(request, old_row, now)
 
   // A name that's not on record goes by its newest held plan. With none, every request is new.
   spec old_hold = if old_row is none { (old self).held_plan(request.sensor, now) } else { none }
-  spec latest_id = old_row?.latest_report().id else old_hold?.id
+  spec latest_id = old_row?.report.id else old_hold?.id
   spec is_held =
     old_hold is some(plan) and request.id == plan.id and request.rating == plan.timer.rating
   spec is_new = (if old_row is some(known) { is_new_for(known, request) })
     and (if old_hold is some(plan) { is_later(request.id, plan.id) })
-  spec is_latest = is_new and if old_row is some(known) { request.id != known.latest_report().id }
+  spec is_latest = is_new and if old_row is some(known) { request.id != known.report.id }
   spec is_full = old_row is none and old @sensors.size() >= 1_000 and old @are_all_recent(now)
 
   // **Slots.** No two overlap, and no other sensor's is moved.
@@ -235,7 +237,8 @@ pub fn State.wake(edit self, request: Request, now: Instant) -> Sensor fails Ref
 
   // Nor is it given up, while it's within a day of now.
   claim every name: Name {
-    if (old @sensors).row(name) is some(other) and (other.slot.aim - now.ms).abs() <= 86_400_000 {
+    if (old @sensors).row(name) is some(other)
+        and (other.plan.slot.aim - now.ms).abs() <= 86_400_000 {
       @sensors.row(name) is not none
     }
   }
@@ -292,7 +295,7 @@ pub fn State.wake(edit self, request: Request, now: Instant) -> Sensor fails Ref
   }
 
   // What's returned is what's saved, and is for the timer and the bench that the request describes.
-  claim if succeeds and not is_held { @sensors.row(request.sensor) == result }
+  claim if succeeds and not is_held { @sensors.row(request.sensor)?.plan == result }
   claim if succeeds {
     result.id == request.id and result.timer.rating == request.rating
   }
@@ -302,9 +305,9 @@ pub fn State.wake(edit self, request: Request, now: Instant) -> Sensor fails Ref
   // **Retries.** A request that's sent again gets the plan that it got before. A late copy of an
   // earlier one changes no plan, and nor does any other request that's refused.
   claim if old_row is some(known)
-      and known.id == request.id
-      and known.timer.rating == request.rating {
-    succeeds and result == known and identical(self, old self)
+      and known.plan.id == request.id
+      and known.plan.timer.rating == request.rating {
+    succeeds and result == known.plan and identical(self, old self)
   }
 
   // That's so even if its sensor has been forgotten, and it doesn't put that back on record.
@@ -336,16 +339,16 @@ pub fn State.wake(edit self, request: Request, now: Instant) -> Sensor fails Ref
   }
 
   claim if old_row is some(known)
-      and (request.id != known.id or request.rating != known.timer.rating)
-      and is_later(known.latest_report().id, request.id) {
+      and (request.id != known.plan.id or request.rating != known.plan.timer.rating)
+      and is_later(known.report.id, request.id) {
     fails :stale(_)
   }
 
   claim if fails { @holds == old @holds }
   claim if fails and not fails :busy { identical(self, old self) }
   claim if fails :busy {
-    @sensors.row(request.sensor).map(sensor => Sensor { ..sensor, timer_after: none, report: none })
-      == old_row.map(sensor => Sensor { ..sensor, timer_after: none, report: none })
+    @sensors.row(request.sensor).map(sensor => (sensor.plan, sensor.limits))
+      == old_row.map(sensor => (sensor.plan, sensor.limits))
   }
 
   // **Intervals.** A new plan's is within the bounds for its battery, and any deadline.
@@ -355,18 +358,21 @@ pub fn State.wake(edit self, request: Request, now: Instant) -> Sensor fails Ref
 
   // **Drift.** What a clean sleep shows is saved. A missed wakeup or a reboot is never learned.
   claim if succeeds and is_new {
-    result.timer == its_timer and result.timer_after is none and result.heard == now
+    result.timer == its_timer
+      and result.heard == now
+      and @sensors.row(request.sensor) is some(saved)
+      and saved.pending_timer is none
   }
 
-  claim if old_row is some(known) and known.is_interrupted(request, now) {
+  claim if old_row is some(known) and known.plan.is_interrupted(request, now) {
     @sensors.row(request.sensor) is some(saved) and saved.has_learned_nothing_since(known)
   }
 
   // A busy radio doesn't lose what a sleep showed, and a retry doesn't count that sleep again.
   claim if fails :busy
       and old_row is some(known)
-      and known.timer.rating == request.rating
-      and known.timer != its_timer {
+      and known.plan.timer.rating == request.rating
+      and known.plan.timer != its_timer {
     every next: Request {
       every later: Instant {
         if next.rating == request.rating {
@@ -383,22 +389,22 @@ pub fn State.wake(edit self, request: Request, now: Instant) -> Sensor fails Ref
 
   // **Fresh starts.** A name that's not on record inherits nothing, whatever is held for it.
   claim if old_row is none and @sensors.row(request.sensor) is some(saved) {
-    saved.timer == Timer(request.rating)
-      and saved.timer.tick_ps == request.rating.tick_ns * 1_000
-      and saved.timer_after is none
-      and saved.interval_ms == min(8_000, saved.timer.reach_ms())
+    saved.plan.timer == Timer(request.rating)
+      and saved.plan.timer.tick_ps == request.rating.tick_ns * 1_000
+      and saved.pending_timer is none
+      and saved.plan.interval_ms == min(8_000, saved.plan.timer.reach_ms())
   }
 
   // **No hidden readings.** Whatever came before, a request with a new plan is the report.
   claim if @sensors.row(request.sensor) is some(saved) and succeeds and old_row != saved {
-    saved.latest_report().id == request.id
+    saved.report.id == request.id
   }
 
   // **Reports.** The latest request that was planned or found the radio busy is the report. Retries
   // and late copies never replace or refresh it.
   spec is_reported = (succeeds or fails :busy) and is_latest
   claim if @sensors.row(request.sensor) is some(saved) and is_reported {
-    saved.latest_report() == Report {
+    saved.report == Report {
       id: request.id,
       heard: now,
       bench: request.bench,
@@ -409,17 +415,17 @@ pub fn State.wake(edit self, request: Request, now: Instant) -> Sensor fails Ref
   }
 
   claim if @sensors.row(request.sensor) is some(saved) and not is_reported {
-    saved.latest_report() == old_row?.latest_report()
+    saved.report == old_row?.report
   }
 
   row = @sensors.get(request.sensor)
   if row is some(known) {
-    if known.is_retried_by(request) { return known }
+    if known.plan.is_retried_by(request) { return known.plan }
 
     // A late copy of an earlier request mustn't take the slot that the sensor is sleeping toward.
     // Nor may a request be planned behind the report, where STATUS would never show it.
-    latest = known.latest_report().id
-    if not request.id.is_after(latest) and not known.is_report_repeated_by(request) {
+    latest = known.report.id
+    if not request.id.is_after(latest) and not known.report.is_retried_by(request) {
       fail :stale(latest.boot)
     }
   } else if @held_plan(request.sensor, now) is some(plan) {
@@ -446,7 +452,7 @@ pub fn State.wake(edit self, request: Request, now: Instant) -> Sensor fails Ref
 
   @holds.retain(hold => hold.is_worth_keeping(now))
   @sensors.put(request.sensor, sensor)
-  sensor
+  sensor.plan
 }
 
 // Replaces a sensor's limits. Returns false if it isn't on record.
@@ -481,18 +487,14 @@ pub fn State.forget(edit self, name: Name, now: Instant) -> Bool {
 
   // No slot that's yet to come is freed, and a retry leads to this one until it ends.
   claim every hold in old @holds { @holds.has(hold) }
-  claim if old @sensors.row(name) is some(sensor) and is_to_come(sensor.slot, now) {
-    @held_plan(name, now) == Sensor { ..sensor, timer_after: none, limits: Limits {}, report: none }
+  claim if old @sensors.row(name) is some(sensor) and is_to_come(sensor.plan.slot, now) {
+    @held_plan(name, now) == sensor.plan
   }
 
   claim if old @slots_are_apart() { @slots_are_apart() }
 
   sensor = @sensors.get(name) else return false
-  hold = Hold {
-    name,
-    plan: Sensor { ..sensor, timer_after: none, limits: Limits {}, report: none },
-  }
-
+  hold = Hold { name, plan: sensor.plan }
   if hold.is_worth_keeping(now) { @holds.push(hold) }
   @sensors.remove(name)
   true

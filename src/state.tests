@@ -1,5 +1,11 @@
-import ./helpers { at, request_from }
+import ./helpers { at, plan_alone, request_from }
 import ./timer { Rating }
+
+// A sensor that was first heard at 0, and has been put in the slot at `aim`.
+fn sensor_at(aim: Int, interval_ms: Int = 8_000) -> Sensor {
+  first = plan_alone(request_from("a"), none, at(0))
+  Sensor { ..first, plan: Plan { ..first.plan, interval_ms, slot: Slot { aim, tick_ms: 1 } } }
+}
 
 test "the store refuses a slot that overlaps another, whatever planned it" {
   var before = State {}
@@ -7,7 +13,7 @@ test "the store refuses a slot that overlaps another, whatever planned it" {
 
   gap = each(5_000, 5_001)
   var after = copy before, tx = saved_state.fake_tx("", Moment.epoch())
-  after.sensors.put("b", Sensor { ..first, slot: Slot { ..first.slot, aim: first.slot.aim + gap } })
+  after.sensors.put("b", sensor_at(first.slot.aim + gap))
   if each(false, true) { expect after.forget("a", at(0)) }
   saved_state.run_rules(before, after, edit tx)
   expect (tx.broken_rule is none) == (gap == 5_001)
@@ -43,9 +49,7 @@ test "a slot stands in another sensor's way, but not in its own sensor's" {
 test "a full table takes a new sensor only in place of one that's been gone for a day" {
   var state = State {}
   first = state.wake(request_from("first"), at(0))
-  for i in 1..max_sensors {
-    state.sensors.put("s{i}", Sensor { ..first, slot: Slot { aim: 8_000 + i * 6_000, tick_ms: 1 } })
-  }
+  for i in 1..max_sensors { state.sensors.put("s{i}", sensor_at(8_000 + i * 6_000)) }
 
   expect state.watch("first", Limits { low: 20 })
   day_later = first.slot.aim + 86_400_000
@@ -56,7 +60,8 @@ test "a full table takes a new sensor only in place of one that's been gone for 
 
   // Its limits went with it.
   expect not state.watch("first", Limits { low: 20 })
-  expect state.wake(request_from("first", 1), at(2 * day_later)).limits == Limits {}
+  _ = state.wake(request_from("first", 1), at(2 * day_later))
+  expect state.sensors.get("first")?.limits == Limits {}
 }
 
 // ## Reports
@@ -69,7 +74,7 @@ fn reading_from_a(wakeup: u32, reading: i32) -> Request {
 }
 
 fn State.report_of_a(self) -> (i32, Int)? {
-  report = try @sensors.get("a")?.latest_report()
+  report = try @sensors.get("a")?.report
   (report.reading, report.heard.ms)
 }
 
@@ -112,10 +117,8 @@ test "a request that's refused for its timer is no report" {
 
 test "forgetting a sensor makes room in a full table for just one more" {
   var state = State {}
-  basil = state.wake(request_from("basil"), at(0))
-  for i in 1..max_sensors {
-    state.sensors.put("s{i}", Sensor { ..basil, slot: Slot { aim: 8_000 + i * 6_000, tick_ms: 1 } })
-  }
+  _ = state.wake(request_from("basil"), at(0))
+  for i in 1..max_sensors { state.sensors.put("s{i}", sensor_at(8_000 + i * 6_000)) }
 
   now = at(3 * 3_600_000)
   others = state.sensors_after("basil")
@@ -128,14 +131,8 @@ test "forgetting a sensor makes room in a full table for just one more" {
 
 test "a forgotten sensor doesn't cover its bench" {
   var state = State {}
-  for (name, aim) in [(Name("basil"), 990_000), (Name("mint"), 1_000_000)] {
-    first = state.wake(request_from(name), at(0))
-    state.sensors.put(name, Sensor {
-      ..first,
-      interval_ms: 600_000,
-      slot: Slot { aim, tick_ms: 1 },
-    })
-  }
+  state.sensors.put("basil", sensor_at(990_000, interval_ms: 600_000))
+  state.sensors.put("mint", sensor_at(1_000_000, interval_ms: 600_000))
 
   now = at(1_000_000)
   (is_forgotten, ticks) = each((false, 750_000), (true, 600_000))
@@ -225,6 +222,6 @@ test "a new board that takes the next boot gets its own plan for the held plan's
     id = RequestId { boot: 2, wakeup }
     planned = state.wake(Request { ..request_from("basil"), id }, at(0))
     expect planned.slot.aim == if wakeup == 3 { 8_000 } else { 16_000 }
-    expect state.sensors.get("basil") == planned
+    expect state.sensors.get("basil")?.plan == planned
   }
 }

@@ -14,25 +14,25 @@ const end = "END\n"
 type Alert = low | high | battery | silent | down
 
 fn Alert.applies_to(self, sensor: Sensor, now: Instant, unsaved: Report?) -> Bool {
-  report = unsaved else sensor.latest_report()
+  report = unsaved else sensor.report
   match self {
     :low => sensor.limits.low is some(low) and report.reading <= low
     :high => sensor.limits.high is some(high) and report.reading >= high
     :battery => report.battery is some(battery) and pace.is_low(battery)
-    :silent => now.ms - max(sensor.slot.aim, report.heard.ms) > silent_after_ms
+    :silent => now.ms - max(sensor.plan.slot.aim, report.heard.ms) > silent_after_ms
     :down => unsaved is not none
   }
 }
 
 fn alerts_for(sensor: Sensor, now: Instant, unsaved: Report?) -> List<Alert> {
-  spec report = unsaved else sensor.latest_report()
+  spec report = unsaved else sensor.report
 
   // No alert is hidden, and none is false.
   claim result.has(:low) == (sensor.limits.low is some(low) and report.reading <= low)
   claim result.has(:high) == (sensor.limits.high is some(high) and report.reading >= high)
   claim result.has(:battery) == (report.battery is some(battery) and battery <= 20)
   claim result.has(:silent)
-    == (sensor.slot.aim + 120_000 < now.ms and report.heard.ms + 120_000 < now.ms)
+    == (sensor.plan.slot.aim + 120_000 < now.ms and report.heard.ms + 120_000 < now.ms)
   claim result.has(:down) == (unsaved is not none)
 
   Alert.all.filter(alert => alert.applies_to(sensor, now, unsaved))
@@ -43,7 +43,7 @@ fn or_none(number: Int?) -> Text {
 }
 
 fn line_for(name: Name, sensor: Sensor, now: Instant, unsaved: Report?) -> Text {
-  report = unsaved else sensor.latest_report()
+  report = unsaved else sensor.report
   limits = sensor.limits
 
   age_s = max(now.ms - report.heard.ms, 0) / 1_000

@@ -1,4 +1,6 @@
 import ./helpers { at, plan_alone, request_from, text_in }
+import ./old_data { SensorV1 }
+import ./planner { Plan }
 import ./protocol { Limits, Percent, Request }
 import ./state { State }
 
@@ -30,7 +32,9 @@ test "an age is in whole seconds, and never negative, even across a restart" {
 }
 
 test "old data shows no battery until the next report, and a retry isn't one" {
-  old_row = Sensor { ..sensor_with(15, 10, Limits { low: 20 }), report: none }
+  Plan { bench, id, heard, reading, timer, interval_ms, slot } = sensor_with(15, 10, Limits {}).plan
+  limits = Limits { low: 20 }
+  old_row = SensorV1 { bench, id, heard, reading, timer, interval_ms, slot, limits }.to_sensor()
   expect line_for("a", old_row, at(2_000), unsaved: none)
     == "sensor=a bench=north reading=15 battery=none age_s=2 low=20 high=none margin=0 alerts=low\n"
 
@@ -50,7 +54,7 @@ test "the longest line fits in a page" {
   row = (name, Sensor { ..plan_alone(request, none, at(-(1 << 50))), limits })
   expect page([row, row], at(1 << 50), 220, Map()).ends_with(" alerts=high,battery,silent\nMORE\n")
 
-  unsaved = Map.of_pairs([(name, row.1.latest_report())])
+  unsaved = Map.of_pairs([(name, row.1.report)])
   expect page([row, row], at(1 << 50), 225, unsaved).ends_with(",battery,silent,down\nMORE\n")
 }
 

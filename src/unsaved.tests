@@ -12,7 +12,7 @@ test "a report lapses when a sensor that was learned from while busy is planned 
     Request { ..request_from("a", 1), rating: narrow, slept },
     at(10_000),
   ) fails :busy
-  expect state.sensors.get("a")?.timer_after is not none
+  expect state.sensors.get("a")?.pending_timer is not none
 
   reports.note(request_from("a", 2), at(20_000), Frozen.of(copy state))
   expect reports.current(Frozen.of(copy state)).keys() == ["a"]
