@@ -1,6 +1,7 @@
 import ./clock { Instant }
-import ./planner { Sensor }
+import ./planner
 import ./protocol { Name, Request, RequestId }
+import ./sensor { Sensor }
 import ./timer { Rating }
 
 pub fn at(ms: Int) -> Instant { Instant { run: 1, ms } }

@@ -3,9 +3,10 @@
 import server/store
 import ./clock { Instant }
 import ./pace { IntervalMs }
-import ./planner { Plan, Report, Sensor }
+import ./plan { Plan }
 import ./protocol { Limits, Name, Percent, RequestId }
 import ./radio { Slot }
+import ./sensor { Report, Sensor }
 import ./timer { Rating, Timer }
 
 pub data ReportV1 {

@@ -1,16 +1,13 @@
 // Decides what becomes of one sensor's request. Nothing here waits, or reads a clock.
-import server/store
 import ./clock { ClockMs, Instant, Millis }
 import ./deadline { Earlier, LengthMs }
-import ./old_data { SensorV1 }
 import ./pace { IntervalMs }
+import ./plan { Plan, is_in_reach, max_sleep_ms }
 import ./protocol { Answer, Limits, Name, Percent, Refusal, Request, RequestId, Slept }
 import ./radio { Slot, Window }
+import ./sensor { Report, Sensor }
 import ./stagger { Rhythm }
 import ./timer { Rating, Ticks, Timer, long_sleeps_dilute_a_delay }
-
-// However crowded the radio is, every sensor is heard from this often.
-const max_sleep_ms = 3_600_000
 
 // In a sleep this long, the radio's delay is too small to matter, whatever the interval.
 const long_sleep_ms = 60_000
@@ -18,92 +15,45 @@ const long_sleep_ms = 60_000
 // How long a watched sensor may go unheard, counted from when its request was first heard.
 pub data Deadline { start: ClockMs, length_ms: LengthMs }
 
-// What a request said, and when it was first heard.
-pub data Report {
-  id: RequestId,
-  heard: Instant,
-  bench: Name,
-  reading: i32,
-  battery: Percent?,  // Only old data has none.
-  rating: Rating,
-}
-
-pub fn Report.new(request: Request, heard: Instant) -> Report {
-  Request { id, bench, reading, battery, rating, .. } = request
-  Report { id, heard, bench, reading, battery, rating }
-}
-
-// The wakeup that was planned for a request.
-pub data Plan {
-  id: RequestId,
-  heard: Instant,
-  bench: Name,
-  reading: i32,
-  timer: Timer,  // The slot and its counts go by this speed, so it never changes.
-  interval_ms: IntervalMs,
-  slot: Slot,
-} where slot.tick_ms == timer.tick_ms()
-
-// What's on record for a sensor. Rates, drift and staggering go by its plan, and STATUS by its
-// report. They're for the same request, unless a later one has found the radio busy.
-pub data Sensor {
-  plan: Plan,
-  report: Report,
-  limits: Limits,
-  pending_timer: Timer?,  // What the planned sleep taught, if the request after it was busy.
-} where (pending_timer else plan.timer).rating == plan.timer.rating
-
-pub Sensor is store.Row {
-  version = 2
-  fn upgrade(take old: SensorV1) -> Sensor { old.to_sensor() }
-}
-
-spec fn Sensor.latest_timer(self) -> Timer { @pending_timer else @plan.timer }
-
-// With a different timer it can't be the same request, and the slot may be out of that one's reach.
-pub fn Plan.is_retried_by(self, request: Request) -> Bool {
-  request.id == @id and request.rating == @timer.rating
-}
-
-// The report may have found the radio busy, so that its retry has yet to be planned.
-pub fn Report.is_retried_by(self, request: Request) -> Bool {
-  request.id == @id and request.rating == @rating
-}
+spec fn latest_timer(sensor: Sensor) -> Timer { sensor.pending_timer else sensor.plan.timer }
 
 // A sleep runs from the reply until the sensor wakes, so it leaves out the retries at both ends.
-spec fn Plan.asleep_ms(self, slept: Slept, now: Instant) -> Int {
-  (now.ms - slept.awake_ms) - (@heard.ms + slept.lag_ms)
+spec fn asleep_ms(planned: Plan, slept: Slept, now: Instant) -> Int {
+  (now.ms - slept.awake_ms) - (planned.heard.ms + slept.lag_ms)
 }
 
 // Whether this plan's reply, at the lag that's reported, has the count that's reported.
-spec fn Plan.could_have_given(self, slept: Slept) -> Bool {
-  ms = ClockMs.of(@heard.ms + slept.lag_ms) else return false
-  @answer(Instant { ..@heard, ms }) == :sleep(slept.ticks, slept.lag_ms)
+spec fn could_have_given(planned: Plan, slept: Slept) -> Bool {
+  ms = ClockMs.of(planned.heard.ms + slept.lag_ms) else return false
+  planned.answer(Instant { ..planned.heard, ms }) == :sleep(slept.ticks, slept.lag_ms)
 }
 
 // Whether the sensor has rebooted, woken unheard or slept on a count of its own since this plan, or
 // has slept twice as long as its count takes on a timer that's 30% fast, or the server has
 // restarted.
-pub spec fn Plan.is_interrupted(self, request: Request, now: Instant) -> Bool {
+pub spec fn is_interrupted(planned: Plan, request: Request, now: Instant) -> Bool {
   slept = request.slept else return true
-  request.id.boot != @id.boot
-    or request.id.wakeup != @id.wakeup + 1
-    or not @could_have_given(slept)
-    or now.run != @heard.run
-    or @asleep_ms(slept, now) * 1_000_000 * 100 >= 2 * slept.ticks * request.rating.tick_ns * 70
+  request.id.boot != planned.id.boot
+    or request.id.wakeup != planned.id.wakeup + 1
+    or not could_have_given(planned, slept)
+    or now.run != planned.heard.run
+    or asleep_ms(planned, slept, now) * 1_000_000 * 100
+      >= 2 * slept.ticks * request.rating.tick_ns * 70
 }
 
 // Whether this is the sensor's next wakeup, and neither it nor the server has restarted.
-pub spec fn Plan.is_followed_by(self, request: Request, now: Instant) -> Bool {
-  request.id.boot == @id.boot and request.id.wakeup == @id.wakeup + 1 and now.run == @heard.run
+pub spec fn is_followed_by(planned: Plan, request: Request, now: Instant) -> Bool {
+  request.id.boot == planned.id.boot
+    and request.id.wakeup == planned.id.wakeup + 1
+    and now.run == planned.heard.run
 }
 
 // A timer with a new rating starts from that rating.
-pub spec fn Sensor.has_learned_nothing_since(self, before: Sensor) -> Bool {
-  if @plan.timer.rating == before.plan.timer.rating {
-    @latest_timer() == before.latest_timer()
+pub spec fn has_learned_nothing_since(sensor: Sensor, before: Sensor) -> Bool {
+  if sensor.plan.timer.rating == before.plan.timer.rating {
+    latest_timer(sensor) == latest_timer(before)
   } else {
-    @latest_timer().tick_ps == @plan.timer.rating.tick_ns * 1_000
+    latest_timer(sensor).tick_ps == sensor.plan.timer.rating.tick_ns * 1_000
   }
 }
 
@@ -112,37 +62,29 @@ spec fn at_most(ms: Int, due: Deadline?) -> Int {
 }
 
 // Whether this plan's interval is within NOTES.md's bounds, given the plan before it.
-pub spec fn Plan.is_paced_after(self, known: Sensor?, battery: Percent, due: Deadline?) -> Bool {
-  reach_ms = @timer.reach_ms()
-  if known is some(before) and before.plan.timer.rating == @timer.rating {
+pub spec fn is_paced_after(
+  planned: Plan,
+  known: Sensor?,
+  battery: Percent,
+  due: Deadline?,
+) -> Bool {
+  reach_ms = planned.timer.reach_ms()
+  if known is some(before) and before.plan.timer.rating == planned.timer.rating {
     limit = at_most(min(2 * before.plan.interval_ms, reach_ms), due)
-    min(pace.floor_ms(battery), limit) <= @interval_ms <= min(pace.ceiling_ms(battery), limit)
+    min(pace.floor_ms(battery), limit)
+      <= planned.interval_ms
+      <= min(pace.ceiling_ms(battery), limit)
   } else {
-    @interval_ms == min(8_000, reach_ms)
+    planned.interval_ms == min(8_000, reach_ms)
   }
 }
 
-// Whether the slot was within the timer's reach, and an hour, when the request was first heard.
-pub spec fn Plan.can_reach_slot(self) -> Bool { is_in_reach(@slot.aim, @timer, @heard) }
-
-// Whether a whole tick is left before the planned wakeup.
-pub spec fn Plan.has_a_tick_left(self, now: Instant) -> Bool {
-  (@slot.aim - now.ms) * 1_000_000_000 >= @timer.tick_ps
-}
-
-// The next three give README.md's and NOTES.md's numbers themselves, so that a slip in a constant
+// The next two give README.md's and NOTES.md's numbers themselves, so that a slip in a constant
 // can't change the claims along with the code.
 
 // Whether the timer can't count 3 s and one more tick.
 pub spec fn is_too_short(timer: Timer) -> Bool {
   timer.rating.max_ticks * timer.tick_ps < (3_000 + timer.tick_ms()) * 1_000_000_000
-}
-
-// Whether a new wakeup could be at `aim`: at least 3 s and a tick away, and within both the timer's
-// reach and an hour.
-pub spec fn is_in_reach(aim: Int, timer: Timer, now: Instant) -> Bool {
-  3_000 + timer.tick_ms() <= aim - now.ms <= 3_600_000
-    and (aim - now.ms) * 1_000_000_000 <= timer.rating.max_ticks * timer.tick_ps
 }
 
 // A slot runs from a tick and 2 s before its aim until 3 s after it.
@@ -162,16 +104,16 @@ pub spec fn is_in_time(aim: Int, due: Deadline?) -> Bool {
 }
 
 // Whether no free slot that's in time is nearer to `target` than this sensor's is.
-pub spec fn Plan.is_nearest_to(
-  self,
+pub spec fn is_nearest_to(
+  planned: Plan,
   target: Int,
   others: [Plan],
   held: [Slot],
   due: Deadline?,
 ) -> Bool {
   every aim: Millis {
-    if is_free(aim, @timer, others, held, @heard) and is_in_time(aim, due) {
-      (@slot.aim - target).abs() <= (aim - target).abs()
+    if is_free(aim, planned.timer, others, held, planned.heard) and is_in_time(aim, due) {
+      (planned.slot.aim - target).abs() <= (aim - target).abs()
     }
   }
 }
@@ -209,8 +151,8 @@ pub fn plan(request: Request, known: Sensor?, others: [Plan], held: [Slot], now:
   claim if succeeds { result.plan.answer(now) is :sleep(_, _) }
   claim if succeeds { result.plan.heard == now and result.plan.can_reach_slot() }
 
-  claim if succeeds and known is some(sensor) and sensor.plan.is_interrupted(request, now) {
-    result.has_learned_nothing_since(sensor)
+  claim if succeeds and known is some(sensor) and is_interrupted(sensor.plan, request, now) {
+    has_learned_nothing_since(result, sensor)
   }
 
   claim if succeeds {
@@ -230,7 +172,7 @@ pub fn plan(request: Request, known: Sensor?, others: [Plan], held: [Slot], now:
 
   // **Intervals.** The next request is compared with this one's reading.
   claim if succeeds {
-    result.plan.is_paced_after(known, request.battery, its_deadline)
+    is_paced_after(result.plan, known, request.battery, its_deadline)
   }
 
   claim if succeeds {
@@ -252,12 +194,12 @@ pub fn plan(request: Request, known: Sensor?, others: [Plan], held: [Slot], now:
   claim if succeeds {
     any target: Millis {
       (target - now.ms - result.plan.interval_ms).abs() * 4 <= result.plan.interval_ms
-        and result.plan.is_nearest_to(target, others, held, its_deadline)
+        and is_nearest_to(result.plan, target, others, held, its_deadline)
     }
   }
 
   claim if succeeds and every other in others { other.bench != request.bench } {
-    result.plan.is_nearest_to(now.ms + result.plan.interval_ms, others, held, its_deadline)
+    is_nearest_to(result.plan, now.ms + result.plan.interval_ms, others, held, its_deadline)
   }
 
   timer = timer_for(request, known, now)
@@ -296,12 +238,12 @@ pub fn timer_for(request: Request, known: Sensor?, now: Instant) -> Timer {
   claim if known is some(before) and before.plan.timer.rating == request.rating {
     if request.slept is some(slept)
         and before.pending_timer is none
-        and before.plan.is_followed_by(request, now)
-        and before.plan.could_have_given(slept)
-        and before.plan.asleep_ms(slept, now) >= min(before.plan.interval_ms / 2, 60_000) {
-      result == before.plan.timer.after_sleep(slept.ticks, before.plan.asleep_ms(slept, now))
+        and is_followed_by(before.plan, request, now)
+        and could_have_given(before.plan, slept)
+        and asleep_ms(before.plan, slept, now) >= min(before.plan.interval_ms / 2, 60_000) {
+      result == before.plan.timer.after_sleep(slept.ticks, asleep_ms(before.plan, slept, now))
     } else {
-      result == before.latest_timer()
+      result == latest_timer(before)
     }
   } else {
     result.rating == request.rating and result.tick_ps == request.rating.tick_ns * 1_000
@@ -309,31 +251,34 @@ pub fn timer_for(request: Request, known: Sensor?, now: Instant) -> Timer {
 
   sensor = known else return Timer(request.rating)
   if sensor.plan.timer.rating != request.rating { return Timer(request.rating) }
-  sensor.after_report(request, now).pending_timer else sensor.plan.timer
+  after_report(sensor, request, now).pending_timer else sensor.plan.timer
 }
 
 // Returns the same plan, with the request's report and what it shows about its sleep. A sleep is
 // only measured once, or a retry would confirm its own measurement.
-pub fn Sensor.after_report(self, request: Request, now: Instant) -> Sensor {
+pub fn after_report(sensor: Sensor, request: Request, now: Instant) -> Sensor {
   Sensor {
-    ..self,
-    pending_timer: @pending_timer else @plan.measure_sleep(request, now),
-    report: report_for(request, self, now),
+    ..sensor,
+    pending_timer: sensor.pending_timer else measure_sleep(sensor.plan, request, now),
+    report: report_for(request, sensor, now),
   }
 }
 
 // Returns the timer once it has learned from this plan's sleep, if the request reports a clean one.
-fn Plan.measure_sleep(self, request: Request, now: Instant) -> Timer? {
-  if request.rating != @timer.rating or not request.id.is_next_after(@id) { return none }
+fn measure_sleep(planned: Plan, request: Request, now: Instant) -> Timer? {
+  if request.rating != planned.timer.rating or not request.id.is_next_after(planned.id) {
+    return none
+  }
+
   slept = try request.slept
-  if @count_at(@heard.ms + slept.lag_ms) != slept.ticks { return none }
-  since_heard_ms = try now.ms_since(@heard)
+  if planned.count_at(planned.heard.ms + slept.lag_ms) != slept.ticks { return none }
+  since_heard_ms = try now.ms_since(planned.heard)
   ms = since_heard_ms - slept.lag_ms - slept.awake_ms
 
   // A crowded radio or a late retry can leave a sleep of seconds between two of many minutes. The
   // radio's delay is part of every measurement, and in that one it would pass for drift.
-  if ms < min(@interval_ms / 2, long_sleep_ms) { return none }
-  @timer.after_sleep(slept.ticks, ms)
+  if ms < min(planned.interval_ms / 2, long_sleep_ms) { return none }
+  planned.timer.after_sleep(slept.ticks, ms)
 }
 
 // However short a sleep was, timing it 50 ms wrong can't spoil a settled sensor's estimate. That
@@ -347,15 +292,15 @@ pub proof fn radio_delay_is_not_drift(
 ) {
   require request.rating == known.plan.timer.rating, request.slept == slept
   require request.rating.could_run_at(real_ps)
-  require (known.plan.asleep_ms(slept, now) * 1_000_000_000 - slept.ticks * real_ps).abs()
+  require (asleep_ms(known.plan, slept, now) * 1_000_000_000 - slept.ticks * real_ps).abs()
     <= 50 * 1_000_000_000
 
   spec error_ps = (timer_for(request, known, now).tick_ps - real_ps).abs()
-  spec is_worse = error_ps > (known.latest_timer().tick_ps - real_ps).abs()
+  spec is_worse = error_ps > (latest_timer(known).tick_ps - real_ps).abs()
   claim if is_worse and known.plan.interval_ms >= 60_000 { error_ps * 500 <= real_ps }
   claim if is_worse and known.plan.interval_ms >= 120_000 { error_ps * 1_000 <= real_ps }
 
-  long_sleeps_dilute_a_delay(slept.ticks, known.plan.asleep_ms(slept, now), real_ps)
+  long_sleeps_dilute_a_delay(slept.ticks, asleep_ms(known.plan, slept, now), real_ps)
 }
 
 pub fn interval_for(request: Request, known: Sensor?, now: Instant) -> IntervalMs {
@@ -373,15 +318,15 @@ pub fn interval_for(request: Request, known: Sensor?, now: Instant) -> IntervalM
   sensor = known else return pace.first_interval_ms
   if sensor.plan.timer.rating != request.rating { return pace.first_interval_ms }
 
-  over_ms = sensor.plan.reading_age_ms(now)
+  over_ms = reading_age_ms(sensor.plan, now)
   change = pace.Change { amount: u32((Int(request.reading) - sensor.plan.reading).abs()), over_ms }
   pace.next_interval(sensor.plan.interval_ms, change, request.step, request.battery)
 }
 
 // Across a restart, the planned interval is the best guess at how long it's been. And requests that
 // arrive together may be planned out of order.
-fn Plan.reading_age_ms(self, now: Instant) -> Size {
-  max(now.ms_since(@heard) else @interval_ms, 0)
+fn reading_age_ms(planned: Plan, now: Instant) -> Size {
+  max(now.ms_since(planned.heard) else planned.interval_ms, 0)
 }
 
 pub fn deadline_for(request: Request, known: Sensor?, now: Instant) -> Deadline? {
@@ -411,7 +356,7 @@ pub fn deadline_for(request: Request, known: Sensor?, now: Instant) -> Deadline?
 
   sensor = try known
   earlier: Earlier? = if sensor.plan.timer.rating == request.rating {
-    Earlier { reading: sensor.plan.reading, ago_ms: sensor.plan.reading_age_ms(now) }
+    Earlier { reading: sensor.plan.reading, ago_ms: reading_age_ms(sensor.plan, now) }
   } else {
     none
   }
@@ -438,40 +383,4 @@ fn window_for(timer: Timer, now: Instant) -> Window? {
   longest = min(timer.reach_ms(), max_sleep_ms)
   if shortest > longest { return none }
   Window { earliest: now.ms + shortest, latest: now.ms + longest }
-}
-
-// Tells the sensor how to reach its slot, if it starts counting now.
-pub fn Plan.answer(self, now: Instant) -> Answer {
-  claim if result is :sleep(ticks, _) { ticks <= @timer.rating.max_ticks }
-
-  // **On target.** At the speed that's been learned, the sensor could wake 2 s early or late, use
-  // the radio for 1 s, and still be inside its slot.
-  claim if result is :sleep(ticks, _) {
-    (@slot.start() + 2_000 - now.ms) * 1_000_000_000
-      <= ticks * @timer.tick_ps
-      <= (@slot.end() - 3_000 - now.ms) * 1_000_000_000
-  }
-
-  // **Retries.** There's a count for as long as a whole tick is left, unless the clock has gone
-  // back.
-  claim if @can_reach_slot() and now.ms >= @heard.ms {
-    (result is :sleep(_, _)) == @has_a_tick_left(now)
-  }
-
-  claim if result is :refused(reason) { reason == :expired }
-
-  // The sensor sends the lag back, and the next measurement starts from it.
-  claim if result is :sleep(_, lag_ms) and now.run == @heard.run { @heard.ms + lag_ms == now.ms }
-
-  // Whatever the clock says, no count lasts more than an hour.
-  claim if result is :sleep(ticks, _) { ticks * @timer.tick_ps <= 3_600_000 * 1_000_000_000 }
-
-  ticks = @count_at(now.ms) else return :refused(:expired)
-  :sleep(ticks, now.ms_since(@heard) else 0)  // A sleep that spans a restart is never measured.
-}
-
-// A slot can only be over an hour away if the server has restarted with an earlier date.
-fn Plan.count_at(self, time: Millis) -> Ticks? {
-  left_ms = @slot.aim - time
-  if left_ms > max_sleep_ms { none } else { @timer.count(left_ms) }
 }

@@ -204,7 +204,7 @@ test "a rate outlasts a reboot and a restart of the server, but not a change of 
 test "a deadline counts from the copy that found the radio busy, unless that seems yet to come" {
   basil = settled_at(20, Limits { low: 20 })
   request = basil.next_request(20)
-  refused = basil.after_report(request, at(basil.plan.slot.aim))
+  refused = after_report(basil, request, at(basil.plan.slot.aim))
   expect plan_alone(request, refused, at(basil.plan.slot.aim + 500)).sleep_ms() == 59_500
   expect plan_alone(request, refused, at(basil.plan.slot.aim + 90_000)).sleep_ms() == 3_001
   expect plan_alone(request, refused, Instant { run: 2, ms: 0 }).sleep_ms() == 60_000

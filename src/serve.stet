@@ -4,7 +4,7 @@ import tasks
 import server/rules
 import server/saved_state
 import ./clock { Instant, SteadyClock }
-import ./planner { Plan }
+import ./plan { Plan }
 import ./protocol { Answer, Limits, Name, Refusal, Request, Outcome }
 import ./state { State, database }
 import ./status

@@ -3,10 +3,12 @@ import server/saved_state
 import server/store
 import ./clock { ClockMs, Instant, Millis }
 import ./old_data { HoldV1 }
-import ./planner { Plan, Report, Sensor }
+import ./plan { Plan, is_in_reach }
+import ./planner
 import ./protocol { Limits, Name, Refusal, Request, RequestId, is_later }
 import ./radio { Slot }
-import ./timer { Timer }
+import ./sensor { Report, Sensor }
+import ./timer { Rating, Timer }
 
 const max_sensors = 1_000
 
@@ -118,7 +120,7 @@ spec fn State.is_free_for(self, name: Name, timer: Timer, aim: Int, now: Instant
     if hold.name != name { planner.is_clear_of(aim, timer, hold.plan.slot) }
   }
 
-  planner.is_in_reach(aim, timer, now) and is_clear_of_holds and every other: Name {
+  is_in_reach(aim, timer, now) and is_clear_of_holds and every other: Name {
     if other != name and @sensors.row(other) is some(sensor) {
       planner.is_clear_of(aim, timer, sensor.plan.slot)
     }
@@ -208,6 +210,11 @@ fn State.most_abandoned(self, now: Instant) -> Name? {
   rows = @sensors.all().to_list()
   (name, sensor) = try rows.max_by(row => (row.1.plan.slot.aim - now.ms).abs())
   if is_abandoned(sensor.plan.slot, now) { name } else { none }
+}
+
+// With a different timer it can't be the same request, and the slot may be out of that one's reach.
+fn is_retry(request: Request, id: RequestId, rating: Rating) -> Bool {
+  request.id == id and request.rating == rating
 }
 
 // Plans a sensor's next wakeup in place of its last one, and returns the plan. The state has to be
@@ -353,7 +360,7 @@ pub fn State.wake(edit self, request: Request, now: Instant) -> Plan fails Refus
 
   // **Intervals.** A new plan's is within the bounds for its battery, and any deadline.
   claim if succeeds and is_new {
-    result.is_paced_after(old_row, request.battery, its_deadline)
+    planner.is_paced_after(result, old_row, request.battery, its_deadline)
   }
 
   // **Drift.** What a clean sleep shows is saved. A missed wakeup or a reboot is never learned.
@@ -364,8 +371,8 @@ pub fn State.wake(edit self, request: Request, now: Instant) -> Plan fails Refus
       and saved.pending_timer is none
   }
 
-  claim if old_row is some(known) and known.plan.is_interrupted(request, now) {
-    @sensors.row(request.sensor) is some(saved) and saved.has_learned_nothing_since(known)
+  claim if old_row is some(known) and planner.is_interrupted(known.plan, request, now) {
+    @sensors.row(request.sensor) is some(saved) and planner.has_learned_nothing_since(saved, known)
   }
 
   // A busy radio doesn't lose what a sleep showed, and a retry doesn't count that sleep again.
@@ -420,16 +427,16 @@ pub fn State.wake(edit self, request: Request, now: Instant) -> Plan fails Refus
 
   row = @sensors.get(request.sensor)
   if row is some(known) {
-    if known.plan.is_retried_by(request) { return known.plan }
+    if is_retry(request, known.plan.id, known.plan.timer.rating) { return known.plan }
 
     // A late copy of an earlier request mustn't take the slot that the sensor is sleeping toward.
     // Nor may a request be planned behind the report, where STATUS would never show it.
     latest = known.report.id
-    if not request.id.is_after(latest) and not known.report.is_retried_by(request) {
+    if not request.id.is_after(latest) and not is_retry(request, latest, known.report.rating) {
       fail :stale(latest.boot)
     }
   } else if @held_plan(request.sensor, now) is some(plan) {
-    if plan.is_retried_by(request) { return plan }
+    if is_retry(request, plan.id, plan.timer.rating) { return plan }
 
     // Nor may a late copy bring back a name that's been forgotten.
     if not request.id.is_after(plan.id) { fail :stale(plan.id.boot) }
@@ -439,7 +446,7 @@ pub fn State.wake(edit self, request: Request, now: Instant) -> Plan fails Refus
   sensor = planner.plan(request, row, @others(request.sensor), held, now) catch refusal {
     // A timer that overshoots its slot tends to find the radio busy, and has the most to learn.
     if refusal is :busy and row is some(known) {
-      reported = known.after_report(request, now)
+      reported = planner.after_report(known, request, now)
       if reported != known { @sensors.put(request.sensor, reported) }
     }
 

@@ -1,8 +1,8 @@
 // What the owner is told about the sensors. README.md describes the lines and the pages.
 import ./clock { Instant }
 import ./pace
-import ./planner { Report, Sensor }
 import ./protocol { Name }
+import ./sensor { Report, Sensor }
 
 const silent_after_ms = 120_000
 

@@ -1,7 +1,8 @@
 // The reports that couldn't be saved. They're kept in memory, and only STATUS goes by them.
 import ./clock { Instant }
-import ./planner { Plan, Report }
+import ./plan { Plan }
 import ./protocol { Name, Request }
+import ./sensor { Report }
 import ./state { State }
 
 // A report lapses once its sensor has another plan or report than the one that it was `noted_over`.
