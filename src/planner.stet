@@ -1,127 +1,22 @@
-// Decides what becomes of one sensor's request. Nothing here waits, or reads a clock.
+// Chooses the interval and the slot for one new request. Nothing here waits, or reads a clock.
 import ./clock { ClockMs, Instant, Millis }
 import ./deadline { Earlier, LengthMs }
+import ./drift
 import ./pace { IntervalMs }
 import ./plan { Plan, is_in_reach, max_sleep_ms }
-import ./protocol { Answer, Limits, Name, Percent, Refusal, Request, RequestId, Slept }
+import ./protocol { Limits, Name, Percent, Refusal, Request }
 import ./radio { Slot, Window }
 import ./sensor { Report, Sensor }
 import ./stagger { Rhythm }
-import ./timer { Rating, Ticks, Timer, long_sleeps_dilute_a_delay }
-
-// In a sleep this long, the radio's delay is too small to matter, whatever the interval.
-const long_sleep_ms = 60_000
+import ./timer { Timer }
 
 // How long a watched sensor may go unheard, counted from when its request was first heard.
 pub data Deadline { start: ClockMs, length_ms: LengthMs }
 
-spec fn latest_timer(sensor: Sensor) -> Timer { sensor.pending_timer else sensor.plan.timer }
-
-// A sleep runs from the reply until the sensor wakes, so it leaves out the retries at both ends.
-spec fn asleep_ms(planned: Plan, slept: Slept, now: Instant) -> Int {
-  (now.ms - slept.awake_ms) - (planned.heard.ms + slept.lag_ms)
-}
-
-// Whether this plan's reply, at the lag that's reported, has the count that's reported.
-spec fn could_have_given(planned: Plan, slept: Slept) -> Bool {
-  ms = ClockMs.of(planned.heard.ms + slept.lag_ms) else return false
-  planned.answer(Instant { ..planned.heard, ms }) == :sleep(slept.ticks, slept.lag_ms)
-}
-
-// Whether the sensor has rebooted, woken unheard or slept on a count of its own since this plan, or
-// has slept twice as long as its count takes on a timer that's 30% fast, or the server has
-// restarted.
-pub spec fn is_interrupted(planned: Plan, request: Request, now: Instant) -> Bool {
-  slept = request.slept else return true
-  request.id.boot != planned.id.boot
-    or request.id.wakeup != planned.id.wakeup + 1
-    or not could_have_given(planned, slept)
-    or now.run != planned.heard.run
-    or asleep_ms(planned, slept, now) * 1_000_000 * 100
-      >= 2 * slept.ticks * request.rating.tick_ns * 70
-}
-
-// Whether this is the sensor's next wakeup, and neither it nor the server has restarted.
-pub spec fn is_followed_by(planned: Plan, request: Request, now: Instant) -> Bool {
-  request.id.boot == planned.id.boot
-    and request.id.wakeup == planned.id.wakeup + 1
-    and now.run == planned.heard.run
-}
-
-// A timer with a new rating starts from that rating.
-pub spec fn has_learned_nothing_since(sensor: Sensor, before: Sensor) -> Bool {
-  if sensor.plan.timer.rating == before.plan.timer.rating {
-    latest_timer(sensor) == latest_timer(before)
-  } else {
-    latest_timer(sensor).tick_ps == sensor.plan.timer.rating.tick_ns * 1_000
-  }
-}
-
-spec fn at_most(ms: Int, due: Deadline?) -> Int {
-  if due is some(limit) { min(ms, limit.length_ms) } else { ms }
-}
-
-// Whether this plan's interval is within NOTES.md's bounds, given the plan before it.
-pub spec fn is_paced_after(
-  planned: Plan,
-  known: Sensor?,
-  battery: Percent,
-  due: Deadline?,
-) -> Bool {
-  reach_ms = planned.timer.reach_ms()
-  if known is some(before) and before.plan.timer.rating == planned.timer.rating {
-    limit = at_most(min(2 * before.plan.interval_ms, reach_ms), due)
-    min(pace.floor_ms(battery), limit)
-      <= planned.interval_ms
-      <= min(pace.ceiling_ms(battery), limit)
-  } else {
-    planned.interval_ms == min(8_000, reach_ms)
-  }
-}
-
-// The next two give README.md's and NOTES.md's numbers themselves, so that a slip in a constant
-// can't change the claims along with the code.
-
-// Whether the timer can't count 3 s and one more tick.
-pub spec fn is_too_short(timer: Timer) -> Bool {
-  timer.rating.max_ticks * timer.tick_ps < (3_000 + timer.tick_ms()) * 1_000_000_000
-}
-
-// A slot runs from a tick and 2 s before its aim until 3 s after it.
-pub spec fn is_clear_of(aim: Int, timer: Timer, other: Slot) -> Bool {
-  aim + 3_000 <= other.aim - other.tick_ms - 2_000
-    or other.aim + 3_000 <= aim - timer.tick_ms() - 2_000
-}
-
-pub spec fn is_free(aim: Int, timer: Timer, others: [Plan], held: [Slot], now: Instant) -> Bool {
-  is_in_reach(aim, timer, now)
-    and (every other in others { is_clear_of(aim, timer, other.slot) })
-    and (every slot in held { is_clear_of(aim, timer, slot) })
-}
-
-pub spec fn is_in_time(aim: Int, due: Deadline?) -> Bool {
-  if due is some(limit) { aim <= limit.start + limit.length_ms }
-}
-
-// Whether no free slot that's in time is nearer to `target` than this sensor's is.
-pub spec fn is_nearest_to(
-  planned: Plan,
-  target: Int,
-  others: [Plan],
-  held: [Slot],
-  due: Deadline?,
-) -> Bool {
-  every aim: Millis {
-    if is_free(aim, planned.timer, others, held, planned.heard) and is_in_time(aim, due) {
-      (planned.slot.aim - target).abs() <= (aim - target).abs()
-    }
-  }
-}
-
 // Returns the sensor with its next wakeup planned. The `held` slots are taken, but cover no bench.
 pub fn plan(request: Request, known: Sensor?, others: [Plan], held: [Slot], now: Instant) -> Sensor
     fails Refusal {
-  spec its_timer = timer_for(request, known, now)
+  spec its_timer = drift.timer_for(request, known, now)
   spec its_deadline = deadline_for(request, known, now)
 
   claim if succeeds {
@@ -151,8 +46,8 @@ pub fn plan(request: Request, known: Sensor?, others: [Plan], held: [Slot], now:
   claim if succeeds { result.plan.answer(now) is :sleep(_, _) }
   claim if succeeds { result.plan.heard == now and result.plan.can_reach_slot() }
 
-  claim if succeeds and known is some(sensor) and is_interrupted(sensor.plan, request, now) {
-    has_learned_nothing_since(result, sensor)
+  claim if succeeds and known is some(sensor) and drift.is_interrupted(sensor.plan, request, now) {
+    drift.has_learned_nothing_since(result, sensor)
   }
 
   claim if succeeds {
@@ -202,7 +97,7 @@ pub fn plan(request: Request, known: Sensor?, others: [Plan], held: [Slot], now:
     is_nearest_to(result.plan, now.ms + result.plan.interval_ms, others, held, its_deadline)
   }
 
-  timer = timer_for(request, known, now)
+  timer = drift.timer_for(request, known, now)
   window = window_for(timer, now) else fail :short_timer
   due = deadline_for(request, known, now)
   usual_ms = min(interval_for(request, known, now), timer.reach_ms())
@@ -226,81 +121,20 @@ pub fn plan(request: Request, known: Sensor?, others: [Plan], held: [Slot], now:
   }
 }
 
+// Returns the sensor as a request that found the radio busy leaves it: with the same plan, but with
+// that request's report and what it shows about the planned sleep.
+pub fn after_busy(request: Request, known: Sensor, now: Instant) -> Sensor {
+  Sensor {
+    ..known,
+    report: report_for(request, known, now),
+    pending_timer: drift.learned_timer(request, known, now),
+  }
+}
+
 // Returns the request's report, which a retry leaves as it was.
 fn report_for(request: Request, known: Sensor?, now: Instant) -> Report {
   if known?.report is some(latest) and request.id == latest.id { return latest }
   Report(request, now)
-}
-
-// Returns the sensor's timer, with whatever this request shows about its speed.
-pub fn timer_for(request: Request, known: Sensor?, now: Instant) -> Timer {
-  // A clean sleep is always learned from, once, if it lasted half the interval or a minute.
-  claim if known is some(before) and before.plan.timer.rating == request.rating {
-    if request.slept is some(slept)
-        and before.pending_timer is none
-        and is_followed_by(before.plan, request, now)
-        and could_have_given(before.plan, slept)
-        and asleep_ms(before.plan, slept, now) >= min(before.plan.interval_ms / 2, 60_000) {
-      result == before.plan.timer.after_sleep(slept.ticks, asleep_ms(before.plan, slept, now))
-    } else {
-      result == latest_timer(before)
-    }
-  } else {
-    result.rating == request.rating and result.tick_ps == request.rating.tick_ns * 1_000
-  }
-
-  sensor = known else return Timer(request.rating)
-  if sensor.plan.timer.rating != request.rating { return Timer(request.rating) }
-  after_report(sensor, request, now).pending_timer else sensor.plan.timer
-}
-
-// Returns the same plan, with the request's report and what it shows about its sleep. A sleep is
-// only measured once, or a retry would confirm its own measurement.
-pub fn after_report(sensor: Sensor, request: Request, now: Instant) -> Sensor {
-  Sensor {
-    ..sensor,
-    pending_timer: sensor.pending_timer else measure_sleep(sensor.plan, request, now),
-    report: report_for(request, sensor, now),
-  }
-}
-
-// Returns the timer once it has learned from this plan's sleep, if the request reports a clean one.
-fn measure_sleep(planned: Plan, request: Request, now: Instant) -> Timer? {
-  if request.rating != planned.timer.rating or not request.id.is_next_after(planned.id) {
-    return none
-  }
-
-  slept = try request.slept
-  if planned.count_at(planned.heard.ms + slept.lag_ms) != slept.ticks { return none }
-  since_heard_ms = try now.ms_since(planned.heard)
-  ms = since_heard_ms - slept.lag_ms - slept.awake_ms
-
-  // A crowded radio or a late retry can leave a sleep of seconds between two of many minutes. The
-  // radio's delay is part of every measurement, and in that one it would pass for drift.
-  if ms < min(planned.interval_ms / 2, long_sleep_ms) { return none }
-  planned.timer.after_sleep(slept.ticks, ms)
-}
-
-// However short a sleep was, timing it 50 ms wrong can't spoil a settled sensor's estimate. That
-// gets no worse, or stays within 0.2% of the real speed, and 0.1% for an interval of two minutes.
-pub proof fn radio_delay_is_not_drift(
-  known: Sensor,
-  request: Request,
-  slept: Slept,
-  now: Instant,
-  real_ps: Int,
-) {
-  require request.rating == known.plan.timer.rating, request.slept == slept
-  require request.rating.could_run_at(real_ps)
-  require (asleep_ms(known.plan, slept, now) * 1_000_000_000 - slept.ticks * real_ps).abs()
-    <= 50 * 1_000_000_000
-
-  spec error_ps = (timer_for(request, known, now).tick_ps - real_ps).abs()
-  spec is_worse = error_ps > (latest_timer(known).tick_ps - real_ps).abs()
-  claim if is_worse and known.plan.interval_ms >= 60_000 { error_ps * 500 <= real_ps }
-  claim if is_worse and known.plan.interval_ms >= 120_000 { error_ps * 1_000 <= real_ps }
-
-  long_sleeps_dilute_a_delay(slept.ticks, asleep_ms(known.plan, slept, now), real_ps)
 }
 
 pub fn interval_for(request: Request, known: Sensor?, now: Instant) -> IntervalMs {
@@ -383,4 +217,67 @@ fn window_for(timer: Timer, now: Instant) -> Window? {
   longest = min(timer.reach_ms(), max_sleep_ms)
   if shortest > longest { return none }
   Window { earliest: now.ms + shortest, latest: now.ms + longest }
+}
+
+// ## Terms for the claims
+
+spec fn at_most(ms: Int, due: Deadline?) -> Int {
+  if due is some(limit) { min(ms, limit.length_ms) } else { ms }
+}
+
+// Whether this plan's interval is within NOTES.md's bounds, given the plan before it.
+pub spec fn is_paced_after(
+  planned: Plan,
+  known: Sensor?,
+  battery: Percent,
+  due: Deadline?,
+) -> Bool {
+  reach_ms = planned.timer.reach_ms()
+  if known is some(before) and before.plan.timer.rating == planned.timer.rating {
+    limit = at_most(min(2 * before.plan.interval_ms, reach_ms), due)
+    min(pace.floor_ms(battery), limit)
+      <= planned.interval_ms
+      <= min(pace.ceiling_ms(battery), limit)
+  } else {
+    planned.interval_ms == min(8_000, reach_ms)
+  }
+}
+
+// The next two give README.md's and NOTES.md's numbers themselves, so that a slip in a constant
+// can't change the claims along with the code.
+
+// Whether the timer can't count 3 s and one more tick.
+pub spec fn is_too_short(timer: Timer) -> Bool {
+  timer.rating.max_ticks * timer.tick_ps < (3_000 + timer.tick_ms()) * 1_000_000_000
+}
+
+// A slot runs from a tick and 2 s before its aim until 3 s after it.
+pub spec fn is_clear_of(aim: Int, timer: Timer, other: Slot) -> Bool {
+  aim + 3_000 <= other.aim - other.tick_ms - 2_000
+    or other.aim + 3_000 <= aim - timer.tick_ms() - 2_000
+}
+
+pub spec fn is_free(aim: Int, timer: Timer, others: [Plan], held: [Slot], now: Instant) -> Bool {
+  is_in_reach(aim, timer, now)
+    and (every other in others { is_clear_of(aim, timer, other.slot) })
+    and (every slot in held { is_clear_of(aim, timer, slot) })
+}
+
+pub spec fn is_in_time(aim: Int, due: Deadline?) -> Bool {
+  if due is some(limit) { aim <= limit.start + limit.length_ms }
+}
+
+// Whether no free slot that's in time is nearer to `target` than this sensor's is.
+pub spec fn is_nearest_to(
+  planned: Plan,
+  target: Int,
+  others: [Plan],
+  held: [Slot],
+  due: Deadline?,
+) -> Bool {
+  every aim: Millis {
+    if is_free(aim, planned.timer, others, held, planned.heard) and is_in_time(aim, due) {
+      (planned.slot.aim - target).abs() <= (aim - target).abs()
+    }
+  }
 }

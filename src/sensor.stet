@@ -6,8 +6,8 @@ import ./plan { Plan }
 import ./protocol { Limits, Name, Percent, Request, RequestId }
 import ./timer { Rating, Timer }
 
-// Rates, drift and staggering go by a sensor's plan, and STATUS by its report. Those are
-// for the same request, unless a later one has found the radio busy.
+// Rates, drift and staggering go by a sensor's plan, and STATUS by its report. Those are for the
+// same request, unless a later one has found the radio busy.
 pub data Sensor {
   plan: Plan,
   report: Report,

@@ -2,6 +2,7 @@
 import server/saved_state
 import server/store
 import ./clock { ClockMs, Instant, Millis }
+import ./drift
 import ./old_data { HoldV1 }
 import ./plan { Plan, is_in_reach }
 import ./planner
@@ -221,7 +222,7 @@ fn is_retry(request: Request, id: RequestId, rating: Rating) -> Bool {
 // saved even if the request is refused, since a busy radio loses neither its report nor its sleep.
 pub fn State.wake(edit self, request: Request, now: Instant) -> Plan fails Refusal {
   spec old_row = old @sensors.row(request.sensor)
-  spec its_timer = planner.timer_for(request, old_row, now)
+  spec its_timer = drift.timer_for(request, old_row, now)
   spec its_deadline = planner.deadline_for(request, old_row, now)
 
   // A name that's not on record goes by its newest held plan. With none, every request is new.
@@ -371,8 +372,8 @@ pub fn State.wake(edit self, request: Request, now: Instant) -> Plan fails Refus
       and saved.pending_timer is none
   }
 
-  claim if old_row is some(known) and planner.is_interrupted(known.plan, request, now) {
-    @sensors.row(request.sensor) is some(saved) and planner.has_learned_nothing_since(saved, known)
+  claim if old_row is some(known) and drift.is_interrupted(known.plan, request, now) {
+    @sensors.row(request.sensor) is some(saved) and drift.has_learned_nothing_since(saved, known)
   }
 
   // A busy radio doesn't lose what a sleep showed, and a retry doesn't count that sleep again.
@@ -383,7 +384,7 @@ pub fn State.wake(edit self, request: Request, now: Instant) -> Plan fails Refus
     every next: Request {
       every later: Instant {
         if next.rating == request.rating {
-          planner.timer_for(next, @sensors.row(request.sensor), later) == its_timer
+          drift.timer_for(next, @sensors.row(request.sensor), later) == its_timer
         }
       }
     }
@@ -446,7 +447,7 @@ pub fn State.wake(edit self, request: Request, now: Instant) -> Plan fails Refus
   sensor = planner.plan(request, row, @others(request.sensor), held, now) catch refusal {
     // A timer that overshoots its slot tends to find the radio busy, and has the most to learn.
     if refusal is :busy and row is some(known) {
-      reported = planner.after_report(known, request, now)
+      reported = planner.after_busy(request, known, now)
       if reported != known { @sensors.put(request.sensor, reported) }
     }
 

@@ -40,7 +40,7 @@ test "old data shows no battery until the next report, and a retry isn't one" {
     == "sensor=a bench=north reading=15 battery=none age_s=2 low=20 high=none margin=0 alerts=low\n"
 
   (wakeup, battery) = each((u32(0), "none"), (u32(1), "90"))
-  reported = planner.after_report(old_row, request_from("a", wakeup), at(8_000))
+  reported = planner.after_busy(request_from("a", wakeup), old_row, at(8_000))
   expect text_in(line_for("a", reported, at(8_000), unsaved: none), "battery") == battery
 }
 
