@@ -213,6 +213,30 @@ fn State.most_abandoned(self, now: Instant) -> Name? {
   if is_abandoned(sensor.plan.slot, now) { name } else { none }
 }
 
+// Leaves room in the table for one more sensor.
+fn State.make_room(edit self, now: Instant) fails Refusal {
+  if @sensors.size() >= max_sensors { @sensors.remove(@most_abandoned(now) else fail :full) }
+}
+
+type RequestKind =
+  | retry(Plan)                  // It already has this plan.
+  | late_copy(latest_boot: u32)  // Its counts, or later ones, have been used for another request.
+  | new                          // It has yet to be planned, though it may have been busy.
+
+// A name goes by its row, or else by its newest held plan. With neither, every request is new.
+fn State.kind_of(self, request: Request, now: Instant) -> RequestKind {
+  row = @sensors.get(request.sensor)
+  last_plan = row?.plan else @held_plan(request.sensor, now)
+  plan = last_plan else return :new
+  if is_retry(request, plan.id, plan.timer.rating) { return :retry(plan) }
+  if row is some(known) and is_retry(request, known.report.id, known.report.rating) { return :new }
+
+  // A late copy mustn't take the slot that the sensor is sleeping toward, or bring back a name
+  // that's been forgotten. Nor may it be planned behind the report, where STATUS wouldn't show it.
+  latest = row?.report.id else plan.id
+  if request.id.is_after(latest) { :new } else { :late_copy(latest.boot) }
+}
+
 // With a different timer it can't be the same request, and the slot may be out of that one's reach.
 fn is_retry(request: Request, id: RequestId, rating: Rating) -> Bool {
   request.id == id and request.rating == rating
@@ -426,23 +450,13 @@ pub fn State.wake(edit self, request: Request, now: Instant) -> Plan fails Refus
     saved.report == old_row?.report
   }
 
-  row = @sensors.get(request.sensor)
-  if row is some(known) {
-    if is_retry(request, known.plan.id, known.plan.timer.rating) { return known.plan }
-
-    // A late copy of an earlier request mustn't take the slot that the sensor is sleeping toward.
-    // Nor may a request be planned behind the report, where STATUS would never show it.
-    latest = known.report.id
-    if not request.id.is_after(latest) and not is_retry(request, latest, known.report.rating) {
-      fail :stale(latest.boot)
-    }
-  } else if @held_plan(request.sensor, now) is some(plan) {
-    if is_retry(request, plan.id, plan.timer.rating) { return plan }
-
-    // Nor may a late copy bring back a name that's been forgotten.
-    if not request.id.is_after(plan.id) { fail :stale(plan.id.boot) }
+  match @kind_of(request, now) {
+    :retry(plan) => return plan
+    :late_copy(latest_boot) => fail :stale(latest_boot)
+    :new => {}
   }
 
+  row = @sensors.get(request.sensor)
   held = @held_against(request.sensor)
   sensor = planner.plan(request, row, @others(request.sensor), held, now) catch refusal {
     // A timer that overshoots its slot tends to find the radio busy, and has the most to learn.
@@ -454,10 +468,7 @@ pub fn State.wake(edit self, request: Request, now: Instant) -> Plan fails Refus
     fail refusal
   }
 
-  if row is none and @sensors.size() >= max_sensors {
-    @sensors.remove(@most_abandoned(now) else fail :full)
-  }
-
+  if row is none { @make_room(now) }
   @holds.retain(hold => hold.is_worth_keeping(now))
   @sensors.put(request.sensor, sensor)
   sensor.plan
