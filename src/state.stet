@@ -69,178 +69,7 @@ pub State is saved_state.Stored {
   }
 }
 
-// Two readings of the offset always differ a little, which isn't worth a write.
-pub fn State.note_clock_offset(edit self, offset: Duration) {
-  if (offset - @clock_offset).abs() > 100ms { @clock_offset = offset }
-}
-
-// When the newest report on record was first heard.
-pub fn State.newest_report_ms(self) -> ClockMs? {
-  claim every name: Name {
-    if @sensors.row(name) is some(sensor) { result is some(ms) and sensor.report.heard.ms <= ms }
-  }
-
-  (_, newest) = try @sensors.all().to_list().max_by(row => row.1.report.heard.ms)
-  newest.report.heard.ms
-}
-
-// Whether no held slot overlaps another name's, be that on record or held too.
-spec fn State.holds_are_apart(self) -> Bool {
-  every hold in @holds {
-    is_clear_of_holds = every other in @holds {
-      if other.name != hold.name { not hold.plan.slot.overlaps(other.plan.slot) }
-    }
-
-    is_clear_of_holds and every name: Name {
-      if name != hold.name and @sensors.row(name) is some(sensor) {
-        not hold.plan.slot.overlaps(sensor.plan.slot)
-      }
-    }
-  }
-}
-
-spec fn State.slots_are_apart(self) -> Bool {
-  @holds_are_apart() and every a: Name {
-    every b: Name {
-      if a != b and @sensors.row(a) is some(first) and @sensors.row(b) is some(second) {
-        not first.plan.slot.overlaps(second.plan.slot)
-      }
-    }
-  }
-}
-
-spec fn State.slots_are_in_reach(self) -> Bool {
-  (every hold in @holds { hold.plan.can_reach_slot() }) and every name: Name {
-    if @sensors.row(name) is some(sensor) { sensor.plan.can_reach_slot() }
-  }
-}
-
-// Whether the named sensor could wake at `aim`. Its own slot doesn't count against it.
-spec fn State.is_free_for(self, name: Name, timer: Timer, aim: Int, now: Instant) -> Bool {
-  is_clear_of_holds = every hold in @holds {
-    if hold.name != name { planner.is_clear_of(aim, timer, hold.plan.slot) }
-  }
-
-  is_in_reach(aim, timer, now) and is_clear_of_holds and every other: Name {
-    if other != name and @sensors.row(other) is some(sensor) {
-      planner.is_clear_of(aim, timer, sensor.plan.slot)
-    }
-  }
-}
-
-// Whether this is held for that name, and has yet to end.
-spec fn Hold.is_for(self, name: Name, now: Instant) -> Bool {
-  @name == name and now.ms < @plan.slot.aim + 3_000
-}
-
-// Whether a slot has yet to end, and is within a day of now.
-spec fn is_to_come(slot: Slot, now: Instant) -> Bool { -3_000 < slot.aim - now.ms <= 86_400_000 }
-
-// Whether every sensor's slot is within a day of now.
-spec fn State.are_all_recent(self, now: Instant) -> Bool {
-  every name: Name {
-    if @sensors.row(name) is some(sensor) { (sensor.plan.slot.aim - now.ms).abs() <= 86_400_000 }
-  }
-}
-
-// Whether the request is later than this sensor's report, or is a retry of one that was busy.
-spec fn is_new_for(known: Sensor, request: Request) -> Bool {
-  report = known.report
-  is_planned = request.id == known.plan.id and request.rating == known.plan.timer.rating
-  is_report = request.id == report.id and request.rating == report.rating
-  not is_planned and (is_report or is_later(request.id, report.id))
-}
-
-// The plan of every sensor on record but the named one.
-fn State.others(self, name: Name) -> List<Plan> {
-  claim every other: Name {
-    if other != name and @sensors.row(other) is some(sensor) { result.has(sensor.plan) }
-  }
-
-  claim every plan in result {
-    any other: Name { other != name and @sensors.row(other)?.plan == plan }
-  }
-
-  @sensors.all().to_list().filter(row => row.0 != name).map(row => row.1.plan)
-}
-
-// The slots that are held for every name but this one.
-fn State.held_against(self, name: Name) -> List<Slot> {
-  @holds.filter(hold => hold.name != name).map(hold => hold.plan.slot)
-}
-
-// The newest of the plans whose slots are still held for this name. Even one that isn't worth
-// keeping counts until it's dropped, since a wrong date is no reason to take a late copy as new.
-fn State.held_plan(self, name: Name, now: Instant) -> Plan? {
-  claim if result is none {
-    every hold in @holds { not hold.is_for(name, now) }
-  }
-
-  claim if result is some(plan) {
-    any at in 0..@holds.size {
-      @holds[at].is_for(name, now)
-        and @holds[at].plan == plan
-        and every newer in at + 1..@holds.size { not @holds[newer].is_for(name, now) }
-    }
-  }
-
-  newest = try @holds.last_where(hold => hold.name == name and not hold.has_passed(now))
-  newest.plan
-}
-
-// The sensors whose names come after that one, or else all of them, in byte order of name.
-pub fn State.sensors_after(self, after: Name?) -> List<(Name, Sensor)> {
-  claim every name: Name {
-    if @sensors.row(name) is some(sensor) and (if after is some(last) { name > last }) {
-      result.has((name, sensor))
-    }
-  }
-
-  claim every row in result { @sensors.row(row.0) == row.1 }
-
-  @sensors.all().to_list().filter(row => if after is some(name) { row.0 > name } else { true })
-}
-
-// The sensor that a full table may replace.
-fn State.most_abandoned(self, now: Instant) -> Name? {
-  claim if result is none { @are_all_recent(now) }
-  claim if result is some(name) {
-    @sensors.row(name) is some(sensor) and (sensor.plan.slot.aim - now.ms).abs() > 86_400_000
-  }
-
-  rows = @sensors.all().to_list()
-  (name, sensor) = try rows.max_by(row => (row.1.plan.slot.aim - now.ms).abs())
-  if is_abandoned(sensor.plan.slot, now) { name } else { none }
-}
-
-// Leaves room in the table for one more sensor.
-fn State.make_room(edit self, now: Instant) fails Refusal {
-  if @sensors.size() >= max_sensors { @sensors.remove(@most_abandoned(now) else fail :full) }
-}
-
-type RequestKind =
-  | retry(Plan)                  // It already has this plan.
-  | late_copy(latest_boot: u32)  // Its counts, or later ones, have been used for another request.
-  | new                          // It has yet to be planned, though it may have been busy.
-
-// A name goes by its row, or else by its newest held plan. With neither, every request is new.
-fn State.kind_of(self, request: Request, now: Instant) -> RequestKind {
-  row = @sensors.get(request.sensor)
-  last_plan = row?.plan else @held_plan(request.sensor, now)
-  plan = last_plan else return :new
-  if is_retry(request, plan.id, plan.timer.rating) { return :retry(plan) }
-  if row is some(known) and is_retry(request, known.report.id, known.report.rating) { return :new }
-
-  // A late copy mustn't take the slot that the sensor is sleeping toward, or bring back a name
-  // that's been forgotten. Nor may it be planned behind the report, where STATUS wouldn't show it.
-  latest = row?.report.id else plan.id
-  if request.id.is_after(latest) { :new } else { :late_copy(latest.boot) }
-}
-
-// With a different timer it can't be the same request, and the slot may be out of that one's reach.
-fn is_retry(request: Request, id: RequestId, rating: Rating) -> Bool {
-  request.id == id and request.rating == rating
-}
+// ## Changes
 
 // Plans a sensor's next wakeup in place of its last one, and returns the plan. The state has to be
 // saved even if the request is refused, since a busy radio loses neither its report nor its sleep.
@@ -517,4 +346,183 @@ pub fn State.forget(edit self, name: Name, now: Instant) -> Bool {
   if hold.is_worth_keeping(now) { @holds.push(hold) }
   @sensors.remove(name)
   true
+}
+
+// Two readings of the offset always differ a little, which isn't worth a write.
+pub fn State.note_clock_offset(edit self, offset: Duration) {
+  if (offset - @clock_offset).abs() > 100ms { @clock_offset = offset }
+}
+
+// Leaves room in the table for one more sensor.
+fn State.make_room(edit self, now: Instant) fails Refusal {
+  if @sensors.size() >= max_sensors { @sensors.remove(@most_abandoned(now) else fail :full) }
+}
+
+// ## Retries and late copies
+
+type RequestKind =
+  | retry(Plan)                  // It already has this plan.
+  | late_copy(latest_boot: u32)  // Its counts, or later ones, have been used for another request.
+  | new                          // It has yet to be planned, though it may have been busy.
+
+// A name goes by its row, or else by its newest held plan. With neither, every request is new.
+fn State.kind_of(self, request: Request, now: Instant) -> RequestKind {
+  row = @sensors.get(request.sensor)
+  last_plan = row?.plan else @held_plan(request.sensor, now)
+  plan = last_plan else return :new
+  if is_retry(request, plan.id, plan.timer.rating) { return :retry(plan) }
+  if row is some(known) and is_retry(request, known.report.id, known.report.rating) { return :new }
+
+  // A late copy mustn't take the slot that the sensor is sleeping toward, or bring back a name
+  // that's been forgotten. Nor may it be planned behind the report, where STATUS wouldn't show it.
+  latest = row?.report.id else plan.id
+  if request.id.is_after(latest) { :new } else { :late_copy(latest.boot) }
+}
+
+// With a different timer it can't be the same request, and the slot may be out of that one's reach.
+fn is_retry(request: Request, id: RequestId, rating: Rating) -> Bool {
+  request.id == id and request.rating == rating
+}
+
+// ## Lookups
+
+// The plan of every sensor on record but the named one.
+fn State.others(self, name: Name) -> List<Plan> {
+  claim every other: Name {
+    if other != name and @sensors.row(other) is some(sensor) { result.has(sensor.plan) }
+  }
+
+  claim every plan in result {
+    any other: Name { other != name and @sensors.row(other)?.plan == plan }
+  }
+
+  @sensors.all().to_list().filter(row => row.0 != name).map(row => row.1.plan)
+}
+
+// The slots that are held for every name but this one.
+fn State.held_against(self, name: Name) -> List<Slot> {
+  @holds.filter(hold => hold.name != name).map(hold => hold.plan.slot)
+}
+
+// The newest of the plans whose slots are still held for this name. Even one that isn't worth
+// keeping counts until it's dropped, since a wrong date is no reason to take a late copy as new.
+fn State.held_plan(self, name: Name, now: Instant) -> Plan? {
+  claim if result is none {
+    every hold in @holds { not hold.is_for(name, now) }
+  }
+
+  claim if result is some(plan) {
+    any at in 0..@holds.size {
+      @holds[at].is_for(name, now)
+        and @holds[at].plan == plan
+        and every newer in at + 1..@holds.size { not @holds[newer].is_for(name, now) }
+    }
+  }
+
+  newest = try @holds.last_where(hold => hold.name == name and not hold.has_passed(now))
+  newest.plan
+}
+
+// The sensor that a full table may replace.
+fn State.most_abandoned(self, now: Instant) -> Name? {
+  claim if result is none { @are_all_recent(now) }
+  claim if result is some(name) {
+    @sensors.row(name) is some(sensor) and (sensor.plan.slot.aim - now.ms).abs() > 86_400_000
+  }
+
+  rows = @sensors.all().to_list()
+  (name, sensor) = try rows.max_by(row => (row.1.plan.slot.aim - now.ms).abs())
+  if is_abandoned(sensor.plan.slot, now) { name } else { none }
+}
+
+// The sensors whose names come after that one, or else all of them, in byte order of name.
+pub fn State.sensors_after(self, after: Name?) -> List<(Name, Sensor)> {
+  claim every name: Name {
+    if @sensors.row(name) is some(sensor) and (if after is some(last) { name > last }) {
+      result.has((name, sensor))
+    }
+  }
+
+  claim every row in result { @sensors.row(row.0) == row.1 }
+
+  @sensors.all().to_list().filter(row => if after is some(name) { row.0 > name } else { true })
+}
+
+// When the newest report on record was first heard.
+pub fn State.newest_report_ms(self) -> ClockMs? {
+  claim every name: Name {
+    if @sensors.row(name) is some(sensor) { result is some(ms) and sensor.report.heard.ms <= ms }
+  }
+
+  (_, newest) = try @sensors.all().to_list().max_by(row => row.1.report.heard.ms)
+  newest.report.heard.ms
+}
+
+// ## Terms for the claims
+
+// Whether no held slot overlaps another name's, be that on record or held too.
+spec fn State.holds_are_apart(self) -> Bool {
+  every hold in @holds {
+    is_clear_of_holds = every other in @holds {
+      if other.name != hold.name { not hold.plan.slot.overlaps(other.plan.slot) }
+    }
+
+    is_clear_of_holds and every name: Name {
+      if name != hold.name and @sensors.row(name) is some(sensor) {
+        not hold.plan.slot.overlaps(sensor.plan.slot)
+      }
+    }
+  }
+}
+
+spec fn State.slots_are_apart(self) -> Bool {
+  @holds_are_apart() and every a: Name {
+    every b: Name {
+      if a != b and @sensors.row(a) is some(first) and @sensors.row(b) is some(second) {
+        not first.plan.slot.overlaps(second.plan.slot)
+      }
+    }
+  }
+}
+
+spec fn State.slots_are_in_reach(self) -> Bool {
+  (every hold in @holds { hold.plan.can_reach_slot() }) and every name: Name {
+    if @sensors.row(name) is some(sensor) { sensor.plan.can_reach_slot() }
+  }
+}
+
+// Whether the named sensor could wake at `aim`. Its own slot doesn't count against it.
+spec fn State.is_free_for(self, name: Name, timer: Timer, aim: Int, now: Instant) -> Bool {
+  is_clear_of_holds = every hold in @holds {
+    if hold.name != name { planner.is_clear_of(aim, timer, hold.plan.slot) }
+  }
+
+  is_in_reach(aim, timer, now) and is_clear_of_holds and every other: Name {
+    if other != name and @sensors.row(other) is some(sensor) {
+      planner.is_clear_of(aim, timer, sensor.plan.slot)
+    }
+  }
+}
+
+// Whether this is held for that name, and has yet to end.
+spec fn Hold.is_for(self, name: Name, now: Instant) -> Bool {
+  @name == name and now.ms < @plan.slot.aim + 3_000
+}
+
+// Whether a slot has yet to end, and is within a day of now.
+spec fn is_to_come(slot: Slot, now: Instant) -> Bool { -3_000 < slot.aim - now.ms <= 86_400_000 }
+
+// Whether the request is later than this sensor's report, or is a retry of one that was busy.
+spec fn is_new_for(known: Sensor, request: Request) -> Bool {
+  report = known.report
+  is_planned = request.id == known.plan.id and request.rating == known.plan.timer.rating
+  is_report = request.id == report.id and request.rating == report.rating
+  not is_planned and (is_report or is_later(request.id, report.id))
+}
+
+// Whether every sensor's slot is within a day of now.
+spec fn State.are_all_recent(self, now: Instant) -> Bool {
+  every name: Name {
+    if @sensors.row(name) is some(sensor) { (sensor.plan.slot.aim - now.ms).abs() <= 86_400_000 }
+  }
 }
