@@ -46,23 +46,24 @@ pub fn plan(request: Request, known: Sensor?, others: [Plan], held: [Slot], now:
   claim if succeeds { result.plan.answer(now) is :sleep(_, _) }
   claim if succeeds { result.plan.heard == now and result.plan.can_reach_slot() }
 
+  // **Drift.** A missed wakeup or a reboot is never learned.
   claim if succeeds and known is some(sensor) and drift.is_interrupted(sensor.plan, request, now) {
     drift.has_learned_nothing_since(result, sensor)
   }
 
+  // **The record.** No request changes a sensor's limits, and one that's new has none.
   claim if succeeds {
     result.plan.bench == request.bench
       and result.pending_timer is none
-      and result.limits == (known?.limits else Limits {})
+      and result.limits == (known?.limits else Limits { low: none, high: none, margin: 0 })
   }
 
-  // **Reports.** The request is the report. If it's a retry of a busy one, that stays as it was.
-  claim if succeeds {
-    if known is some(sensor) and request.id == sensor.report.id {
-      result.report == sensor.report
-    } else {
-      result.report == Report(request, now)
-    }
+  claim if succeeds { has_report_of(result, request, known, now) }
+
+  // **Fresh starts.** A name that's not on record has its timer's rated speed, and nothing learned.
+  claim if succeeds and known is none {
+    result.plan.timer == Timer(request.rating)
+      and result.plan.timer.tick_ps == request.rating.tick_ns * 1_000
   }
 
   // **Intervals.** The next request is compared with this one's reading.
@@ -124,6 +125,25 @@ pub fn plan(request: Request, known: Sensor?, others: [Plan], held: [Slot], now:
 // Returns the sensor as a request that found the radio busy leaves it: with the same plan, but with
 // that request's report and what it shows about the planned sleep.
 pub fn after_busy(request: Request, known: Sensor, now: Instant) -> Sensor {
+  spec its_timer = drift.timer_for(request, known, now)
+
+  claim result.plan == known.plan and result.limits == known.limits
+  claim has_report_of(result, request, known, now)
+
+  // A missed wakeup or a reboot is never learned.
+  claim if drift.is_interrupted(known.plan, request, now) {
+    drift.has_learned_nothing_since(result, known)
+  }
+
+  // What a sleep showed isn't lost, and a retry doesn't count that sleep again.
+  claim if known.plan.timer.rating == request.rating and known.plan.timer != its_timer {
+    every next: Request {
+      every later: Instant {
+        if next.rating == request.rating { drift.timer_for(next, result, later) == its_timer }
+      }
+    }
+  }
+
   Sensor {
     ..known,
     report: report_for(request, known, now),
@@ -221,17 +241,28 @@ fn window_for(timer: Timer, now: Instant) -> Window? {
 
 // ## Terms for the claims
 
+// Whether the request is the sensor's report. A retry of a busy one never replaces or refreshes it.
+spec fn has_report_of(sensor: Sensor, request: Request, known: Sensor?, now: Instant) -> Bool {
+  if known is some(before) and request.id == before.report.id {
+    sensor.report == before.report
+  } else {
+    sensor.report == Report {
+      id: request.id,
+      heard: now,
+      bench: request.bench,
+      reading: request.reading,
+      battery: request.battery,
+      rating: request.rating,
+    }
+  }
+}
+
 spec fn at_most(ms: Int, due: Deadline?) -> Int {
   if due is some(limit) { min(ms, limit.length_ms) } else { ms }
 }
 
 // Whether this plan's interval is within NOTES.md's bounds, given the plan before it.
-pub spec fn is_paced_after(
-  planned: Plan,
-  known: Sensor?,
-  battery: Percent,
-  due: Deadline?,
-) -> Bool {
+spec fn is_paced_after(planned: Plan, known: Sensor?, battery: Percent, due: Deadline?) -> Bool {
   reach_ms = planned.timer.reach_ms()
   if known is some(before) and before.plan.timer.rating == planned.timer.rating {
     limit = at_most(min(2 * before.plan.interval_ms, reach_ms), due)
@@ -257,7 +288,7 @@ pub spec fn is_clear_of(aim: Int, timer: Timer, other: Slot) -> Bool {
     or other.aim + 3_000 <= aim - timer.tick_ms() - 2_000
 }
 
-pub spec fn is_free(aim: Int, timer: Timer, others: [Plan], held: [Slot], now: Instant) -> Bool {
+spec fn is_free(aim: Int, timer: Timer, others: [Plan], held: [Slot], now: Instant) -> Bool {
   is_in_reach(aim, timer, now)
     and (every other in others { is_clear_of(aim, timer, other.slot) })
     and (every slot in held { is_clear_of(aim, timer, slot) })
@@ -268,7 +299,7 @@ pub spec fn is_in_time(aim: Int, due: Deadline?) -> Bool {
 }
 
 // Whether no free slot that's in time is nearer to `target` than this sensor's is.
-pub spec fn is_nearest_to(
+spec fn is_nearest_to(
   planned: Plan,
   target: Int,
   others: [Plan],

@@ -8,7 +8,7 @@ import ./plan { Plan, is_in_reach }
 import ./planner
 import ./protocol { Limits, Name, Refusal, Request, RequestId, is_later }
 import ./radio { Slot }
-import ./sensor { Report, Sensor }
+import ./sensor { Sensor }
 import ./timer { Rating, Timer }
 
 const max_sensors = 1_000
@@ -74,209 +74,68 @@ pub State is saved_state.Stored {
 // Plans a sensor's next wakeup in place of its last one, and returns the plan. The state has to be
 // saved even if the request is refused, since a busy radio loses neither its report nor its sleep.
 pub fn State.wake(edit self, request: Request, now: Instant) -> Plan fails Refusal {
-  spec old_row = old @sensors.row(request.sensor)
+  spec before = old self
+  spec name = request.sensor
+  spec old_row = before.sensors.row(name)
+  spec kind = before.kind_of(request, now)
   spec its_timer = drift.timer_for(request, old_row, now)
   spec its_deadline = planner.deadline_for(request, old_row, now)
 
-  // A name that's not on record goes by its newest held plan. With none, every request is new.
-  spec old_hold = if old_row is none { (old self).held_plan(request.sensor, now) } else { none }
-  spec latest_id = old_row?.report.id else old_hold?.id
-  spec is_held =
-    old_hold is some(plan) and request.id == plan.id and request.rating == plan.timer.rating
-  spec is_new = (if old_row is some(known) { is_new_for(known, request) })
-    and (if old_hold is some(plan) { is_later(request.id, plan.id) })
-  spec is_latest = is_new and if old_row is some(known) { request.id != known.report.id }
-  spec is_full = old_row is none and old @sensors.size() >= 1_000 and old @are_all_recent(now)
+  // **Slots and rows.** Whatever the request, no slots overlap, and no other sensor's is disturbed.
+  claim if before.slots_are_apart() { @slots_are_apart() }
+  claim @keeps_slots_of(before, name, now)
+  claim @keeps_rows_of(before, name)
 
-  // **Slots.** No two overlap, and no other sensor's is moved.
-  claim if old @slots_are_apart() { @slots_are_apart() }
-  claim every name: Name {
-    if name != request.sensor and @sensors.row(name) is some(other) {
-      (old @sensors).row(name) == other
-    }
+  // **Retries and late copies.** `kind_of` claims which requests these are.
+  claim if kind is :retry(plan) { succeeds and result == plan and identical(self, before) }
+  claim if kind is :late_copy(boot) { fails :stale(boot) }
+
+  // **New requests.** What's saved is just what the planner makes of one, so the planner's claims
+  // about intervals, drift, limits, reports and fresh starts hold of the row.
+  claim if kind is :new and succeeds {
+    @sensors.row(name) is some(saved)
+      and saved
+        == planner.plan(request, old_row, before.others(name), before.held_against(name), now)
+      and saved.plan == result
   }
 
-  // Nor is it given up, while it's within a day of now.
-  claim every name: Name {
-    if (old @sensors).row(name) is some(other)
-        and (other.plan.slot.aim - now.ms).abs() <= 86_400_000 {
-      @sensors.row(name) is not none
-    }
+  claim if fails :busy {
+    @sensors.row(name) == old_row.map(known => planner.after_busy(request, known, now))
   }
 
-  // A forgotten sensor keeps its slot too, until that passes, whoever sends what.
-  claim every hold in old @holds {
-    if is_to_come(hold.plan.slot, now) { @holds.has(hold) }
-  }
-
-  // **Service.** A new request gets a slot whenever one is free, and the table has room.
+  // **Service.** While a slot is free, only a full table turns a new request away, and it's never
+  // planned to wake after its deadline if that slot is in time.
   claim every aim: Millis {
-    if is_new and not is_full and (old self).is_free_for(request.sensor, its_timer, aim, now) {
-      succeeds
-    }
+    if kind is :new and before.is_free_for(name, its_timer, aim, now) { succeeds or fails :full }
   }
 
-  // **Deadlines.** It's never planned to wake after its deadline while a slot is free by then.
   claim every aim: Millis {
-    if is_new
+    if kind is :new
         and succeeds
-        and (old self).is_free_for(request.sensor, its_timer, aim, now)
+        and before.is_free_for(name, its_timer, aim, now)
         and planner.is_in_time(aim, its_deadline) {
       planner.is_in_time(result.slot.aim, its_deadline)
     }
   }
 
-  // **Refusals.** Each has the reason that README.md gives.
-  claim succeeds or fails :stale(_) or fails :short_timer or fails :busy or fails :full
-  claim if fails :stale(boot) {
-    not is_new and latest_id is some(latest) and boot == latest.boot
-  }
+  // **Refusals.** Each has the reason that README.md gives, and only `busy` changes anything.
+  claim if kind is :new { succeeds or fails :short_timer or fails :busy or fails :full }
+  claim (fails :short_timer) == (kind is :new and planner.is_too_short(its_timer))
+  claim if fails :full { old_row is none and before.is_full(now) }
+  claim if fails :busy { @holds == before.holds } else if fails { identical(self, before) }
 
-  claim if fails and not is_new { fails :stale(_) }
-  claim (fails :short_timer) == (is_new and planner.is_too_short(its_timer))
-  claim if fails :full { is_full }
-  claim if fails :busy {
-    every aim: Millis {
-      not (old self).is_free_for(request.sensor, its_timer, aim, now)
-    }
-  }
-
-  // No sensor is locked out, since the boot after the one that `stale` names is never stale.
-  claim if latest_id is some(latest) and request.id.boot == latest.boot +% 1 {
-    never fails :stale(_)
-  }
-
-  // **Room.** The table stays within its limit, and replaces a sensor only to stay there.
-  claim if old @sensors.size() <= 1_000 { @sensors.size() <= 1_000 }
-  claim @sensors.size() >= old @sensors.size()
-  claim every name: Name {
-    if (old @sensors).row(name) is not none and @sensors.row(name) is none {
-      old_row is none and old @sensors.size() >= 1_000
-    }
-  }
-
-  // What's returned is what's saved, and is for the timer and the bench that the request describes.
-  claim if succeeds and not is_held { @sensors.row(request.sensor)?.plan == result }
+  // **Counts.** The plan is for this request, and gives a count while a whole tick is left.
   claim if succeeds {
     result.id == request.id and result.timer.rating == request.rating
   }
 
-  claim if succeeds and is_new { result.bench == request.bench }
-
-  // **Retries.** A request that's sent again gets the plan that it got before. A late copy of an
-  // earlier one changes no plan, and nor does any other request that's refused.
-  claim if old_row is some(known)
-      and known.plan.id == request.id
-      and known.plan.timer.rating == request.rating {
-    succeeds and result == known.plan and identical(self, old self)
-  }
-
-  // That's so even if its sensor has been forgotten, and it doesn't put that back on record.
-  claim if is_held {
-    succeeds and result == old_hold and identical(self, old self)
-  }
-
-  claim if old_hold is not none and not is_held and not is_new { fails :stale(_) }
-
-  // While a forgotten name has a slot to come, nothing but a later request changes anything.
-  claim if old_row is none
-      and (any hold in old @holds {
-        hold.name == request.sensor and is_to_come(hold.plan.slot, now)
-      })
-      and (every hold in old @holds {
-        if hold.name == request.sensor { not is_later(request.id, hold.plan.id) }
-      }) {
-    identical(self, old self)
-  }
-
-  // And it's given a count to that slot for as long as a whole tick is left.
-  claim if old @slots_are_in_reach() { @slots_are_in_reach() }
-  claim if old @slots_are_in_reach() and succeeds {
+  claim if before.slots_are_in_reach() { @slots_are_in_reach() }
+  claim if before.slots_are_in_reach() and succeeds {
     every later: Instant {
       if later.ms >= result.heard.ms and result.has_a_tick_left(later) {
         result.answer(later) is :sleep(_, _)
       }
     }
-  }
-
-  claim if old_row is some(known)
-      and (request.id != known.plan.id or request.rating != known.plan.timer.rating)
-      and is_later(known.report.id, request.id) {
-    fails :stale(_)
-  }
-
-  claim if fails { @holds == old @holds }
-  claim if fails and not fails :busy { identical(self, old self) }
-  claim if fails :busy {
-    @sensors.row(request.sensor).map(sensor => (sensor.plan, sensor.limits))
-      == old_row.map(sensor => (sensor.plan, sensor.limits))
-  }
-
-  // **Intervals.** A new plan's is within the bounds for its battery, and any deadline.
-  claim if succeeds and is_new {
-    planner.is_paced_after(result, old_row, request.battery, its_deadline)
-  }
-
-  // **Drift.** What a clean sleep shows is saved. A missed wakeup or a reboot is never learned.
-  claim if succeeds and is_new {
-    result.timer == its_timer
-      and result.heard == now
-      and @sensors.row(request.sensor) is some(saved)
-      and saved.pending_timer is none
-  }
-
-  claim if old_row is some(known) and drift.is_interrupted(known.plan, request, now) {
-    @sensors.row(request.sensor) is some(saved) and drift.has_learned_nothing_since(saved, known)
-  }
-
-  // A busy radio doesn't lose what a sleep showed, and a retry doesn't count that sleep again.
-  claim if fails :busy
-      and old_row is some(known)
-      and known.plan.timer.rating == request.rating
-      and known.plan.timer != its_timer {
-    every next: Request {
-      every later: Instant {
-        if next.rating == request.rating {
-          drift.timer_for(next, @sensors.row(request.sensor), later) == its_timer
-        }
-      }
-    }
-  }
-
-  // **Limits.** No request changes them, and a sensor that wasn't on record has none.
-  claim if @sensors.row(request.sensor) is some(saved) {
-    saved.limits == (old_row?.limits else Limits { low: none, high: none, margin: 0 })
-  }
-
-  // **Fresh starts.** A name that's not on record inherits nothing, whatever is held for it.
-  claim if old_row is none and @sensors.row(request.sensor) is some(saved) {
-    saved.plan.timer == Timer(request.rating)
-      and saved.plan.timer.tick_ps == request.rating.tick_ns * 1_000
-      and saved.pending_timer is none
-      and saved.plan.interval_ms == min(8_000, saved.plan.timer.reach_ms())
-  }
-
-  // **No hidden readings.** Whatever came before, a request with a new plan is the report.
-  claim if @sensors.row(request.sensor) is some(saved) and succeeds and old_row != saved {
-    saved.report.id == request.id
-  }
-
-  // **Reports.** The latest request that was planned or found the radio busy is the report. Retries
-  // and late copies never replace or refresh it.
-  spec is_reported = (succeeds or fails :busy) and is_latest
-  claim if @sensors.row(request.sensor) is some(saved) and is_reported {
-    saved.report == Report {
-      id: request.id,
-      heard: now,
-      bench: request.bench,
-      reading: request.reading,
-      battery: request.battery,
-      rating: request.rating,
-    }
-  }
-
-  claim if @sensors.row(request.sensor) is some(saved) and not is_reported {
-    saved.report == old_row?.report
   }
 
   match @kind_of(request, now) {
@@ -367,6 +226,39 @@ type RequestKind =
 
 // A name goes by its row, or else by its newest held plan. With neither, every request is new.
 fn State.kind_of(self, request: Request, now: Instant) -> RequestKind {
+  spec its_row = @sensors.row(request.sensor)
+  spec its_plan = its_row?.plan else @held_plan(request.sensor, now)
+  spec latest_id = its_row?.report.id else its_plan?.id
+  spec repeats_plan =
+    its_plan is some(plan) and request.id == plan.id and request.rating == plan.timer.rating
+  spec repeats_report = its_row is some(known)
+    and request.id == known.report.id
+    and request.rating == known.report.rating
+
+  // **The rule.** This alone says when a request is `stale`, and with which boot.
+  claim if repeats_plan {
+    result is :retry(plan) and its_plan == plan
+  } else if latest_id is some(latest) and not repeats_report and not is_later(request.id, latest) {
+    result == :late_copy(latest.boot)
+  } else {
+    result is :new
+  }
+
+  // **The harms.** Whatever the rule is, no sensor is locked out, nothing is planned behind a
+  // report, and while a forgotten name has a slot to come, only a later request brings it back.
+  claim if latest_id is some(latest) and request.id.boot == latest.boot +% 1 {
+    result is not :late_copy(_)
+  }
+
+  claim if result is :new and its_row is some(known) { not is_later(known.report.id, request.id) }
+  claim if result is :new and its_row is none and any hold in @holds {
+    hold.name == request.sensor and is_to_come(hold.plan.slot, now)
+  } {
+    any hold in @holds {
+      hold.name == request.sensor and is_later(request.id, hold.plan.id)
+    }
+  }
+
   row = @sensors.get(request.sensor)
   last_plan = row?.plan else @held_plan(request.sensor, now)
   plan = last_plan else return :new
@@ -512,17 +404,44 @@ spec fn Hold.is_for(self, name: Name, now: Instant) -> Bool {
 // Whether a slot has yet to end, and is within a day of now.
 spec fn is_to_come(slot: Slot, now: Instant) -> Bool { -3_000 < slot.aim - now.ms <= 86_400_000 }
 
-// Whether the request is later than this sensor's report, or is a retry of one that was busy.
-spec fn is_new_for(known: Sensor, request: Request) -> Bool {
-  report = known.report
-  is_planned = request.id == known.plan.id and request.rating == known.plan.timer.rating
-  is_report = request.id == report.id and request.rating == report.rating
-  not is_planned and (is_report or is_later(request.id, report.id))
-}
-
 // Whether every sensor's slot is within a day of now.
 spec fn State.are_all_recent(self, now: Instant) -> Bool {
   every name: Name {
     if @sensors.row(name) is some(sensor) { (sensor.plan.slot.aim - now.ms).abs() <= 86_400_000 }
   }
+}
+
+spec fn State.is_full(self, now: Instant) -> Bool {
+  @sensors.size() >= 1_000 and @are_all_recent(now)
+}
+
+// Whether no row has been added or changed but the named sensor's, and no slot has been given up
+// that's within a day of now, unless it was held and has passed.
+spec fn State.keeps_slots_of(self, before: State, name: Name, now: Instant) -> Bool {
+  changes_no_other = every other: Name {
+    if other != name and @sensors.row(other) is some(sensor) { before.sensors.row(other) == sensor }
+  }
+
+  keeps_recent_rows = every other: Name {
+    if before.sensors.row(other) is some(sensor)
+        and (sensor.plan.slot.aim - now.ms).abs() <= 86_400_000 {
+      @sensors.row(other) is not none
+    }
+  }
+
+  changes_no_other and keeps_recent_rows and every hold in before.holds {
+    if is_to_come(hold.plan.slot, now) { @holds.has(hold) }
+  }
+}
+
+// Whether the table has stayed within its limit, and has replaced a sensor only to stay there as it
+// took the named one.
+spec fn State.keeps_rows_of(self, before: State, name: Name) -> Bool {
+  (if before.sensors.size() <= 1_000 { @sensors.size() <= 1_000 })
+    and @sensors.size() >= before.sensors.size()
+    and every other: Name {
+      if before.sensors.row(other) is not none and @sensors.row(other) is none {
+        before.sensors.row(name) is none and before.sensors.size() >= 1_000
+      }
+    }
 }
