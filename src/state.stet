@@ -251,11 +251,14 @@ fn State.kind_of(self, request: Request, now: Instant) -> RequestKind {
   }
 
   claim if result is :new and its_row is some(known) { not is_later(known.report.id, request.id) }
-  claim if result is :new and its_row is none and any hold in @holds {
-    hold.name == request.sensor and is_to_come(hold.plan.slot, now)
-  } {
-    any hold in @holds {
-      hold.name == request.sensor and is_later(request.id, hold.plan.id)
+  claim every held in @holds {
+    if result is :new
+        and its_row is none
+        and held.name == request.sensor
+        and is_to_come(held.plan.slot, now) {
+      any hold in @holds {
+        hold.name == request.sensor and is_later(request.id, hold.plan.id)
+      }
     }
   }
 
